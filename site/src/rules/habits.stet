@@ -1,0 +1,71 @@
+// How a painter lies, and how the lie is undone. The keeper's notes on a painter are a guess at
+// that painter's habits, so they have the same type.
+import ./looks { Feature, Features, Looks, Measure, by_feature, level_jaw, on_scale, top_measure }
+
+pub const max_shift = 6
+
+pub type Shift = Int where -max_shift <= it <= max_shift
+
+pub data Habits {
+  // What is added to each feature of every sitter.
+  shifts: Features<Shift> = by_feature(_ => 0),
+  hides_underbite: Bool = false,
+  // Whether every feature is first pulled halfway toward the year's fashion.
+  follows_fashion: Bool = false,
+}
+
+pub const honest = Habits {}
+
+pub fn Habits.hides(self, feature: Feature) -> Bool { @hides_underbite and feature == :jaw }
+
+pub fn Habits.with_shift(self, feature: Feature, shift: Shift) -> Habits {
+  shifts = by_feature(other => if other == feature { shift } else { @shifts.at(other) })
+  Habits { ..self, shifts }
+}
+
+// The picture that a painter with these habits makes of a sitter.
+pub fn Habits.paint(self, sitter: Looks, fashion: Looks) -> Looks {
+  claim if self == honest { result == sitter }
+  claim if @hides_underbite { result.jaw <= level_jaw }
+
+  by_feature(feature => @paint_feature(feature, sitter.at(feature), fashion.at(feature)))
+}
+
+fn Habits.paint_feature(self, feature: Feature, real: Measure, fashion: Measure) -> Measure {
+  if @hides(feature) { return min(real, level_jaw) }
+  pulled: Int = if @follows_fashion { fashion + (real - fashion) / 2 } else { real }
+  on_scale(pulled + @shifts.at(feature))
+}
+
+// The sitter who would be behind a picture, if its painter had these habits. A hidden underbite
+// leaves no trace, so that jaw stays as it was painted.
+pub fn Habits.correct(self, picture: Looks, fashion: Looks) -> Looks {
+  claim if self == honest { result == picture }
+
+  by_feature(feature => @correct_feature(feature, picture.at(feature), fashion.at(feature)))
+}
+
+fn Habits.correct_feature(self, feature: Feature, painted: Measure, fashion: Measure) -> Measure {
+  if @hides(feature) { return painted }
+  pulled = painted - @shifts.at(feature)
+  on_scale(if @follows_fashion { fashion + (pulled - fashion) * 2 } else { pulled })
+}
+
+// A painter has no favorites. Sitters who are alike in a feature are painted alike in it, whatever
+// else differs between them, and the one who has less of it is never given more.
+pub proof fn treats_sitters_alike(habits: Habits, a: Looks, b: Looks, fashion: Looks, f: Feature) {
+  spec painted_a = habits.paint(a, fashion).at(f)
+  spec painted_b = habits.paint(b, fashion).at(f)
+  claim if a.at(f) == b.at(f) { painted_a == painted_b }
+  claim if a.at(f) <= b.at(f) { painted_a <= painted_b }
+}
+
+// True notes give back the real dog, wherever the picture neither hides a feature nor runs to the
+// end of the scale. The pull of fashion is rounded, which can cost one step.
+pub proof fn true_notes_find_the_dog(habits: Habits, sitter: Looks, fashion: Looks, f: Feature) {
+  spec picture = habits.paint(sitter, fashion)
+  spec error = (habits.correct(picture, fashion).at(f) - sitter.at(f)).abs()
+  claim if not habits.hides(f) and 0 < picture.at(f) < top_measure {
+    error <= if habits.follows_fashion { 1 } else { 0 }
+  }
+}
