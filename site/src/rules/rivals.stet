@@ -1,0 +1,140 @@
+// The rival courts: how they answer the keeper, and how they marry among themselves.
+import ./breeding { Dog, Nursery, can_marry }
+import ./houses { Court, Painter }
+import ./judging { Memory, Verdict, verdict_for }
+import ./looks { distance }
+import ./names { Sex }
+import ./realm { Realm, Sitting, first_year }
+import ./stud_book { Match, Party }
+
+// However poor the portrait, this many courts need the alliance, so the line never dies out.
+pub const least_offers = 2
+
+const cousin_spread = 2
+
+// `heirs` are the court's share of its last litter, and `cousins` come up from the provinces.
+pub data Rival { court: Court, memory: Memory, heirs: List<Dog>, cousins: List<Dog> = [] }
+
+// A court begins by knowing its own painter, having seen both its dog and the picture.
+pub fn Rival.new(court: Court, realm: Realm, edit nursery: Nursery) -> Rival {
+  heirs = Sex.all.map(sex => nursery.foundling(sex, court.coat, realm.stock(court), cousin_spread))
+  var rival = Rival { court, memory: Memory(), heirs }
+  rival.meet(Sitting { sitter: heirs[0], painter: court.painter, year: first_year }, realm)
+  rival.send_for_cousins(realm, edit nursery)
+  rival
+}
+
+pub fn Rival.send_for_cousins(edit self, realm: Realm, edit nursery: Nursery) {
+  (coat, stock) = (@court.coat, realm.stock(@court))
+  @cousins = Sex.all.map(sex => nursery.foundling(sex, coat, stock, cousin_spread))
+}
+
+pub fn Rival.meet(edit self, sitting: Sitting, realm: Realm) {
+  @memory.meet(realm.portrait(sitting), sitting.sitter.looks)
+}
+
+pub fn Rival.esteem(self, sitting: Sitting, realm: Realm) -> Int {
+  @memory.esteem(realm.portrait(sitting), realm.taste(@court, sitting.year))
+}
+
+// A court has nothing but the portrait to go on, so it can't tell apart two dogs that were painted
+// alike, however different they really are.
+pub proof fn only_the_portrait_counts(rival: Rival, a: Sitting, b: Sitting, realm: Realm) {
+  claim if a.year == b.year and realm.portrait(a) == realm.portrait(b) {
+    rival.esteem(a, realm) == rival.esteem(b, realm)
+  }
+}
+
+// A smitten court offers the dog that is nearest the Queen's standard. Any other offers the one
+// that it would most like to be rid of.
+fn Rival.suitor_for(self, dog: Dog, verdict: Verdict, realm: Realm) -> Dog? {
+  claim if result is some(suitor) { can_marry(dog, suitor) }
+
+  eligible = (@heirs + @cousins).filter(suitor => can_marry(dog, suitor))
+  sign = if verdict == :smitten { 1 } else { -1 }
+  eligible.min_by(suitor => sign * distance(suitor.looks, realm.standard))
+}
+
+// `second_painter` is whoever the keeper has sent to take another likeness of the suitor.
+pub data Reply { key court: Court, esteem: Int, suitor: Dog?, second_painter: Painter? = none }
+
+pub fn Reply.verdict(self) -> Verdict { verdict_for(@esteem) }
+
+// The portraits that there are of the suitor, with the court's own first.
+pub fn Reply.sittings(self, year: Int) -> List<Sitting> {
+  sitter = @suitor else return []
+  var painters: List<Painter> = [@court.painter]
+  if @second_painter is some(painter) { painters.push(painter) }
+  painters.map(painter => Sitting { sitter, painter, year })
+}
+
+pub fn replies_to(sitting: Sitting, rivals: [Rival], realm: Realm) -> List<Reply> {
+  claim result.size == rivals.size
+  claim every i, reply in result {
+    reply.court == rivals[i].court and reply.esteem == rivals[i].esteem(sitting, realm)
+  }
+
+  esteems = rivals.map(rival => rival.esteem(sitting, realm))
+  rivals.map(rival => {
+    esteem = rival.esteem(sitting, realm)
+    verdict = verdict_for(esteem)
+    makes_offer = verdict != :cold or esteems.count(other => other > esteem) < least_offers
+    suitor = if makes_offer { rival.suitor_for(sitting.sitter, verdict, realm) } else { none }
+    Reply { court: rival.court, esteem, suitor }
+  })
+}
+
+// Two rivals' dogs, and how much the courts think of each other's portraits, added together.
+data Couple { courts: (Court, Court), sittings: (Sitting, Sitting), esteem: Int }
+
+// There's none if the two courts shared last year's litter.
+fn best_couple(a: Rival, b: Rival, year: Int, realm: Realm) -> Couple? {
+  var couples = List<Couple>()
+  for one in a.heirs {
+    for other in b.heirs {
+      if not can_marry(one, other) { continue }
+      from_a = Sitting { sitter: one, painter: a.court.painter, year }
+      from_b = Sitting { sitter: other, painter: b.court.painter, year }
+      esteem = a.esteem(from_b, realm) + b.esteem(from_a, realm)
+      couples.push(Couple { courts: (a.court, b.court), sittings: (from_a, from_b), esteem })
+    }
+  }
+
+  couples.max_by(couple => couple.esteem)
+}
+
+// Four courts can pair off in three ways, and they take the one that pleases them most.
+fn best_pairing(four: [Rival], year: Int, realm: Realm) -> [Couple; 2] {
+  pairings = [(1, 2, 3), (2, 1, 3), (3, 1, 2)].filter_map(((b, c, d)) => {
+    first = try best_couple(four[0], four[b], year, realm)
+    second = try best_couple(four[c], four[d], year, realm)
+    some([first, second])
+  })
+
+  pairings.max_by(pairing => pairing.sum(couple => couple.esteem))
+    else panic("last year's matches can rule out only one pairing")
+}
+
+// The four courts that the keeper passed over marry one another, and share the litters.
+pub fn marry_the_rest(
+  edit rivals: List<Rival>,
+  taken: Court,
+  year: Int,
+  realm: Realm,
+  edit nursery: Nursery,
+) -> List<Match> {
+  pairing = best_pairing(rivals.filter(rival => rival.court != taken), year, realm)
+  pairing.map(couple => {
+    ((a, b), (from_a, from_b)) = (couple.courts, couple.sittings)
+    entry = Match(year, party(a, from_a), party(b, from_b), edit nursery)
+    rivals[Int(a)].meet(from_b, realm)
+    rivals[Int(b)].meet(from_a, realm)
+    rivals[Int(a)].heirs = entry.puppies[..2]
+    rivals[Int(b)].heirs = entry.puppies[2..]
+    entry
+  })
+}
+
+fn party(court: Court, sitting: Sitting) -> Party {
+  Party { house: :rival(court), dog: sitting.sitter, painter: sitting.painter }
+}

@@ -1,0 +1,54 @@
+import random
+import ./looks { by_feature }
+
+data World { realm: Realm, nursery: Nursery, rivals: List<Rival> }
+
+fn world_of(seed: Int) -> World {
+  var rng = random.new(seed)
+  realm = Realm(edit rng)
+  var nursery = Nursery(rng)
+  rivals = Court.all.map(court => Rival(court, realm, edit nursery))
+  World { realm, nursery, rivals }
+}
+
+fn sitting_of(looks: looks.Looks, painter: Painter) -> Sitting {
+  Sitting { sitter: Dog { name: "Ours", sex: :female, coat: :ruby, looks }, painter, year: 1660 }
+}
+
+test "the two keenest courts make an offer for even the ugliest dog" (seed: u32, painter: Painter) {
+  world = world_of(seed)
+  replies = replies_to(sitting_of(by_feature(_ => 16), painter), world.rivals, world.realm)
+  by_keenness = replies.sorted_by(reply => -reply.esteem)
+  for i, reply in by_keenness {
+    is_keen = reply.esteem >= by_keenness[1].esteem
+    expect (reply.suitor is not none) == (is_keen or reply.verdict() != :cold)
+    if i < 2 { expect reply.suitor?.sex == Sex.male }
+  }
+}
+
+test "a smitten court sends its best dog, and a civil one its worst" (seed: u32, painter: Painter) {
+  world = world_of(seed)
+  standard = world.realm.standard
+  for i, reply in replies_to(sitting_of(standard, painter), world.rivals, world.realm) {
+    suitor = reply.suitor else continue
+    males = (world.rivals[i].heirs + world.rivals[i].cousins).filter(dog => dog.sex == :male)
+    distances = males.map(dog => distance(dog.looks, standard))
+    expected = if reply.verdict() == :smitten { distances.min() } else { distances.max() }
+    expect distance(suitor.looks, standard) == expected
+  }
+}
+
+test "the other four courts pair off, and learn each other's painters" (seed: u32, taken: Court) {
+  var world = world_of(seed)
+  matches = marry_the_rest(edit world.rivals, taken, 1660, world.realm, edit world.nursery)
+  expect matches.size == 2
+  for rival in world.rivals {
+    house = houses.House.rival(rival.court)
+    own = matches.filter(entry => entry.involves(house))
+    expect own.size == if rival.court == taken { 0 } else { 1 }
+    for entry in own {
+      expect rival.memory.of(entry.sides(house).1.painter).sitters == 1
+      expect rival.heirs.size == 2 and rival.heirs.all(heir => entry.puppies.has(heir))
+    }
+  }
+}
