@@ -42,6 +42,11 @@ pub fn Nursery.foundling(edit self, sex: Sex, coat: Coat, stock: Looks, spread: 
   Dog { name: @next_name(sex), sex, coat, looks }
 }
 
+// A stock in which each feature has had this chance of being bred true to the standard.
+pub fn Nursery.improved(edit self, stock: Looks, standard: Looks, chance: F64) -> Looks {
+  by_feature(feature => if @rng.chance(chance) { standard.at(feature) } else { stock.at(feature) })
+}
+
 // Every litter has sons and daughters in turn, so that either line can go on.
 pub fn Nursery.litter(edit self, sire: Dog, dam: Dog) -> List<Dog> {
   claim result.size == litter_size
@@ -75,7 +80,8 @@ fn Nursery.inherit(edit self, his: Measure, hers: Measure) -> Measure {
     else => (his + hers) / 2
   }
 
-  on_scale(handed_down + @rng.between(-max_stray, max_stray))
+  stray = if @rng.below(2) == 0 { @rng.between(-max_stray, max_stray) } else { 0 }
+  on_scale(handed_down + stray)
 }
 
 fn Nursery.next_name(edit self, sex: Sex) -> Text {

@@ -3,7 +3,7 @@ import ./houses { Painter }
 import ./looks { Feature, Features, Looks, Measure, by_feature, distance, on_scale }
 
 pub const smitten_esteem = 62
-pub const civil_esteem = 42
+pub const civil_esteem = 38
 const max_mistrust = 12
 
 pub data Portrait { painter: Painter, looks: Looks }

@@ -38,4 +38,4 @@ test "a court that has been fooled marks down that painter's next picture, and n
   expect memory.esteem(by_le_bark(flattering), loves_ears) == 88
 }
 
-expect [62, 61, 42, 41].map(verdict_for) == [Verdict.smitten, :civil, :civil, :cold]
+expect [62, 61, 38, 37].map(verdict_for) == [Verdict.smitten, :civil, :civil, :cold]

@@ -10,7 +10,7 @@ import ./stud_book { Match, Party }
 // However poor the portrait, this many courts need the alliance, so the line never dies out.
 pub const least_offers = 2
 
-const cousin_spread = 2
+const cousin_spread = 1
 
 // `heirs` are the court's share of its last litter, and `cousins` come up from the provinces.
 pub data Rival { court: Court, memory: Memory, heirs: List<Dog>, cousins: List<Dog> = [] }
@@ -20,13 +20,19 @@ pub fn Rival.new(court: Court, realm: Realm, edit nursery: Nursery) -> Rival {
   heirs = Sex.all.map(sex => nursery.foundling(sex, court.coat, realm.stock(court), cousin_spread))
   var rival = Rival { court, memory: Memory(), heirs }
   rival.meet(Sitting { sitter: heirs[0], painter: court.painter, year: first_year }, realm)
-  rival.send_for_cousins(realm, edit nursery)
+  rival.send_for_cousins(first_year, realm, edit nursery)
   rival
 }
 
-pub fn Rival.send_for_cousins(edit self, realm: Realm, edit nursery: Nursery) {
-  (coat, stock) = (@court.coat, realm.stock(@court))
-  @cousins = Sex.all.map(sex => nursery.foundling(sex, coat, stock, cousin_spread))
+// As word of the Queen's standard spreads, more cousins are free of the family's faults. Their
+// painter corrects those faults all the same, so a fine dog can have a poor portrait.
+pub fn Rival.send_for_cousins(edit self, year: Int, realm: Realm, edit nursery: Nursery) {
+  chance = 0.09 * F64(year - first_year)
+  court = @court
+  @cousins = Sex.all.map(sex => {
+    stock = nursery.improved(realm.stock(court), realm.standard, chance)
+    nursery.foundling(sex, court.coat, stock, cousin_spread)
+  })
 }
 
 pub fn Rival.meet(edit self, sitting: Sitting, realm: Realm) {
@@ -35,14 +41,6 @@ pub fn Rival.meet(edit self, sitting: Sitting, realm: Realm) {
 
 pub fn Rival.esteem(self, sitting: Sitting, realm: Realm) -> Int {
   @memory.esteem(realm.portrait(sitting), realm.taste(@court, sitting.year))
-}
-
-// A court has nothing but the portrait to go on, so it can't tell apart two dogs that were painted
-// alike, however different they really are.
-pub proof fn only_the_portrait_counts(rival: Rival, a: Sitting, b: Sitting, realm: Realm) {
-  claim if a.year == b.year and realm.portrait(a) == realm.portrait(b) {
-    rival.esteem(a, realm) == rival.esteem(b, realm)
-  }
 }
 
 // A smitten court offers the dog that is nearest the Queen's standard. Any other offers the one
@@ -70,8 +68,12 @@ pub fn Reply.sittings(self, year: Int) -> List<Sitting> {
 
 pub fn replies_to(sitting: Sitting, rivals: [Rival], realm: Realm) -> List<Reply> {
   claim result.size == rivals.size
+  claim every i, reply in result { reply.court == rivals[i].court }
+
+  // The real dog comes into a court's esteem only by way of the portrait.
   claim every i, reply in result {
-    reply.court == rivals[i].court and reply.esteem == rivals[i].esteem(sitting, realm)
+    taste = realm.taste(reply.court, sitting.year)
+    reply.esteem == rivals[i].memory.esteem(realm.portrait(sitting), taste)
   }
 
   esteems = rivals.map(rival => rival.esteem(sitting, realm))

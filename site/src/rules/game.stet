@@ -1,0 +1,171 @@
+// A reign, and the moves that the keeper can make in it.
+import random
+import ./breeding { Dog, Nursery }
+import ./houses { Court, Painter }
+import ./looks { marks }
+import ./realm { Realm, Sitting, first_year, jubilee_year }
+import ./rivals { Reply, Rival, marry_the_rest, replies_to }
+import ./stud_book { Match, Party, StudBook }
+
+pub const second_opinions_in_reign = 3
+
+// Each year goes through the first five in order.
+pub type Stage =
+  | commission
+  | unveiling(Sitting)
+  | offers(ours: Sitting, replies: List<Reply>)
+  | arrival(court: Court, entry: Match)
+  | litter(court: Court, entry: Match)
+  | jubilee
+
+pub type Move =
+  | commission(Painter)
+  | send_portrait
+  | ask_second_opinion(court: Court, painter: Painter)
+  | accept(Court)
+  | see_litter
+  | keep(puppy: Int)
+
+pub data NotAllowed {}
+
+pub type Game {
+  pub readonly realm: Realm,
+  pub readonly heir: Dog,
+  pub readonly rivals: List<Rival>,
+  pub readonly book: StudBook,
+  pub readonly year: Int = first_year,
+  pub readonly stage: Stage = :commission,
+  // The portraits whose sitters the keeper has seen in the flesh, oldest first.
+  pub readonly studies: List<Sitting> = [],
+  pub readonly second_opinions_left: Int = second_opinions_in_reign,
+  nursery: Nursery,
+}
+  claim 0 <= @second_opinions_left <= second_opinions_in_reign
+
+pub fn Game.new(seed: Int) -> Game {
+  var rng = random.new(seed)
+  realm = Realm(edit rng)
+  var nursery = Nursery(rng)
+  heir = nursery.foundling(:female, :blenheim, realm.our_stock, 1)
+  rivals = Court.all.map(court => Rival(court, realm, edit nursery))
+  Game { realm, heir, rivals, book: StudBook(), nursery }
+}
+
+pub fn Game.play(edit self, move: Move) {
+  claim if fails { identical(self, old self) }
+
+  // No painter changes habits, and nothing in the stud book is ever rewritten.
+  claim @realm == old @realm
+  claim @book.matches.starts_with(old @book.matches)
+
+  match move {
+    :commission(painter) => @commission(painter)
+    :send_portrait => @send_portrait()
+    :ask_second_opinion(court, painter) => @ask_second_opinion(court, painter)
+    :accept(court) => @accept(court)
+    :see_litter => @see_litter()
+    :keep(puppy) => @keep(puppy)
+  }
+}
+
+fn Game.commission(edit self, painter: Painter) {
+  if @stage is not :commission { fail NotAllowed {} }
+  sitting = Sitting { sitter: @heir, painter, year: @year }
+  @studies.push(sitting)
+  @stage = :unveiling(sitting)
+}
+
+fn Game.send_portrait(edit self) {
+  :unveiling(sitting) = @stage else fail NotAllowed {}
+  @stage = :offers(sitting, replies_to(sitting, @rivals, @realm))
+}
+
+fn Game.ask_second_opinion(edit self, court: Court, painter: Painter) {
+  :offers(ours, replies) = @stage else fail NotAllowed {}
+  reply = replies[Int(court)]
+  is_allowed =
+    reply.suitor is not none and reply.second_painter is none and painter != court.painter
+  if not is_allowed or @second_opinions_left == 0 { fail NotAllowed {} }
+
+  var changed = replies
+  changed[Int(court)].second_painter = painter
+  @stage = :offers(ours, changed)
+  @second_opinions_left -= 1
+}
+
+fn Game.accept(edit self, court: Court) {
+  // The litter's parents are the real dogs who sat for the two portraits, and it's in the book.
+  claim if succeeds {
+    old @stage is :offers(ours, replies)
+      and @stage is :arrival(_, entry)
+      and entry.sides(:ours).0.dog == ours.sitter
+      and entry.sides(:ours).1.dog == replies[Int(court)].suitor
+      and @book.matches.has(entry)
+  }
+
+  :offers(ours, replies) = copy @stage else fail NotAllowed {}
+  reply = replies[Int(court)]
+  suitor = reply.suitor else fail NotAllowed {}
+
+  our_side = Party { house: :ours, dog: ours.sitter, painter: ours.painter }
+  their_side = Party { house: :rival(court), dog: suitor, painter: court.painter }
+  entry = Match(@year, our_side, their_side, edit @nursery)
+  @book.record(entry)
+
+  // Each side now learns what the other's portrait was worth.
+  @studies.append(reply.sittings(@year))
+  @rivals[Int(court)].meet(ours, @realm)
+
+  for other in marry_the_rest(edit @rivals, court, @year, @realm, edit @nursery) {
+    @book.record(other)
+  }
+
+  @stage = :arrival(court, entry)
+}
+
+fn Game.see_litter(edit self) {
+  :arrival(court, entry) = @stage else fail NotAllowed {}
+  @stage = :litter(court, entry)
+}
+
+// The keeper has the pick of the litter, and the other court gets the rest.
+fn Game.keep(edit self, puppy: Int) {
+  claim if succeeds {
+    old @stage is :litter(_, entry) and @heir == entry.puppies[puppy]
+  }
+
+  :litter(court, entry) = copy @stage else fail NotAllowed {}
+  if not (0 <= puppy < entry.puppies.size) { fail NotAllowed {} }
+
+  var rest = entry.puppies
+  @heir = rest.remove(puppy)
+  @rivals[Int(court)].heirs = rest
+  @year += 1
+  for edit rival in @rivals { rival.send_for_cousins(@year, @realm, edit @nursery) }
+  @stage = if @year == jubilee_year { :jubilee } else { :commission }
+}
+
+pub fn Game.marks_for(self, looks: looks.Looks) -> Int { marks(looks, @realm.standard) }
+
+pub fn Game.studies_of(self, painter: Painter) -> List<Sitting> {
+  @studies.filter(sitting => sitting.painter == painter)
+}
+
+// The heirs so far, from the founder to the present one.
+pub fn Game.line(self) -> List<Dog> {
+  var dogs = @book.pedigree(:ours).map(entry => entry.sides(:ours).0.dog)
+  if dogs.last() != @heir { dogs.push(@heir) }
+  dogs
+}
+
+// Whether the keeper has seen this dog in the flesh. All others are known only from portraits.
+pub fn Game.has_met(self, dog: Dog) -> Bool {
+  dog == @heir or @book.pedigree(:ours).any(entry => {
+    entry.sire.dog == dog or entry.dam.dog == dog or entry.puppies.has(dog)
+  })
+}
+
+// The courts that have met a sitter of this painter's.
+pub fn Game.courts_that_know(self, painter: Painter) -> List<Court> {
+  @rivals.filter(rival => rival.memory.of(painter).sitters > 0).map(rival => rival.court)
+}

@@ -1,0 +1,127 @@
+import ./breeding { takes_after }
+import ./houses { all_houses }
+import ./keepers { Keeper, offers_in }
+import ./realm { years_in_reign }
+
+fn at_offers(seed: Int, painter: Painter) -> Game {
+  var game = Game(seed)
+  game.play(:commission(painter))
+  game.play(:send_portrait)
+  game
+}
+
+test "a whole reign gives every house a match a year" (seed: u32, keeper: Keeper) {
+  game = keeper.play_reign(seed)
+  expect game.stage == :jubilee and game.year == 1667
+  for house in all_houses {
+    expect game.book.pedigree(house).map(entry => entry.year) == List.filled_by(7, i => 1660 + i)
+  }
+
+  line = game.line()
+  expect line.size == years_in_reign + 1
+  for i, entry in game.book.pedigree(:ours) {
+    expect entry.sides(:ours).0.dog == line[i]
+    expect takes_after(line[i + 1], entry.sire.dog, entry.dam.dog)
+  }
+
+  parents = game.book.matches.flat_map(entry => [entry.sire.dog.name, entry.dam.dog.name])
+  expect Set.of(parents).size == parents.size
+}
+
+test "whatever is tried, there's a way on to the jubilee" (seed: u32, moves: List<Move>) {
+  var game = Game(seed)
+  for move in moves {
+    game.play(move) catch _ { game.play(Keeper.trusting.next_move(game) else break) }
+  }
+
+  while Keeper.trusting.next_move(game) is some(move) {
+    if game.stage is :offers(_, _) { expect offers_in(game).size >= 2 }
+    game.play(move)
+  }
+
+  expect game.stage == :jubilee
+}
+
+test "the same two dogs have the same litter, whoever painted them" {
+  var compared = 0
+  for seed in 0..20 {
+    (a, b) = (at_offers(seed, :houndbein), at_offers(seed, :le_bark))
+    for reply in offers_in(a) {
+      if not offers_in(b).any(other => other.suitor == reply.suitor) { continue }
+      var first = copy a, second = copy b
+      first.play(:accept(reply.court))
+      second.play(:ask_second_opinion(reply.court, Painter.all[(Int(reply.court) + 1) % 5]))
+      second.play(:accept(reply.court))
+      expect first.book.matches[0].puppies == second.book.matches[0].puppies
+      compared += 1
+    }
+  }
+
+  expect compared > 20
+}
+
+test "only the court that meets our dog learns from our portrait" (seed: u32, painter: Painter) {
+  before = at_offers(seed, painter)
+  court = offers_in(before)[0].court
+  var after = copy before
+  after.play(:accept(court))
+
+  picture = before.realm.portrait(before.studies[0]).looks
+  known = before.rivals[Int(court)].memory.of(painter)
+  expect after.rivals[Int(court)].memory.of(painter)
+    == known.after_meeting(picture, before.heir.looks)
+  for rival in after.rivals {
+    expect Painter.all.sum(other => rival.memory.of(other).sitters) == 2
+  }
+}
+
+test "a suitor's portraits can be studied only once the suitor has come" {
+  var game = at_offers(1, :le_bark)
+  reply = offers_in(game)[0]
+  suitor = reply.suitor else panic("it's an offer")
+  second = Painter.all[(Int(reply.court) + 1) % 5]
+  game.play(:ask_second_opinion(reply.court, second))
+  expect game.studies.size == 1 and not game.has_met(suitor)
+
+  game.play(:accept(reply.court))
+  expect game.studies.map(sitting => sitting.painter) == [:le_bark, reply.court.painter, second]
+  expect game.has_met(suitor) and game.second_opinions_left == 2
+}
+
+test "a second opinion is another painter's, one to a suitor, and three to a reign" {
+  var game = Game(1), asked = 0
+  while Keeper.shrewd.next_move(game) is some(move) {
+    for reply in offers_in(game) {
+      ask = Move.ask_second_opinion(reply.court, Painter.all[(Int(reply.court) + 1) % 5])
+      expect game.play(:ask_second_opinion(reply.court, reply.court.painter)) fails NotAllowed {}
+      if asked < 3 { game.play(ask) }
+      asked += 1
+      expect game.play(ask) fails NotAllowed {}
+    }
+
+    game.play(Keeper.shrewd.next_move(game) else move)
+  }
+
+  expect asked > 3 and game.second_opinions_left == 0
+}
+
+test "moves out of turn are refused" {
+  var game = at_offers(1, :le_bark)
+  for move in [Move.commission(:van_tyke), :send_portrait, :see_litter, :keep(0)] {
+    expect game.play(move) fails NotAllowed {}
+  }
+
+  game.play(:accept(offers_in(game)[0].court))
+  game.play(:see_litter)
+  expect game.play(:keep(-1)) fails NotAllowed {}
+  expect game.play(:keep(4)) fails NotAllowed {}
+}
+
+test "knowing the painters breeds a better dog than believing them" {
+  totals = Keeper.all.map(keeper => {
+    games = List.filled_by(60, seed => keeper.play_reign(seed))
+    games.sum(game => game.marks_for(game.heir.looks))
+  })
+
+  expect totals[Int(Keeper.shrewd)] / 60 >= totals[Int(Keeper.trusting)] / 60 + 5
+}

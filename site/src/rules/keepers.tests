@@ -1,0 +1,62 @@
+// Keepers who play by themselves, for the tests of whole reigns.
+import ./breeding { Dog }
+import ./game { Game, Move }
+import ./houses { Painter }
+import ./looks { Feature, Looks, distance, gap }
+import ./realm { Sitting }
+import ./rivals { Reply, replies_to }
+
+// The trusting keeper believes every portrait, and hires painters in turn. The shrewd one knows
+// every painter's habits.
+pub type Keeper = trusting | shrewd
+
+pub fn offers_in(game: Game) -> List<Reply> {
+  :offers(_, replies) = game.stage else return []
+  replies.filter(reply => reply.suitor is not none)
+}
+
+pub fn Keeper.next_move(self, game: Game) -> Move? {
+  match game.stage {
+    :commission => some(:commission(@choose_painter(game)))
+    :unveiling(_) => some(:send_portrait)
+    :offers(_, _) => {
+      best = try offers_in(game).min_by(reply => faults(game, @expects(game, reply)))
+      some(:accept(best.court))
+    }
+    :arrival(_, _) => some(:see_litter)
+    :litter(_, entry) => {
+      best = try entry.puppies.max_by(puppy => game.marks_for(puppy.looks))
+      some(:keep(try entry.puppies.find(best)))
+    }
+    :jubilee => none
+  }
+}
+
+pub fn Keeper.play_reign(self, seed: Int) -> Game {
+  var game = Game(seed)
+  while @next_move(game) is some(move) { game.play(move) }
+  game
+}
+
+// A suitor's faults count double where the heir has them too, since no puppy can then escape them.
+fn faults(game: Game, looks: Looks) -> Int {
+  standard = game.realm.standard
+  shared = Feature.all.sum(f => min(gap(looks, standard, f), gap(game.heir.looks, standard, f)))
+  distance(looks, standard) + shared
+}
+
+fn Keeper.choose_painter(self, game: Game) -> Painter {
+  if self == :trusting { return Painter.all[game.year % 5] }
+  best = Painter.all.max_by(painter => {
+    sitting = Sitting { sitter: game.heir, painter, year: game.year }
+    replies_to(sitting, game.rivals, game.realm).count(reply => reply.verdict() == :smitten)
+  })
+
+  best else panic("there are painters")
+}
+
+fn Keeper.expects(self, game: Game, reply: Reply) -> Looks {
+  picture = game.realm.portrait(reply.sittings(game.year)[0]).looks
+  if self == :trusting { return picture }
+  game.realm.habits(reply.court.painter).correct(picture, game.realm.fashion(game.year).looks)
+}
