@@ -1,0 +1,47 @@
+// Whole pictures: a painting in its frame, and a dog as it really is.
+import ../rules/breeding { Coat, Dog }
+import ../rules/judging { Portrait }
+import ../rules/looks { Looks }
+import ../words
+import ./anatomy
+import ./spaniel { Spaniel }
+import ./studios { Backdrop, Cushion, Finery, Yard }
+
+// `children` is drawn over the paint.
+pub view Painting(portrait: Portrait, name: Str, coat: Coat, children: view()) {
+  live label = "{name}, by {portrait.painter.surname}: {words.describe(portrait.looks)}"
+
+  <div class="picture frame frame-{portrait.painter.name}">
+    <svg viewBox="0 0 240 300" role="img" aria-label={@label}>
+      <Backdrop painter={portrait.painter}/>
+      <Spaniel looks={portrait.looks} coat={coat}>
+        <Finery painter={portrait.painter} looks={portrait.looks}/>
+      </Spaniel>
+      <rect width="240" height="300" fill="url(#varnish)"/>
+      children()
+    </svg>
+  </div>
+}
+
+pub view InTheFlesh(dog: Dog) {
+  <div class="picture flesh">
+    <svg viewBox="0 0 240 300" role="img" aria-label="{dog.name}, in the flesh: {words.describe(dog.looks)}">
+      <Yard/>
+      <Spaniel looks={dog.looks} coat={dog.coat} is_alive={true}>
+        <path d={anatomy.neckline(dog.looks)} fill="none" stroke="#7a4a26" stroke-width="6" stroke-linecap="round"/>
+      </Spaniel>
+    </svg>
+  </div>
+}
+
+// A dog that doesn't exist, such as the Queen's standard or the year's fashion.
+pub view Ideal(looks: Looks, title: Str, coat: Coat, color: Literal) {
+  <div class="picture frame">
+    <svg viewBox="0 0 240 300" role="img" aria-label="{title}: {words.describe(looks)}">
+      <rect width="240" height="300" fill={color}/>
+      <circle cx="120" cy="112" r="104" fill="#fff" opacity=".16"/>
+      <Cushion color="#5b2a6e"/>
+      <Spaniel looks={looks} coat={coat}/>
+    </svg>
+  </div>
+}
