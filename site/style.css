@@ -1,5 +1,34 @@
 @import "stet/look";
 
-/* The build works out the page's colors from this one. `stet doc PAGE-PARTS.look` has the other settings, and the classes. */
-@palette { color: #2a5bd7 }
-.gallery { display: grid; grid-template-columns: repeat(5, 1fr); gap: 1rem; padding: 1rem; }
+@palette { color: #c9a24a; gray: warm }
+
+/* The page is a picture gallery, with green damask on the walls. Each view has a sheet of its own. */
+:root {
+  --font-sans: "Iowan Old Style", "Palatino Linotype", Palatino, "Book Antiqua", Georgia, "Liberation Serif", serif;
+  --font-heading: var(--font-sans);
+  --font-size: 1rem;
+  --radius: 4px;
+  --gold: #e6c36a;
+  --faint: #bcc7b4;
+  --rule: #e6c36a38;
+  --panel: #0d1f1ab8;
+  --wall: #19332b;
+  --ink: #8c1d24;
+}
+
+body {
+  background:
+    radial-gradient(ellipse 70% 60% at 50% 0, #e6c36a1c, transparent) no-repeat,
+    repeating-linear-gradient(90deg, #ffffff06 0 36px, transparent 36px 40px, #ffffff06 40px 42px, transparent 42px 78px),
+    var(--wall);
+  min-height: 100dvh;
+}
+
+#top { color: #f5ecd7; background: none; }
+h1, h2, h3, p { margin: 0; }
+[tabindex="-1"]:focus { outline: none; }
+
+button.primary { padding: 0.6rem 1.4rem; border-color: #8a6820; background: linear-gradient(#f0d384, #cfa548); color: #2b1d08; font-size: 1.05rem; font-weight: bold; }
+button.primary:enabled:hover { filter: brightness(1.08); }
+
+.parchment { border-radius: 3px; background: radial-gradient(circle at 30% 20%, #fbf3dd, #ecdcb6); color: #33261a; box-shadow: 0 4px 14px #0006; }

@@ -37,7 +37,8 @@ fn face(looks: Looks) -> Text {
 }
 
 pub fn head(looks: Looks) -> Text {
-  back_of_skull(looks) + face(looks)
+  back_of_skull(looks)
+    + face(looks)
     + " C {nose_x(looks) - 11} 140 150 140 136 133 C 128 150 98 156 76 142 Z"
 }
 
@@ -64,7 +65,8 @@ fn chin(looks: Looks) -> Text {
 
 pub fn jaw(looks: Looks) -> Text {
   (tip, gum) = (chin_x(looks), gum_y(looks))
-  "M 124 128 L {tip - 16} 132 Q {tip - 8} {gum + 1} {tip} {gum - 2}" + chin(looks)
+  "M 124 128 L {tip - 16} 132 Q {tip - 8} {gum + 1} {tip} {gum - 2}"
+    + chin(looks)
     + " C 146 151 132 {150 + looks.figure / 2} 116 142 Z"
 }
 
@@ -130,7 +132,8 @@ fn bib(looks: Looks) -> Text {
 
 pub fn body(looks: Looks) -> Text {
   rump = rump_x(looks)
-  bib(looks) + " L 100 274 L {rump + 14} 274 C {rump - 8} 262 {rump - 4} 226 {rump + 10} 200"
+  bib(looks)
+    + " L 100 274 L {rump + 14} 274 C {rump - 8} 262 {rump - 4} 226 {rump + 10} 200"
     + " C {rump + 20} 180 72 166 76 136 Z"
 }
 

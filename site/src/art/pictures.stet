@@ -25,10 +25,20 @@ pub view Painting(portrait: Portrait, name: Str, coat: Coat, children: view()) {
 
 pub view InTheFlesh(dog: Dog) {
   <div class="picture flesh">
-    <svg viewBox="0 0 240 300" role="img" aria-label="{dog.name}, in the flesh: {words.describe(dog.looks)}">
+    <svg
+      viewBox="0 0 240 300"
+      role="img"
+      aria-label="{dog.name}, in the flesh: {words.describe(dog.looks)}"
+    >
       <Yard/>
       <Spaniel looks={dog.looks} coat={dog.coat} is_alive={true}>
-        <path d={anatomy.neckline(dog.looks)} fill="none" stroke="#7a4a26" stroke-width="6" stroke-linecap="round"/>
+        <path
+          d={anatomy.neckline(dog.looks)}
+          fill="none"
+          stroke="#7a4a26"
+          stroke-width="6"
+          stroke-linecap="round"
+        />
       </Spaniel>
     </svg>
   </div>

@@ -1,5 +1,4 @@
 // Keepers who play by themselves, for the tests of whole reigns.
-import ./breeding { Dog }
 import ./game { Game, Move }
 import ./houses { Painter }
 import ./looks { Feature, Looks, distance, gap }

@@ -1,0 +1,38 @@
+// The reign that's being played, which is kept in the browser.
+import json { Json }
+import storage
+import ./rules/chronicle { Chronicle, ReignNumber, last_reign, replay }
+import ./rules/game { Move }
+import ./rules/habits { Habits }
+import ./rules/houses { Painter }
+
+data Saved is Json { reign: Chronicle? = none }
+
+live saved = storage.slot("portrait-of-a-suitor", Saved {})
+live chronicle = @saved.value.reign else Chronicle { number: 1 }
+
+pub live has_begun = @saved.value.reign is not none
+pub live is_unreadable = @saved.is_unreadable
+
+// The game follows these two alone, so that marking a picture doesn't replay it.
+pub live number = @chronicle.number
+live moves = @chronicle.moves
+pub live game = replay(@number, @moves)
+
+pub fn notes_on(painter: Painter) -> Habits { @chronicle.notes_on(painter) }
+
+pub fn begin(chosen: ReignNumber?) {
+  reign_number = chosen else (1 + Random.below(last_reign))
+  @saved.set(Saved { reign: Chronicle { number: reign_number } })
+}
+
+pub fn abandon() { @saved.set(Saved {}) }
+
+pub fn play(move: Move) {
+  @saved.change(it => if edit it.reign is some(reign) { reign.add(move) })
+  Window.scroll_to("top")
+}
+
+pub fn write_notes(painter: Painter, notes: Habits) {
+  @saved.change(it => if edit it.reign is some(reign) { reign.notes[painter] = notes })
+}

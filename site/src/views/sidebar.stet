@@ -1,0 +1,42 @@
+// What the keeper always has in view: the heir, the standard to breed toward, and the fashion.
+import ../art/pictures { Ideal, InTheFlesh }
+import ../reign
+import ../words
+import ./gauges { Gauges }
+
+pub view Sidebar() {
+  live heir = reign.game.heir
+  live fashion = reign.game.realm.fashion(reign.game.year)
+
+  <aside aria-label="The royal kennel">
+    <div class="heir">
+      <InTheFlesh dog={@heir}/>
+      <p>
+        <strong>{@heir.name}</strong> <small>
+          "Your heir: {reign.game.marks_for(@heir.looks)} marks"
+        </small>
+      </p>
+      <Gauges looks={@heir.looks}/>
+    </div>
+    <div class="standard">
+      <Ideal
+        looks={reign.game.realm.standard}
+        title="The Queen's standard"
+        coat={:blenheim}
+        color="#2f4a86"
+      />
+      <p>
+        <strong>"The Queen's standard"</strong> <small>
+          "100 marks, less 3 for each step away"
+        </small>
+      </p>
+    </div>
+    <div class="fashion">
+      <Ideal looks={@fashion.looks} title="The fashion" coat={:lemon} color="#b9687e"/>
+      <p>
+        <strong>"This year's fashion"</strong>
+        <small>"All the rage: {words.series(@fashion.crazes.map(words.liking))}"</small>
+      </p>
+    </div>
+  </aside>
+}
