@@ -2,7 +2,7 @@
 
 @palette { color: #c9a24a; gray: warm }
 
-/* The page is a picture gallery, with green damask on the walls. Each view has a sheet of its own. */
+/* The page is a picture gallery, with striped green silk on the walls. Each view has a sheet of its own. */
 :root {
   --font-sans: "Iowan Old Style", "Palatino Linotype", Palatino, "Book Antiqua", Georgia, "Liberation Serif", serif;
   --font-heading: var(--font-sans);
@@ -25,7 +25,7 @@ body {
 }
 
 #top { color: #f5ecd7; background: none; }
-h1, h2, h3, p { margin: 0; }
+h1, h2, h3, p, figure { margin: 0; letter-spacing: normal; }
 [tabindex="-1"]:focus { outline: none; }
 
 button.primary { padding: 0.6rem 1.4rem; border-color: #8a6820; background: linear-gradient(#f0d384, #cfa548); color: #2b1d08; font-size: 1.05rem; font-weight: bold; }

@@ -2,6 +2,7 @@ import widgets/dialog
 import ./art/studios { Pigments }
 import ./reign
 import ./rules/realm { first_year, jubilee_year }
+import ./views/commission { Commission }
 import ./views/sidebar { Sidebar }
 import ./views/welcome { Welcome }
 
@@ -19,7 +20,14 @@ view Palace() {
     <Calendar/>
     <button class="ghost small" on.click={ask_to_resign()}>"Resign"</button>
   </header>
-  <main class="kennel"><Sidebar/></main>
+  <main class="kennel"><Sidebar/><ThisYear key={reign.game.year}/></main>
+}
+
+view ThisYear() {
+  match reign.game.stage {
+    :commission => <Commission/>
+    else => {}
+  }
 }
 
 view Calendar() {

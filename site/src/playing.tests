@@ -1,9 +1,49 @@
-// What the page tests share.
+// What the page tests share. Most of them play reign 7, whose facts are these. Each row of numbers
+// has the ears, muzzle, jaw, eyes, brow and figure.
+//
+//     The standard          10  7  2 10 10  9
+//     The fashion of 1660   10  7  2 10 15  4
+//     Meringue, our heir     5 10  6  7 13  8
+//     Gaspard, Schnauzburg   6  7 10  9  8 10
+//     Dumpling, Barkendam    4  7  3  5  6  5
+//     Percival, Perragon     7  7  1  7  9  5
+//     Figaro, Bellechien     6  0  8 11  9 10
+//     Custard, Cucciola      6  8  2 11  9 14
+//
+//     Houndbein     brow +3, and hides an underbite
+//     Van Tyke      ears +5, eyes +4, brow +3
+//     Perrázquez    follows the fashion
+//     Le Bark       ears +4, muzzle +5, and hides an underbite
+//     Cagnoleschi   figure -4
+import json
 import test_tabs { BrowserTab, css, open_tab }
+import ./art/anatomy
+import ./rules/chronicle { Chronicle }
+import ./rules/game { Move }
+import ./rules/looks { Looks, by_feature }
 
 pub fn begin_reign(number: Int) -> BrowserTab {
   tab = open_tab("/")
   tab.type("Reign number", "{number}")
   tab.click("Take up your post")
   tab
+}
+
+pub fn resume(chronicle: Chronicle) -> BrowserTab {
+  tab = open_tab("/")
+  tab.store(:local, "portrait-of-a-suitor", "\{\"reign\":{json.encode(chronicle)}}")
+  tab.reload()
+  tab
+}
+
+pub fn reign_7_after(moves: List<Move>) -> BrowserTab { resume(Chronicle { number: 7, moves }) }
+
+pub fn looks_of(row: [Int; 6]) -> Looks { by_feature(feature => row[Int(feature)]) }
+
+// Whether there's a dog with just these looks inside the element.
+pub fn draws(tab: BrowserTab, selector: Str, looks: Looks) -> Bool {
+  shapes = [anatomy.ear(looks), anatomy.head(looks), anatomy.jaw(looks), anatomy.body(looks)]
+  eye = "g[transform$='scale({anatomy.eye_radius(looks) / 10.0})']"
+  tab.count(css("{selector} .spaniel {eye}")) > 0
+    and shapes.all(shape => tab.count(css("{selector} .spaniel path[d='{shape}']")) > 0)
 }

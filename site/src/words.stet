@@ -1,4 +1,5 @@
 // How the page puts looks into words.
+import ./rules/habits { Habits }
 import ./rules/judging { Liking }
 import ./rules/looks { Feature, Looks, level_jaw }
 
@@ -73,6 +74,36 @@ pub fn describe(looks: Looks) -> Text {
   })
 
   phrases.join(", ")
+}
+
+table alteration(feature: Feature, is_more: Bool) -> Str {
+  :ears   | true  => "Lengthens the ears"
+  :ears   | false => "Shortens the ears"
+  :muzzle | true  => "Lengthens the muzzle"
+  :muzzle | false => "Shortens the muzzle"
+  :jaw    | true  => "Pushes out the jaw"
+  :jaw    | false => "Tucks in the jaw"
+  :eyes   | true  => "Enlarges the eyes"
+  :eyes   | false => "Shrinks the eyes"
+  :brow   | true  => "Raises the brow"
+  :brow   | false => "Flattens the brow"
+  :figure | true  => "Plumps the figure"
+  :figure | false => "Slims the figure"
+}
+
+// A painter's habits, with a phrase for each.
+pub fn lies(habits: Habits) -> List<Text> {
+  var phrases = List<Text>()
+  if habits.follows_fashion { phrases.push("Follows the fashion") }
+  if habits.hides_underbite { phrases.push("Hides an underbite") }
+  for feature in Feature.all {
+    shift = habits.shifts.at(feature)
+    if shift != 0 and not habits.hides(feature) {
+      phrases.push("{alteration(feature, shift > 0)} by {shift.abs()}")
+    }
+  }
+
+  phrases
 }
 
 // Joins phrases as in "a, b and c".

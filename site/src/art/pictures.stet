@@ -1,5 +1,6 @@
 // Whole pictures: a painting in its frame, and a dog as it really is.
 import ../rules/breeding { Coat, Dog }
+import ../rules/houses { Painter }
 import ../rules/judging { Portrait }
 import ../rules/looks { Looks }
 import ../words
@@ -11,7 +12,7 @@ import ./studios { Backdrop, Cushion, Finery, Yard }
 pub view Painting(portrait: Portrait, name: Str, coat: Coat, children: view()) {
   live label = "{name}, by {portrait.painter.surname}: {words.describe(portrait.looks)}"
 
-  <div class="picture frame frame-{portrait.painter.name}">
+  <span class="picture frame frame-{portrait.painter.name}">
     <svg viewBox="0 0 240 300" role="img" aria-label={@label}>
       <Backdrop painter={portrait.painter}/>
       <Spaniel looks={portrait.looks} coat={coat}>
@@ -20,11 +21,11 @@ pub view Painting(portrait: Portrait, name: Str, coat: Coat, children: view()) {
       <rect width="240" height="300" fill="url(#varnish)"/>
       children()
     </svg>
-  </div>
+  </span>
 }
 
 pub view InTheFlesh(dog: Dog) {
-  <div class="picture flesh">
+  <span class="picture flesh">
     <svg
       viewBox="0 0 240 300"
       role="img"
@@ -41,17 +42,38 @@ pub view InTheFlesh(dog: Dog) {
         />
       </Spaniel>
     </svg>
-  </div>
+  </span>
 }
 
 // A dog that doesn't exist, such as the Queen's standard or the year's fashion.
 pub view Ideal(looks: Looks, title: Str, coat: Coat, color: Literal) {
-  <div class="picture frame">
+  <span class="picture frame">
     <svg viewBox="0 0 240 300" role="img" aria-label="{title}: {words.describe(looks)}">
       <rect width="240" height="300" fill={color}/>
       <circle cx="120" cy="112" r="104" fill="#fff" opacity=".16"/>
       <Cushion color="#5b2a6e"/>
       <Spaniel looks={looks} coat={coat}/>
     </svg>
-  </div>
+  </span>
+}
+
+// A painter's backdrop, with nobody in front of it yet.
+pub view EmptyCanvas(painter: Painter) {
+  <span class="picture frame frame-{painter.name}">
+    <svg viewBox="0 0 240 300" aria-hidden="true">
+      <Backdrop painter={painter}/>
+      <rect width="240" height="300" fill="url(#varnish)"/>
+      <text
+        x="112"
+        y="208"
+        text-anchor="middle"
+        font-size="150"
+        font-style="italic"
+        fill="#fff"
+        opacity=".6"
+      >
+        "?"
+      </text>
+    </svg>
+  </span>
 }

@@ -1,6 +1,6 @@
 .gauges { display: grid; gap: 1px; margin: 0; font-size: 0.82rem; line-height: 1.35; }
 .gauges > div { display: grid; grid-template-columns: 3.3em 1fr; gap: 0.3rem; }
-dt { color: var(--faint); font-weight: normal; text-align: start; }
+dt { color: var(--faint); font: inherit; text-align: start; }
 dd { display: grid; grid-template-columns: 1fr 4.2em; gap: 0.3rem; align-items: center; margin: 0; }
 .fault { text-align: end; white-space: nowrap; }
 

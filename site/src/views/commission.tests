@@ -1,0 +1,38 @@
+import test_tabs { css }
+import ../playing { begin_reign, draws, looks_of, resume }
+import ../rules/chronicle { Chronicle }
+
+with test_tabs
+
+test "the sidebar measures the heir against the standard" {
+  tab = begin_reign(7)
+  expect tab.texts(css(".heir .fault"))
+    == ["5 short", "3 long", "4 jutting", "3 small", "3 domed", "1 thin"]
+  expect tab.is_visible("Your heir: 43 marks")
+  expect tab.count(css(".heir .bar[style*='left: 19%'][style*='width: 31%']")) == 1
+  expect tab.count(css(".heir .bar[style*='left: 50%'][style*='width: 25%']")) == 1
+  expect tab.is_visible("All the rage: a domed brow and a slender figure")
+  expect draws(tab, ".heir", looks_of([5, 10, 6, 7, 13, 8]))
+  expect draws(tab, ".standard", looks_of([10, 7, 2, 10, 10, 9]))
+  expect draws(tab, ".fashion", looks_of([10, 7, 2, 10, 15, 4]))
+}
+
+test "a painter has to be chosen, and the choice can be changed" {
+  tab = begin_reign(7)
+  expect tab.is_disabled("Choose a painter")
+  tab.click("Hans Houndbein")
+  tab.click("Anthony van Tyke")
+  expect tab.texts(css(".chosen h2")) == ["Anthony van Tyke"]
+  expect not tab.is_disabled("Commission Van Tyke")
+  expect tab.texts(css(".known"))[..2] == ["Known at Schnauzburg", "Known at Barkendam"]
+  expect tab.texts(css(".tastes dd"))[2..4] == ["loves a long muzzle", "loves a domed brow"]
+}
+
+test "a forecast comes from the keeper's notes, even when they're wrong" {
+  var chronicle = Chronicle { number: 7 }
+  chronicle.notes[:van_tyke] = honest.with_shift(:muzzle, -2)
+  tab = resume(chronicle)
+  expect tab.count(css(".choice .spaniel")) == 1
+  expect draws(tab, ".choice .frame-van_tyke", looks_of([5, 8, 6, 7, 13, 8]))
+  expect tab.texts(css(".lies"))[..2] == ["You have marked no habits", "Shortens the muzzle by 2"]
+}

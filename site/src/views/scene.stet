@@ -1,0 +1,36 @@
+// The parts that every step of the year is made of.
+
+// The heading takes the focus, since the button that led here has gone.
+pub view Scene(title: Str, lead: Str, children: view()) {
+  <section class="scene">
+    <hgroup>
+      <h1 tabindex="-1" autofocus>{title}</h1>
+      <p class="lead">{lead}</p>
+    </hgroup>
+    children()
+  </section>
+}
+
+// The one button that moves the year on. It's in the same place in every scene, so it ignores the
+// second half of a double click, which would skip the next scene.
+pub view Onward(label: Str, prompt: Str, is_ready: Bool = true, on.go) {
+  <footer class="onward">
+    <p>{prompt}</p>
+    <button class="primary" disabled={not is_ready} on.click={if event.click_count < 2 { on.go() }}>
+      {label}
+    </button>
+  </footer>
+}
+
+// One of several things to choose from. A click anywhere on its card chooses it.
+pub view Choice(title: Str, is_chosen: Bool, on.choose, picture: view(), children: view()) {
+  <li class="choice" class.chosen={is_chosen}>
+    picture()
+    <h2>
+      <button class="plain choose" aria-pressed={is_chosen} on.click={on.choose()}>{title}</button>
+    </h2>
+    children()
+  </li>
+}
+
+pub view Choices(children: view()) { <ul class="choices">children()</ul> }
