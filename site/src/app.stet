@@ -4,6 +4,7 @@ import ./reign
 import ./rules/realm { first_year, jubilee_year }
 import ./views/commission { Commission }
 import ./views/sidebar { Sidebar }
+import ./views/unveiling { Unveiling }
 import ./views/welcome { Welcome }
 
 view Page() {
@@ -26,6 +27,7 @@ view Palace() {
 view ThisYear() {
   match reign.game.stage {
     :commission => <Commission/>
+    :unveiling(sitting) => <Unveiling sitting={sitting}/>
     else => {}
   }
 }

@@ -5,6 +5,8 @@ import ./rules/chronicle { Chronicle, ReignNumber, last_reign, replay }
 import ./rules/game { Move }
 import ./rules/habits { Habits }
 import ./rules/houses { Painter }
+import ./rules/judging { Portrait }
+import ./rules/realm { Sitting }
 
 data Saved is Json { reign: Chronicle? = none }
 
@@ -20,6 +22,14 @@ live moves = @chronicle.moves
 pub live game = replay(@number, @moves)
 
 pub fn notes_on(painter: Painter) -> Habits { @chronicle.notes_on(painter) }
+
+// A portrait as it was painted, or as the keeper's notes correct it.
+pub fn picture(sitting: Sitting, is_corrected: Bool) -> Portrait {
+  portrait = @game.realm.portrait(sitting)
+  if not is_corrected { return portrait }
+  fashion = @game.realm.fashion(sitting.year).looks
+  Portrait { ..portrait, looks: notes_on(sitting.painter).correct(portrait.looks, fashion) }
+}
 
 pub fn begin(chosen: ReignNumber?) {
   reign_number = chosen else (1 + Random.below(last_reign))

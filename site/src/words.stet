@@ -3,65 +3,53 @@ import ./rules/habits { Habits }
 import ./rules/judging { Liking }
 import ./rules/looks { Feature, Looks, level_jaw }
 
-// Each pair has the words for less of a feature, and then for more.
-data Wording { label: Str, kinds: (Str, Str), middling: Str, faults: (Str, Str) }
+// The words for less of a feature, or for more.
+data Wording { kind: Str, fault: Str, comparative: Str, alteration: Str }
 
-fn wording(feature: Feature) -> Wording {
-  match feature {
-    :ears => Wording {
-      label: "Ears",
-      kinds: ("short ears", "long ears"),
-      middling: "middling ears",
-      faults: ("short", "long"),
-    }
-    :muzzle => Wording {
-      label: "Muzzle",
-      kinds: ("a snub nose", "a long muzzle"),
-      middling: "a middling muzzle",
-      faults: ("short", "long"),
-    }
-    :jaw => Wording {
-      label: "Jaw",
-      kinds: ("a level bite", "a mighty underbite"),
-      middling: "a slight underbite",
-      faults: ("weak", "jutting"),
-    }
-    :eyes => Wording {
-      label: "Eyes",
-      kinds: ("small eyes", "large eyes"),
-      middling: "middling eyes",
-      faults: ("small", "large"),
-    }
-    :brow => Wording {
-      label: "Brow",
-      kinds: ("a flat brow", "a domed brow"),
-      middling: "a middling brow",
-      faults: ("flat", "domed"),
-    }
-    :figure => Wording {
-      label: "Figure",
-      kinds: ("a slender figure", "a stout figure"),
-      middling: "a middling figure",
-      faults: ("thin", "stout"),
-    }
-  }
+fn entry(kind: Literal, fault: Literal, comparative: Literal, alteration: Literal) -> Wording {
+  Wording { kind, fault, comparative, alteration }
 }
 
-fn either(pair: (Str, Str), is_more: Bool) -> Text {
-  if is_more { pair.1 } else { pair.0 }
+table wording(feature: Feature, is_more: Bool) -> Wording {
+  :ears   | false => entry("short ears", "short", "shorter", "Shortens the ears")
+  :ears   | true  => entry("long ears", "long", "longer", "Lengthens the ears")
+  :muzzle | false => entry("a snub nose", "short", "shorter", "Shortens the muzzle")
+  :muzzle | true  => entry("a long muzzle", "long", "longer", "Lengthens the muzzle")
+  :jaw    | false => entry("a level bite", "weak", "weaker", "Tucks in the jaw")
+  :jaw    | true  => entry("a mighty underbite", "jutting", "bolder", "Pushes out the jaw")
+  :eyes   | false => entry("small eyes", "small", "smaller", "Shrinks the eyes")
+  :eyes   | true  => entry("large eyes", "large", "larger", "Enlarges the eyes")
+  :brow   | false => entry("a flat brow", "flat", "flatter", "Flattens the brow")
+  :brow   | true  => entry("a domed brow", "domed", "higher", "Raises the brow")
+  :figure | false => entry("a slender figure", "thin", "thinner", "Slims the figure")
+  :figure | true  => entry("a stout figure", "stout", "stouter", "Plumps the figure")
 }
 
-pub fn label(feature: Feature) -> Text { wording(feature).label }
+table middling(feature: Feature) -> Str {
+  :ears   => "middling ears"
+  :muzzle => "a middling muzzle"
+  :jaw    => "a slight underbite"
+  :eyes   => "middling eyes"
+  :brow   => "a middling brow"
+  :figure => "a middling figure"
+}
 
-pub fn liking(liking: Liking) -> Text { either(wording(liking.feature).kinds, liking.is_for_more) }
+pub fn label(feature: Feature) -> Text { feature.name[..1].upper_ascii() + feature.name[1..] }
+
+pub fn liking(liking: Liking) -> Text { wording(liking.feature, liking.is_for_more).kind }
+
+pub fn comparative(feature: Feature, is_more: Bool) -> Text {
+  wording(feature, is_more).comparative
+}
 
 // How a feature departs from the Queen's standard, as in "3 short".
 pub fn fault(feature: Feature, excess: Int) -> Text {
-  if excess == 0 {
-    "just so"
-  } else {
-    "{excess.abs()} {either(wording(feature).faults, excess > 0)}"
-  }
+  if excess == 0 { "just so" } else { "{excess.abs()} {wording(feature, excess > 0).fault}" }
+}
+
+// What the keeper does to a picture, as in "3 shorter".
+pub fn correction(feature: Feature, steps: Int) -> Text {
+  if steps == 0 { "as it is" } else { "{steps.abs()} {comparative(feature, steps > 0)}" }
 }
 
 // What a picture shows, for someone who can't see it.
@@ -69,26 +57,11 @@ pub fn describe(looks: Looks) -> Text {
   phrases = Feature.all.map(feature => {
     (most_low, most_middling) = if feature == :jaw { (level_jaw, 6) } else { (5, 10) }
     measure = looks.at(feature)
-    if most_low < measure <= most_middling { return "{wording(feature).middling}" }
-    either(wording(feature).kinds, measure > most_low)
+    if most_low < measure <= most_middling { return "{middling(feature)}" }
+    "{wording(feature, measure > most_low).kind}"
   })
 
   phrases.join(", ")
-}
-
-table alteration(feature: Feature, is_more: Bool) -> Str {
-  :ears   | true  => "Lengthens the ears"
-  :ears   | false => "Shortens the ears"
-  :muzzle | true  => "Lengthens the muzzle"
-  :muzzle | false => "Shortens the muzzle"
-  :jaw    | true  => "Pushes out the jaw"
-  :jaw    | false => "Tucks in the jaw"
-  :eyes   | true  => "Enlarges the eyes"
-  :eyes   | false => "Shrinks the eyes"
-  :brow   | true  => "Raises the brow"
-  :brow   | false => "Flattens the brow"
-  :figure | true  => "Plumps the figure"
-  :figure | false => "Slims the figure"
 }
 
 // A painter's habits, with a phrase for each.
@@ -99,7 +72,7 @@ pub fn lies(habits: Habits) -> List<Text> {
   for feature in Feature.all {
     shift = habits.shifts.at(feature)
     if shift != 0 and not habits.hides(feature) {
-      phrases.push("{alteration(feature, shift > 0)} by {shift.abs()}")
+      phrases.push("{wording(feature, shift > 0).alteration} by {shift.abs()}")
     }
   }
 

@@ -27,7 +27,7 @@ path, circle, g { transition: d 0.35s ease, transform 0.35s ease; }
 .spark { fill: #fff; }
 .spaniel .lid { fill: none; stroke-width: 2.2; }
 
-.tracing { fill: none; stroke: #fff; stroke-width: 1.3; stroke-dasharray: 5 2; stroke-linejoin: round; filter: drop-shadow(0 0 0.7px #b3001b) drop-shadow(0 0 0.7px #b3001b) drop-shadow(0 0 0.7px #b3001b); }
+.tracing { fill: none; stroke: #fff; stroke-width: 1.3; stroke-dasharray: 5 2; stroke-linejoin: round; filter: drop-shadow(0 0 0.4px #b3001b) drop-shadow(0 0 0.4px #b3001b) drop-shadow(0 0 0.4px #b3001b); }
 
 /* Only a real dog moves. */
 .alive .tail { transform-box: fill-box; transform-origin: 95% 90%; animation: wag 0.45s ease-in-out infinite alternate; }

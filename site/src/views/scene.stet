@@ -11,12 +11,11 @@ pub view Scene(title: Str, lead: Str, children: view()) {
   </section>
 }
 
-// The one button that moves the year on. It's in the same place in every scene, so it ignores the
-// second half of a double click, which would skip the next scene.
+// The one button that moves the year on.
 pub view Onward(label: Str, prompt: Str, is_ready: Bool = true, on.go) {
   <footer class="onward">
     <p>{prompt}</p>
-    <button class="primary" disabled={not is_ready} on.click={if event.click_count < 2 { on.go() }}>
+    <button class="primary" disabled={not is_ready} on.click={on.go()}>
       {label}
     </button>
   </footer>

@@ -1,0 +1,30 @@
+// Checking the keeper's notes against a portrait whose sitter has been seen.
+import ./habits { Habits }
+import ./looks { Feature, gap }
+import ./realm { Realm, Sitting }
+
+// The features in which the portrait isn't what the notes predict, worst first. It's worked out
+// forward, from the dog, since a correction can't undo rounding or a hidden jaw.
+pub fn unexplained(notes: Habits, sitting: Sitting, realm: Realm) -> List<Feature> {
+  claim if notes == realm.habits(sitting.painter) { result.is_empty() }
+
+  picture = realm.portrait(sitting).looks
+  predicted = notes.paint(sitting.sitter.looks, realm.fashion(sitting.year).looks)
+  wrong = Feature.all.filter(feature => picture.at(feature) != predicted.at(feature))
+  wrong.sorted_by(feature => -gap(picture, predicted, feature))
+}
+
+pub type Hint =
+  | fashion(is_followed: Bool)
+  | underbite(is_hidden: Bool)
+  | feature(Feature, has_too_much: Bool)
+
+// The kennel boy gossips with the apprentices, so he's never wrong. He has nothing to say once the
+// notes explain the portrait.
+pub fn hint(notes: Habits, sitting: Sitting, realm: Realm) -> Hint? {
+  worst = try unexplained(notes, sitting, realm).first()
+  truth = realm.habits(sitting.painter)
+  if notes.follows_fashion != truth.follows_fashion { return :fashion(truth.follows_fashion) }
+  if notes.hides(worst) != truth.hides(worst) { return :underbite(truth.hides_underbite) }
+  :feature(worst, notes.shifts.at(worst) < truth.shifts.at(worst))
+}

@@ -1,0 +1,106 @@
+// The page of the keeper's notebook on which a painter's lies are marked.
+import ../reign
+import ../rules/habits { Habits, Shift, honest, max_shift }
+import ../rules/looks { Feature }
+import ../rules/realm { Sitting }
+import ../rules/study { Hint }
+import ../words
+
+pub view Marking(sitting: Sitting, on.mark) {
+  live notes = reign.notes_on(sitting.painter)
+
+  fn write(changed: Habits) {
+    reign.write_notes(sitting.painter, changed)
+    on.mark()
+  }
+
+  <div class="marking parchment light">
+    <h2>"Corrections for {sitting.painter.surname}"</h2>
+    <p class="help">"Slide until the picture fits the real dog's outline."</p>
+    for feature in Feature.all {
+      <Slider
+        feature={feature}
+        shift={@notes.shifts.at(feature)}
+        is_hidden={@notes.hides(feature)}
+        on.shift={write(@notes.with_shift(feature, value))}
+      />
+    }
+    <label class="tick">
+      <input
+        type="checkbox"
+        checked={@notes.follows_fashion}
+        on.change={write(Habits { ..@notes, follows_fashion: checked })}
+      />
+      "Pulls everything toward the fashion"
+    </label>
+    <label class="tick">
+      <input
+        type="checkbox"
+        checked={@notes.hides_underbite}
+        on.change={write(Habits { ..@notes, hides_underbite: checked })}
+      />
+      "Never paints an underbite"
+    </label>
+    <Progress sitting={sitting} notes={@notes} on.clear={write(honest)}/>
+  </div>
+}
+
+// The slider moves the picture, so it runs the opposite way to the painter's shift.
+view Slider(feature: Feature, shift: Shift, is_hidden: Bool, on.shift: Shift) {
+  live correction: Shift = if is_hidden { 0 } else { -shift }
+  live reading = if is_hidden { "hidden" } else { words.correction(feature, @correction) }
+
+  <div class="slider" class.marked={@correction != 0 or is_hidden}>
+    <span>{words.label(feature)}</span>
+    <input
+      type="range"
+      min={-max_shift}
+      max={max_shift}
+      aria-label={words.label(feature)}
+      aria-valuetext={@reading}
+      disabled={is_hidden}
+      value={@correction}
+      on.input={on.shift(-value)}
+    />
+    <span class="reading">{@reading}</span>
+  </div>
+}
+
+view Progress(sitting: Sitting, notes: Habits, on.clear) {
+  var wants_hints = false
+  live left = study.unexplained(notes, sitting, reign.game.realm).size
+  live hint = if @wants_hints { study.hint(notes, sitting, reign.game.realm) } else { none }
+
+  <div class="progress" class.done={@left == 0} role="status">
+    <strong>
+      if @left == 0 {
+        "Your marks explain this portrait."
+      } else {
+        "{@left.with_noun("feature is", "features are")} still unexplained."
+      }
+    </strong>
+    if @hint is some(hint) { <q>{advice(hint)}</q> }
+  </div>
+  <div class="row">
+    <button class="small" aria-pressed={@wants_hints} on.click={@wants_hints = not @wants_hints}>
+      "Ask the kennel boy"
+    </button>
+    <button class="small ghost end" disabled={notes == honest} on.click={on.clear()}>
+      "Rub out"
+    </button>
+  </div>
+}
+
+fn advice(hint: Hint) -> Text {
+  match hint {
+    :fashion(true) =>
+      "There's a fashion plate pinned to that easel. Rub out, and tick the first box."
+    :fashion(false) => "That painter doesn't give a fig for fashion."
+    :underbite(true) => "That one has never painted an underbite, and never will."
+    :underbite(false) => "That one will paint an underbite readily enough."
+    :feature(feature, has_too_much) => {
+      way = words.comparative(feature, not has_too_much)
+      "I'd make the {words.label(feature).lower_ascii()} {way}, if I were you."
+    }
+  }
+}

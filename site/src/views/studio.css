@@ -1,0 +1,25 @@
+.studio { display: grid; grid-template-columns: minmax(0, 1fr) 20rem; gap: 1.25rem; align-items: start; }
+.easels { display: grid; grid-template-columns: 1fr 1fr; gap: 0.6rem 1rem; width: 100%; max-width: max(34rem, 100dvh - 2rem); margin-inline: auto; }
+figure { position: relative; }
+figcaption { display: grid; place-content: center; min-height: 2.2rem; margin-top: 0.4rem; color: inherit; font-size: 1rem; font-style: italic; text-align: center; }
+.segmented { font-style: normal; }
+.segmented [aria-pressed="true"] { background: var(--gold); color: #2b1d08; }
+
+.shelf { grid-column: 1 / -1; display: flex; flex-wrap: wrap; gap: 0.4rem; justify-content: center; }
+.shelf button { display: flex; gap: 0.5rem; align-items: center; width: auto; padding: 0.3rem 0.6rem 0.3rem 0.3rem; border: 1px solid var(--rule); border-radius: 4px; background: var(--panel); line-height: 1.2; }
+.shelf [aria-pressed="true"] { border-color: var(--gold); background: #3b4428; }
+.shelf :global(.picture) { width: 2.4rem; }
+.shelf small { display: block; color: #ffc2b0; }
+.shelf .fits { color: #b4dda4; }
+
+@media (max-width: 46rem) {
+  /* The pictures stay in view while the sliders scroll beneath them. */
+  .studio { display: flex; flex-direction: column; gap: 0.6rem; align-items: stretch; }
+  .easels { gap: 0.3rem 0.5rem; }
+  figcaption { font-size: 0.9rem; }
+}
+@media (max-width: 46rem) and (min-height: 40rem) {
+  .easels { position: sticky; z-index: 2; top: 0; padding-block: 0.3rem; background: var(--wall); }
+  .shelf { flex-wrap: nowrap; justify-content: start; overflow-x: auto; }
+  .shelf :global(.picture) { display: none; }
+}

@@ -1,0 +1,73 @@
+// A portrait beside its sitter, with the keeper's marks on the painter.
+import ../art/pictures { InTheFlesh, Painting }
+import ../art/spaniel { Tracing }
+import ../reign
+import ../rules/judging { Portrait }
+import ../rules/realm { Sitting }
+import ../rules/study
+import ./marking { Marking }
+
+// It opens at the first of the sittings, of which there has to be one.
+pub view Studio(sittings: List<Sitting>, children: view()) {
+  var position = 0
+  var is_corrected = false
+  live sitting = sittings.get(@position) else sittings[0]
+
+  <div class="studio">
+    <div class="easels">
+      <figure class="canvas">
+        <Canvas sitting={@sitting} is_corrected={@is_corrected}/>
+        <figcaption><Spectacles is_on={edit @is_corrected}/></figcaption>
+      </figure>
+      <figure class="sitter">
+        <InTheFlesh dog={@sitting.sitter}/>
+        if @position == 0 { children() }
+        <figcaption>"{@sitting.sitter.name}, in the flesh"</figcaption>
+      </figure>
+      if sittings.size > 1 { <Shelf sittings={sittings} position={edit @position}/> }
+    </div>
+    <Marking key={@sitting.painter.name} sitting={@sitting} on.mark={@is_corrected = true}/>
+  </div>
+}
+
+// Switches between pictures as they were painted, and as the keeper's marks correct them.
+pub view Spectacles(edit is_on: Bool) {
+  <div class="segmented" role="group" aria-label="Show portraits">
+    <button class="small" aria-pressed={not @is_on} on.click={@is_on = false}>"As painted"</button>
+    <button class="small" aria-pressed={@is_on} on.click={@is_on = true}>"Corrected"</button>
+  </div>
+}
+
+view Canvas(sitting: Sitting, is_corrected: Bool) {
+  <Painting
+    portrait={reign.picture(sitting, is_corrected)}
+    name={sitting.sitter.name}
+    coat={sitting.sitter.coat}
+  >
+    if is_corrected { <Tracing looks={sitting.sitter.looks}/> }
+  </Painting>
+}
+
+// One set of marks has to explain all of a painter's portraits, so each shows whether it does.
+view Shelf(sittings: [Sitting], edit position: Int) {
+  <div class="shelf" role="group" aria-label="Portraits to compare">
+    for i, sitting in sittings key i {
+      dog = sitting.sitter
+      fits =
+        study.unexplained(reign.notes_on(sitting.painter), sitting, reign.game.realm).is_empty()
+      <button
+        class="plain"
+        aria-pressed={i == @position}
+        aria-label="{dog.name} by {sitting.painter.surname}"
+        on.click={@position = i}
+      >
+        <Painting portrait={reign.game.realm.portrait(sitting)} name={dog.name} coat={dog.coat}/>
+        <span>
+          {dog.name} <small class.fits={fits}>
+            if fits { "explained" } else { "unexplained" }
+          </small>
+        </span>
+      </button>
+    }
+  </div>
+}

@@ -1,0 +1,74 @@
+import test_tabs { css, open_tab }
+import ../art/anatomy
+import ../playing { begin_reign, draws, looks_of, reign_7_after }
+
+with test_tabs
+
+const meringue = looks_of([5, 10, 6, 7, 13, 8])
+
+test "the portrait is the painter's, and marking it brings it back to the dog" {
+  tab = begin_reign(7)
+  tab.click("Anthony van Tyke")
+  tab.click("Commission Van Tyke")
+  expect draws(tab, ".canvas", looks_of([10, 10, 6, 11, 16, 8])) and draws(tab, ".sitter", meringue)
+  expect tab.is_visible("3 features are still unexplained.") and tab.count(css(".tracing")) == 0
+
+  tab.type("Ears", "-5")
+  tab.type("Eyes", "-4")
+  expect draws(tab, ".canvas", looks_of([5, 10, 6, 7, 16, 8]))
+  expect tab.count(css(".tracing path[d='{anatomy.ear(meringue)}']")) == 1
+  expect tab.is_visible("1 feature is still unexplained.")
+
+  tab.type("Brow", "-3")
+  expect tab.is_visible("Your marks explain this portrait.") and draws(tab, ".canvas", meringue)
+  expect tab.texts(css(".reading"))
+    == ["5 shorter", "as it is", "as it is", "4 smaller", "3 flatter", "as it is"]
+
+  tab.click("As painted")
+  expect draws(tab, ".canvas", looks_of([10, 10, 6, 11, 16, 8]))
+}
+
+test "marks outlast a reload, and can be rubbed out" {
+  tab = reign_7_after([:commission(:van_tyke)])
+  expect tab.is_disabled("Rub out")
+  tab.type("Ears", "-5")
+  tab.reload()
+  expect tab.value("Ears") == "-5"
+  tab.click("Rub out")
+  expect tab.value("Ears") == "0" and tab.is_visible("3 features are still unexplained.")
+}
+
+test "one tick explains a painter who follows the fashion" {
+  tab = reign_7_after([:commission(:perrazquez)])
+  expect draws(tab, ".canvas", looks_of([8, 8, 4, 9, 14, 6]))
+  tab.click("Ask the kennel boy")
+  expect tab.has_text(css(".progress q"), "fashion plate")
+  tab.click("Pulls everything toward the fashion")
+  expect tab.is_visible("Your marks explain this portrait.") and tab.count(css(".progress q")) == 0
+}
+
+test "the kennel boy leads the way to a hidden underbite" {
+  tab = reign_7_after([:commission(:houndbein)])
+  tab.click("Ask the kennel boy")
+  expect tab.texts(css("q")) == ["That one has never painted an underbite, and never will."]
+  tab.type("Jaw", "1")
+  tab.click("Never paints an underbite")
+  expect tab.is_disabled("Jaw") and tab.texts(css(".reading"))[2] == "hidden"
+  expect tab.texts(css("q")) == ["I'd make the brow flatter, if I were you."]
+}
+
+test "two tabs mark the same notebook" {
+  first = reign_7_after([:commission(:van_tyke)])
+  second = open_tab("/")
+  first.type("Ears", "-5")
+  second.type("Eyes", "-4")
+  first.type("Brow", "-3")
+  expect second.is_visible("Your marks explain this portrait.")
+}
+
+test "a double click on a commission doesn't send the portrait unseen" {
+  tab = begin_reign(7)
+  tab.click("Anthony van Tyke")
+  tab.double_click("Commission Van Tyke")
+  expect tab.texts(css("h1")) == ["Van Tyke unveils the portrait"]
+}
