@@ -2,7 +2,7 @@
 import random
 import ./breeding { Dog, Nursery }
 import ./houses { Court, Painter }
-import ./looks { marks }
+import ./looks { points }
 import ./realm { Realm, Sitting, first_year, jubilee_year }
 import ./rivals { Reply, Rival, marry_the_rest, replies_to }
 import ./stud_book { Match, Party, StudBook }
@@ -145,7 +145,7 @@ fn Game.keep(edit self, puppy: Int) {
   @stage = if @year == jubilee_year { :jubilee } else { :commission }
 }
 
-pub fn Game.marks_for(self, looks: looks.Looks) -> Int { marks(looks, @realm.standard) }
+pub fn Game.points_for(self, looks: looks.Looks) -> Int { points(looks, @realm.standard) }
 
 pub fn Game.studies_of(self, painter: Painter) -> List<Sitting> {
   @studies.filter(sitting => sitting.painter == painter)

@@ -120,7 +120,7 @@ test "moves out of turn are refused" {
 test "knowing the painters breeds a better dog than believing them" {
   totals = Keeper.all.map(keeper => {
     games = List.filled_by(60, seed => keeper.play_reign(seed))
-    games.sum(game => game.marks_for(game.heir.looks))
+    games.sum(game => game.points_for(game.heir.looks))
   })
 
   expect totals[Int(Keeper.shrewd)] / 60 >= totals[Int(Keeper.trusting)] / 60 + 5

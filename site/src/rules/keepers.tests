@@ -24,7 +24,7 @@ pub fn Keeper.next_move(self, game: Game) -> Move? {
     }
     :arrival(_, _) => some(:see_litter)
     :litter(_, entry) => {
-      best = try entry.puppies.max_by(puppy => game.marks_for(puppy.looks))
+      best = try entry.puppies.max_by(puppy => game.points_for(puppy.looks))
       some(:keep(try entry.puppies.find(best)))
     }
     :jubilee => none

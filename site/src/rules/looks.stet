@@ -42,16 +42,16 @@ pub fn gap(a: Looks, b: Looks, feature: Feature) -> Int { (a.at(feature) - b.at(
 
 pub fn distance(a: Looks, b: Looks) -> Int { Feature.all.sum(feature => gap(a, b, feature)) }
 
-// Marks out of 100. Each step away from the standard, in any feature, costs three.
-pub fn marks(looks: Looks, standard: Looks) -> Int {
+// Points out of 100. Each step away from the standard, in any feature, costs three.
+pub fn points(looks: Looks, standard: Looks) -> Int {
   claim 0 <= result <= 100
   claim (result == 100) == (looks == standard)
 
   max(0, 100 - 3 * distance(looks, standard))
 }
 
-test "marks are lost on either side of the standard" {
+test "points are lost on either side of the standard" {
   standard = Looks { ears: 10, muzzle: 5, jaw: 2, eyes: 9, brow: 8, figure: 7 }
-  expect marks(Looks { ..standard, ears: 12, muzzle: 2 }, standard) == 85
-  expect marks(by_feature(_ => on_scale(99)), standard) == 0
+  expect points(Looks { ..standard, ears: 12, muzzle: 2 }, standard) == 85
+  expect points(by_feature(_ => on_scale(99)), standard) == 0
 }

@@ -24,7 +24,7 @@ pub view Commission() {
           on.choose={@chosen = painter}
         >
           view picture() { <Forecast painter={painter}/> }
-          <Lies habits={reign.notes_on(painter)} otherwise="You have marked no habits"/>
+          <Lies habits={reign.notes_on(painter)} otherwise="No habits marked"/>
           <p class="known">
             "Known at {words.series(reign.game.courts_that_know(painter).map(court => "{court.title}"))}"
           </p>

@@ -8,7 +8,7 @@ test "the sidebar measures the heir against the standard" {
   tab = begin_reign(7)
   expect tab.texts(css(".heir .fault"))
     == ["5 short", "3 long", "4 jutting", "3 small", "3 domed", "1 thin"]
-  expect tab.is_visible("Your heir: 43 marks")
+  expect tab.is_visible("Your heir: 43 points")
   expect tab.count(css(".heir .bar[style*='left: 19%'][style*='width: 31%']")) == 1
   expect tab.count(css(".heir .bar[style*='left: 50%'][style*='width: 25%']")) == 1
   expect tab.is_visible("All the rage: a domed brow and a slender figure")
@@ -34,5 +34,5 @@ test "a forecast comes from the keeper's notes, even when they're wrong" {
   tab = resume(chronicle)
   expect tab.count(css(".choice .spaniel")) == 1
   expect draws(tab, ".choice .frame-van_tyke", looks_of([5, 8, 6, 7, 13, 8]))
-  expect tab.texts(css(".lies"))[..2] == ["You have marked no habits", "Shortens the muzzle by 2"]
+  expect tab.texts(css(".lies"))[..2] == ["No habits marked", "Shortens the muzzle by 2"]
 }

@@ -15,9 +15,7 @@ pub view Scene(title: Str, lead: Str, children: view()) {
 pub view Onward(label: Str, prompt: Str, is_ready: Bool = true, on.go) {
   <footer class="onward">
     <p>{prompt}</p>
-    <button class="primary" disabled={not is_ready} on.click={on.go()}>
-      {label}
-    </button>
+    <button class="primary" disabled={not is_ready} on.click={on.go()}>{label}</button>
   </footer>
 }
 

@@ -13,7 +13,7 @@ pub view Sidebar() {
       <InTheFlesh dog={@heir}/>
       <p>
         <strong>{@heir.name}</strong> <small>
-          "Your heir: {reign.game.marks_for(@heir.looks)} marks"
+          "Your heir: {reign.game.points_for(@heir.looks)} points"
         </small>
       </p>
       <Gauges looks={@heir.looks}/>
@@ -27,7 +27,7 @@ pub view Sidebar() {
       />
       <p>
         <strong>"The Queen's standard"</strong> <small>
-          "100 marks, less 3 for each step away"
+          "100 points, less 3 for each step away"
         </small>
       </p>
     </div>
