@@ -2,7 +2,10 @@ import widgets/dialog
 import ./art/studios { Pigments }
 import ./reign
 import ./rules/realm { first_year, jubilee_year }
+import ./views/arrival { Arrival }
 import ./views/commission { Commission }
+import ./views/litter { Litter }
+import ./views/offers { Offers }
 import ./views/sidebar { Sidebar }
 import ./views/unveiling { Unveiling }
 import ./views/welcome { Welcome }
@@ -21,14 +24,25 @@ view Palace() {
     <Calendar/>
     <button class="ghost small" on.click={ask_to_resign()}>"Resign"</button>
   </header>
-  <main class="kennel"><Sidebar/><ThisYear key={reign.game.year}/></main>
+  <main><ThisYear key={reign.game.year}/></main>
 }
 
 view ThisYear() {
+  if reign.game.stage is :jubilee {
+    <h1>"The Jubilee"</h1>
+  } else {
+    <div class="kennel"><Sidebar/><Business/></div>
+  }
+}
+
+view Business() {
   match reign.game.stage {
     :commission => <Commission/>
     :unveiling(sitting) => <Unveiling sitting={sitting}/>
-    else => {}
+    :offers(ours, replies) => <Offers ours={ours} replies={replies}/>
+    :arrival(_, entry) => <Arrival suitor={entry.sides(:ours).1.dog}/>
+    :litter(court, entry) => <Litter court={court} entry={entry}/>
+    :jubilee => {}
   }
 }
 

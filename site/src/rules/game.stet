@@ -151,6 +151,16 @@ pub fn Game.studies_of(self, painter: Painter) -> List<Sitting> {
   @studies.filter(sitting => sitting.painter == painter)
 }
 
+// A dog's own portraits, and then the others by the same painters, newest first.
+pub fn Game.studies_bearing_on(self, dog: Dog) -> List<Sitting> {
+  own = @studies.filter(sitting => sitting.sitter == dog)
+  others = @studies.filter(sitting => {
+    sitting.sitter != dog and own.any(other => other.painter == sitting.painter)
+  })
+
+  own + others.reversed()
+}
+
 // The heirs so far, from the founder to the present one.
 pub fn Game.line(self) -> List<Dog> {
   var dogs = @book.pedigree(:ours).map(entry => entry.sides(:ours).0.dog)

@@ -2,7 +2,8 @@
 .easels { display: grid; grid-template-columns: 1fr 1fr; gap: 0.6rem 1rem; width: 100%; max-width: max(34rem, 100dvh - 2rem); margin-inline: auto; }
 figure { position: relative; }
 figcaption { display: grid; place-content: center; min-height: 2.2rem; margin-top: 0.4rem; color: inherit; font-size: 1rem; font-style: italic; text-align: center; }
-.segmented { font-style: normal; }
+.segmented { background: #0d1f1a; font-style: normal; }
+.segmented button { color: #f5ecd7; }
 .segmented [aria-pressed="true"] { background: var(--gold); color: #2b1d08; }
 
 .shelf { grid-column: 1 / -1; display: flex; flex-wrap: wrap; gap: 0.4rem; justify-content: center; }

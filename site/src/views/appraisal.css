@@ -1,0 +1,5 @@
+.appraisal { display: grid; grid-template-columns: 1fr 1fr; border-block: 1px solid var(--rule); padding-block: 0.25rem; color: var(--faint); line-height: 1.1; text-align: center; }
+span { display: grid; }
+b { font-size: 1.45rem; font-weight: normal; }
+small { font-size: 0.8rem; }
+.shown b { color: var(--gold); font-weight: bold; }

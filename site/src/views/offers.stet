@@ -1,0 +1,83 @@
+// The courts' replies to the heir's portrait, and the choice among their suitors.
+import ../art/pictures { Painting }
+import ../reign
+import ../rules/houses { Court, Painter }
+import ../rules/realm { Sitting }
+import ../rules/rivals { Reply }
+import ./appraisal { Appraisal }
+import ./scene { Choice, Choices, Onward, Scene }
+import ./studio { Spectacles }
+
+pub view Offers(ours: Sitting, replies: List<Reply>) {
+  var chosen: Court? = none
+  var is_corrected = true
+  live offers = replies.filter(reply => reply.suitor is not none)
+  live suitor = replies.first_where(reply => reply.court == @chosen)?.suitor
+
+  <Scene
+    title="{@offers.size} suitors for {ours.sitter.name}"
+    lead="Look for one who is strong where {ours.sitter.name} is weak, if the painter can be believed."
+  >
+    <div class="spectacles"><Spectacles is_on={edit @is_corrected}/></div>
+    <Choices>
+      for reply in @offers {
+        <Offer
+          reply={reply}
+          our_painter={ours.painter}
+          is_corrected={@is_corrected}
+          is_chosen={@chosen == reply.court}
+          on.choose={@chosen = reply.court}
+        />
+      }
+    </Choices>
+    for reply in replies if reply.suitor is none {
+      <p class="refusal">
+        <strong>"{reply.court.title} declines. "</strong>
+        "{reply.court.ruler} is unmoved, and {opinion(reply.court, ours.painter)}."
+      </p>
+    }
+    <Onward
+      label={if @suitor is some(suitor) { "Send for {suitor.name}" } else { "Choose a suitor" }}
+      prompt="Once a suitor has set out, the match can't be called off."
+      is_ready={@suitor is not none}
+      on.go={if @chosen is some(court) { reign.play(:accept(court)) }}
+    />
+  </Scene>
+}
+
+view Offer(reply: Reply, our_painter: Painter, is_corrected: Bool, is_chosen: Bool, on.choose) {
+  sitting = reply.sittings(reign.game.year).first() else return
+  suitor = sitting.sitter
+
+  <Choice title={suitor.name} is_chosen={is_chosen} on.choose={on.choose()}>
+    view picture() {
+      <Painting
+        portrait={reign.picture(sitting, is_corrected)}
+        name={suitor.name}
+        coat={suitor.coat}
+      />
+    }
+    <p class="origin">"of {reply.court.title}, by {sitting.painter.surname}"</p>
+    <Appraisal sitting={sitting} is_corrected={is_corrected}/>
+    <p class="letter">
+      "{reply.court.ruler} {opinion(reply.court, our_painter)}, and "
+      match reply.verdict() {
+        :smitten => {
+          <b class="smitten">"is smitten."</b> " This is the kennel's best."
+        }
+        :civil => { <b>"is civil."</b> " This one can be spared." }
+        :cold => { <b>"is unmoved,"</b> " but needs the alliance." }
+      }
+    </p>
+  </Choice>
+}
+
+// What a court thinks of the painter that the keeper hired.
+fn opinion(court: Court, painter: Painter) -> Text {
+  experience = reign.game.rivals[Int(court)].memory.of(painter)
+  if experience.mistrust() > 0 {
+    "knows {painter.surname}'s tricks"
+  } else {
+    "takes {painter.surname} on trust"
+  }
+}

@@ -1,0 +1,54 @@
+import test_tabs { css }
+import ../playing { draws, looks_of, reign_7_after }
+
+with test_tabs
+
+test "suitors are shown as their painters made them, and not as they are" {
+  tab = reign_7_after([:commission(:van_tyke), :send_portrait])
+  expect tab.texts(css("h1")) == ["5 suitors for Meringue"]
+  expect tab.texts(css(".choice h2")) == ["Gaspard", "Dumpling", "Percival", "Figaro", "Custard"]
+  expect tab.texts(css(".appraisal .shown b")) == ["79", "76", "73", "85", "76"]
+  expect draws(tab, ".frame-houndbein", looks_of([6, 7, 2, 9, 11, 10]))
+  expect draws(tab, ".frame-van_tyke", looks_of([9, 7, 3, 9, 9, 5]))
+  expect draws(tab, ".frame-perrazquez", looks_of([9, 7, 2, 9, 12, 4]))
+  expect draws(tab, ".frame-le_bark", looks_of([10, 5, 2, 11, 9, 10]))
+  expect draws(tab, ".frame-cagnoleschi", looks_of([6, 8, 2, 11, 9, 10]))
+  expect tab.is_disabled("Choose a suitor")
+}
+
+test "another painter brings other offers, and each court says why" {
+  tab = reign_7_after([:commission(:houndbein), :send_portrait])
+  expect tab.texts(css(".choice h2")) == ["Casimir", "Percival", "Figaro"]
+  expect tab.texts(css(".letter"))[0]
+    == "The Stadtholder takes Houndbein on trust, and is smitten. This is the kennel's best."
+  expect tab.texts(css(".refusal")) == [
+    "Schnauzburg declines. The Elector is unmoved, and knows Houndbein's tricks.",
+    "Cucciola declines. The Doge is unmoved, and takes Houndbein on trust.",
+  ]
+}
+
+test "marks made on our own dog correct that painter's suitor, and no other" {
+  tab = reign_7_after([:commission(:van_tyke)])
+  for (feature, steps) in [("Ears", "-5"), ("Eyes", "-4"), ("Brow", "-3")] {
+    tab.type(feature, steps)
+  }
+
+  tab.click("Send it to the courts")
+  expect tab.texts(css(".appraisal .shown b")) == ["79", "40", "73", "85", "76"]
+  expect draws(tab, ".frame-van_tyke", looks_of([4, 7, 3, 5, 6, 5]))
+  expect tab.texts(css(".choice .fault"))[6..12]
+    == ["6 short", "just so", "1 jutting", "5 small", "4 flat", "4 thin"]
+
+  tab.click("As painted")
+  expect tab.texts(css(".appraisal .shown b"))[1] == "76"
+  expect tab.texts(css(".choice .fault"))[6] == "1 short"
+  expect draws(tab, ".frame-van_tyke", looks_of([9, 7, 3, 9, 9, 5]))
+}
+
+test "a jaw that may be hidden is shown as unknown" {
+  tab = reign_7_after([:commission(:le_bark)])
+  tab.click("Never paints an underbite")
+  tab.click("Send it to the courts")
+  expect tab.texts(css(".appraisal .shown small"))[3] == "at best"
+  expect tab.texts(css(".choice .fault"))[3 * 6 + 2] == "unknown"
+}
