@@ -31,4 +31,8 @@ h1, h2, h3, p, figure { margin: 0; letter-spacing: normal; }
 button.primary { padding: 0.6rem 1.4rem; border-color: #8a6820; background: linear-gradient(#f0d384, #cfa548); color: #2b1d08; font-size: 1.05rem; font-weight: bold; }
 button.primary:enabled:hover { filter: brightness(1.08); }
 
+[role="tab"] { color: var(--faint); font-size: 1.05rem; }
+[role="tab"][aria-selected="true"] { border-color: var(--gold); color: var(--gold); }
+[role="tabpanel"] { margin: 0; padding: 0; }
+
 .parchment { border-radius: 3px; background: radial-gradient(circle at 30% 20%, #fbf3dd, #ecdcb6); color: #33261a; box-shadow: 0 4px 14px #0006; }

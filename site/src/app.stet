@@ -1,11 +1,14 @@
 import widgets/dialog
+import widgets/tabs
 import ./art/studios { Pigments }
 import ./reign
 import ./rules/realm { first_year, jubilee_year }
 import ./views/arrival { Arrival }
 import ./views/commission { Commission }
 import ./views/litter { Litter }
+import ./views/notebook { Notebook }
 import ./views/offers { Offers }
+import ./views/pedigrees { Pedigrees }
 import ./views/sidebar { Sidebar }
 import ./views/unveiling { Unveiling }
 import ./views/welcome { Welcome }
@@ -18,13 +21,38 @@ view Page() {
   </div>
 }
 
+table Room  | label: Str {
+  kennel    | "Kennel"
+  notebook  | "Notebook"
+  pedigrees | "Pedigrees"
+}
+
 view Palace() {
+  var room = Room.kennel
+
   <header class="masthead">
     <span class="title">"Portrait of a Suitor"</span>
+    <tabs.Tabs
+      id="rooms"
+      class="rooms"
+      aria-label="Rooms"
+      items={Room.all}
+      selected={@room}
+      on.select={@room = value}
+    >
+      view label(item) { {item.label} }
+    </tabs.Tabs>
     <Calendar/>
     <button class="ghost small" on.click={ask_to_resign()}>"Resign"</button>
   </header>
-  <main><ThisYear key={reign.game.year}/></main>
+  <main>
+    <tabs.Panel id="rooms">
+      // The kennel is only hidden, so that a choice that's half made outlasts a look elsewhere.
+      <div hidden={@room != :kennel}><ThisYear key={reign.game.year}/></div>
+      if @room == :notebook { <Notebook/> }
+      if @room == :pedigrees { <Pedigrees/> }
+    </tabs.Panel>
+  </main>
 }
 
 view ThisYear() {

@@ -19,7 +19,8 @@ import json
 import test_tabs { BrowserTab, css, open_tab }
 import ./art/anatomy
 import ./rules/chronicle { Chronicle }
-import ./rules/game { Move }
+import ./rules/game { Game, Move }
+import ./rules/keepers { Keeper }
 import ./rules/looks { Looks, by_feature }
 
 pub fn begin_reign(number: Int) -> BrowserTab {
@@ -37,6 +38,17 @@ pub fn resume(chronicle: Chronicle) -> BrowserTab {
 }
 
 pub fn reign_7_after(moves: List<Move>) -> BrowserTab { resume(Chronicle { number: 7, moves }) }
+
+// The moves of a keeper who believes every portrait, up to the start of a year.
+pub fn trusting_moves_until(year: Int) -> List<Move> {
+  var game = Game(7), moves = List<Move>()
+  while game.year < year and Keeper.trusting.next_move(game) is some(move) {
+    game.play(move)
+    moves.push(move)
+  }
+
+  moves
+}
 
 pub fn looks_of(row: [Int; 6]) -> Looks { by_feature(feature => row[Int(feature)]) }
 

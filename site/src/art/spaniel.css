@@ -9,6 +9,7 @@
 path, circle, g { transition: d 0.35s ease, transform 0.35s ease; }
 .spaniel path { stroke: var(--line); stroke-width: 1.3; stroke-linejoin: round; stroke-linecap: round; }
 .ground { fill: var(--ground); }
+.foreleg { mask: linear-gradient(transparent, #000 30%) stroke-box; }
 .patch { fill: var(--patch); }
 .points { fill: var(--points); }
 .shadow { fill: color-mix(in srgb, var(--ground) 80%, #4a3020); }

@@ -12,7 +12,7 @@ pub view Spaniel(looks: Looks, coat: Coat, is_alive: Bool = false, children: vie
     <path class="patch bare" d={anatomy.saddle(looks)}/>
     <Fur shape={anatomy.haunch(looks)} tone="patch"/>
     <Fur shape={anatomy.hind_paw(looks)} tone="points"/>
-    <path class="ground" d={anatomy.foreleg(looks, 0)}/>
+    <path class="ground foreleg" d={anatomy.foreleg(looks, 0)}/>
     children()
     <Head looks={looks}/>
     <g class="ear"><Fur shape={anatomy.ear(looks)} tone="patch"/></g>

@@ -5,9 +5,11 @@ h2 { font-size: 1.2rem; }
 input { accent-color: var(--ink); }
 .slider input { appearance: none; width: 100%; height: 1.6rem; min-height: 0; margin: 0; padding: 0; border: 0; background: linear-gradient(#6d5a3c, #6d5a3c) center / 1px 12px no-repeat, linear-gradient(#a8946c, #a8946c) center / 100% 2px no-repeat; box-shadow: none; cursor: pointer; }
 .slider input::-webkit-slider-runnable-track { height: auto; background: none; }
+.slider input::-webkit-slider-thumb { appearance: none; width: 16px; height: 16px; margin: 0; border: 0; border-radius: 50%; background: var(--thumb, #6d5a3c); box-shadow: none; }
+.slider input::-moz-range-thumb { width: 16px; height: 16px; border: 0; border-radius: 50%; background: var(--thumb, #6d5a3c); box-shadow: none; }
 .slider input:disabled { opacity: 0.35; cursor: default; }
 .reading { color: #6d5a3c; font-size: 0.9rem; font-style: italic; text-align: end; white-space: nowrap; }
-.marked { --primary: var(--ink); --primary-text: var(--ink); }
+.marked { --thumb: var(--ink); }
 .marked .reading { color: var(--ink); font-weight: bold; }
 .tick { font-size: 1rem; font-weight: normal; }
 

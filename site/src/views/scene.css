@@ -1,4 +1,4 @@
-.scene { position: relative; display: flex; flex-direction: column; gap: 1rem; min-height: calc(100dvh - 4.35rem); }
+.scene { position: relative; display: flex; flex-direction: column; gap: 1rem; min-height: calc(100dvh - 4.7rem); }
 h1 { color: var(--gold); font-size: 1.8rem; font-style: italic; font-weight: normal; line-height: 1.15; }
 .lead { margin-top: 0.2rem; color: inherit; font-size: 1.05rem; }
 

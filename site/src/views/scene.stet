@@ -1,10 +1,10 @@
 // The parts that every step of the year is made of.
 
-// The heading takes the focus, since the button that led here has gone.
-pub view Scene(title: Str, lead: Str, children: view()) {
+// The heading takes the focus if the button that led here has gone, which a tab hasn't.
+pub view Scene(title: Str, lead: Str, takes_focus: Bool = true, children: view()) {
   <section class="scene">
     <hgroup>
-      <h1 tabindex="-1" autofocus>{title}</h1>
+      <h1 tabindex="-1" autofocus={takes_focus}>{title}</h1>
       <p class="lead">{lead}</p>
     </hgroup>
     children()

@@ -1,5 +1,5 @@
-.studio { display: grid; grid-template-columns: minmax(0, 1fr) 20rem; gap: 1.25rem; align-items: start; }
-.easels { display: grid; grid-template-columns: 1fr 1fr; gap: 0.6rem 1rem; width: 100%; max-width: max(34rem, 100dvh - 2rem); margin-inline: auto; }
+.studio { display: grid; grid-template-columns: minmax(0, max(34rem, 100dvh - 2rem)) 20rem; gap: 1.25rem; justify-content: center; align-items: start; }
+.easels { display: grid; grid-template-columns: 1fr 1fr; gap: 0.6rem 1rem; }
 figure { position: relative; }
 figcaption { display: grid; place-content: center; min-height: 2.2rem; margin-top: 0.4rem; color: inherit; font-size: 1rem; font-style: italic; text-align: center; }
 .segmented { background: #0d1f1a; font-style: normal; }

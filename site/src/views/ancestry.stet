@@ -1,0 +1,40 @@
+// A family tree that branches to the right, from a pair of parents.
+import ../art/pictures { InTheFlesh, Painting }
+import ../reign
+import ../rules/realm { Sitting }
+import ../rules/stud_book { Match, Party }
+
+pub view Ancestry(entry: Match, generations: Int) {
+  <ul class="ancestry">
+    for party in [entry.sire, entry.dam] key party.dog.name {
+      <li>
+        <Ancestor party={party} year={entry.year}/>
+        if generations > 1 and reign.game.book.birth_of(party.dog.name) is some(birth) {
+          <Ancestry entry={birth} generations={generations - 1}/>
+        }
+      </li>
+    }
+  </ul>
+}
+
+view Ancestor(party: Party, year: Int) {
+  live is_met = reign.game.has_met(party.dog)
+
+  <div class="ancestor">
+    if @is_met { <InTheFlesh dog={party.dog}/> } else { <PortraitSent party={party} year={year}/> }
+    <p>
+      <b>{party.dog.name}</b>
+      <small>"of {party.house.title()}"</small>
+      <small>
+        if @is_met { "as you saw" } else { "by {party.painter.surname}" }
+      </small>
+    </p>
+  </div>
+}
+
+// The portrait on which a match was agreed.
+pub view PortraitSent(party: Party, year: Int) {
+  live sitting = Sitting { sitter: party.dog, painter: party.painter, year }
+
+  <Painting portrait={reign.picture(@sitting, false)} name={party.dog.name} coat={party.dog.coat}/>
+}

@@ -1,0 +1,77 @@
+// Each house's pedigree: its matches, and the family tree of its latest litter.
+import widgets/tabs
+import ../reign
+import ../rules/houses { House, all_houses }
+import ../rules/stud_book { Match, Party }
+import ../words
+import ./ancestry { Ancestry, PortraitSent }
+import ./scene { Scene }
+
+pub view Pedigrees() {
+  var house = House.ours
+  live matches = reign.game.book.pedigree(@house)
+
+  <Scene
+    title="The pedigrees"
+    lead="Every house marries once a year. A match is entered for both families, with the portraits that they exchanged."
+    takes_focus={false}
+  >
+    <tabs.Tabs
+      id="houses"
+      aria-label="Houses"
+      items={all_houses}
+      selected={@house}
+      on.select={@house = value}
+    >
+      view label(item) {
+        if item == :ours { "{item.title()} (yours)" } else { {item.title()} }
+      }
+    </tabs.Tabs>
+    <tabs.Panel id="houses">
+      if @matches.last() is some(latest) {
+        <div class="pedigree">
+          <ol class="matches">
+            for entry in reverse @matches key entry.year {
+              <Entry entry={entry} on.visit={@house = value}/>
+            }
+          </ol>
+          <div class="tree">
+            <h2>"Forebears of the litter of {latest.year}"</h2>
+            <Ancestry entry={latest} generations={3}/>
+          </div>
+        </div>
+      } else {
+        <p class="blank">"{@house.title()} has made no match yet."</p>
+      }
+    </tabs.Panel>
+  </Scene>
+}
+
+// An entry isn't told whose pedigree it's in, so it can't read differently in another's.
+view Entry(entry: Match, on.visit: House) {
+  <li class="entry parchment light">
+    <Spouse party={entry.sire} year={entry.year} on.visit={on.visit(value)}/>
+    <div class="union">
+      <h2>"{entry.year}"</h2>
+      <p>"had {words.series(entry.puppies.map(puppy => unbroken(puppy.name)))}"</p>
+    </div>
+    <Spouse party={entry.dam} year={entry.year} on.visit={on.visit(value)}/>
+  </li>
+}
+
+view Spouse(party: Party, year: Int, on.visit: House) {
+  <div class="spouse">
+    <PortraitSent party={party} year={year}/>
+    <b>{party.dog.name}</b>
+    <button
+      class="link"
+      aria-label="{party.house.title()}'s pedigree, from {year}"
+      on.click={on.visit(party.house)}
+    >
+      "of {party.house.title()}"
+    </button>
+  </div>
+}
+
+// Keeps a numeral on the same line as its name.
+fn unbroken(name: Str) -> Text { name.replace(" ", "\u{a0}") }

@@ -1,0 +1,68 @@
+import test_tabs { BrowserTab, css }
+import ../playing { begin_reign, draws, looks_of, reign_7_after, trusting_moves_until }
+
+with test_tabs
+
+test "a pedigree is empty at first" {
+  tab = begin_reign(7)
+  tab.click("Pedigrees")
+  expect tab.is_visible("Whitepaw has made no match yet.")
+}
+
+test "our match is entered with the portraits that were sent, and leads to the other family" {
+  tab = reign_7_after([:commission(:van_tyke), :send_portrait, :accept(:bellechien)])
+  tab.click("Pedigrees")
+  for _ in 0..2 {
+    expect tab.texts(css(".spouse b")) == ["Figaro", "Meringue"]
+    expect tab.texts(css(".union p")) == ["had Rollo, Ginevra, Ferdinand and Honey"]
+    expect draws(tab, ".spouse .frame-le_bark", looks_of([10, 5, 2, 11, 9, 10]))
+    expect draws(tab, ".spouse .frame-van_tyke", looks_of([10, 10, 6, 11, 16, 8]))
+    tab.click("Bellechien's pedigree, from 1660")
+    expect tab.texts(css("#houses [aria-selected=true]")) == ["Bellechien"]
+  }
+}
+
+test "the tree shows a dog in the flesh only if we have met it" {
+  tab = reign_7_after([:commission(:van_tyke), :send_portrait, :accept(:bellechien)])
+  tab.click("Pedigrees")
+  expect draws(tab, ".ancestor .flesh", looks_of([6, 0, 8, 11, 9, 10]))
+  tab.click("Perragon")
+  expect tab.count(css(".ancestor .flesh")) == 0 and tab.count(css(".ancestor .frame")) == 2
+}
+
+test "the tree has each parent's own parents" {
+  tab = reign_7_after(trusting_moves_until(1662))
+  tab.click("Pedigrees")
+  spouses = tab.texts(css(".spouse b"))
+  expect tab.texts(css(".tree > ul > li > .ancestor b")) == spouses[..2]
+  grandparents = tab.texts(css(".tree ul ul .ancestor b"))
+  expect grandparents.has(spouses[2]) and grandparents.has(spouses[3])
+}
+
+// The words of each entry, and what its two pictures show.
+fn entries(tab: BrowserTab) -> List<Text> {
+  List.filled_by(tab.count(css(".entry")), i => {
+    entry = ".entry:nth-child({i + 1})"
+    pictures = ["first", "last"].map(side => {
+      tab.attribute(css("{entry} .spouse:{side}-child svg"), "aria-label")
+        else panic("it has a label")
+    })
+
+    (tab.texts(css(entry)) + pictures).join(" ")
+  })
+}
+
+test "after a whole reign, each of the 21 matches reads the same in just two pedigrees" {
+  tab = reign_7_after(trusting_moves_until(1667))
+  tab.click("Pedigrees")
+  var readers = Map<Text, List<Text>>()
+  for house in all_houses {
+    tab.click(if house == :ours { "Whitepaw (yours)" } else { house.title() })
+    for entry in entries(tab) { readers.get_or_insert(entry, []).push(house.title()) }
+  }
+
+  expect readers.size == 21
+  for entry, titles in readers {
+    expect titles.size == 2 and titles.all(title => entry.contains("of {title}"))
+  }
+}
