@@ -35,4 +35,6 @@ button.primary:enabled:hover { filter: brightness(1.08); }
 [role="tab"][aria-selected="true"] { border-color: var(--gold); color: var(--gold); }
 [role="tabpanel"] { margin: 0; padding: 0; }
 
+dialog { border: 1px solid var(--rule); background: #12271f; color: inherit; }
+
 .parchment { border-radius: 3px; background: radial-gradient(circle at 30% 20%, #fbf3dd, #ecdcb6); color: #33261a; box-shadow: 0 4px 14px #0006; }

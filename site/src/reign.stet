@@ -40,7 +40,7 @@ pub fn abandon() { @saved.set(Saved {}) }
 
 pub fn play(move: Move) {
   @saved.change(it => if edit it.reign is some(reign) { reign.add(move) })
-  Window.scroll_to("top")
+  if move is not :ask_second_opinion(_, _) { Window.scroll_to("top") }
 }
 
 pub fn write_notes(painter: Painter, notes: Habits) {

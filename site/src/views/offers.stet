@@ -5,11 +5,13 @@ import ../rules/houses { Court, Painter }
 import ../rules/realm { Sitting }
 import ../rules/rivals { Reply }
 import ./appraisal { Appraisal }
+import ./dossier { Dossier }
 import ./scene { Choice, Choices, Onward, Scene }
 import ./studio { Spectacles }
 
 pub view Offers(ours: Sitting, replies: List<Reply>) {
   var chosen: Court? = none
+  var inspected: Court? = none
   var is_corrected = true
   live offers = replies.filter(reply => reply.suitor is not none)
   live suitor = replies.first_where(reply => reply.court == @chosen)?.suitor
@@ -27,15 +29,13 @@ pub view Offers(ours: Sitting, replies: List<Reply>) {
           is_corrected={@is_corrected}
           is_chosen={@chosen == reply.court}
           on.choose={@chosen = reply.court}
+          on.inspect={@inspected = reply.court}
         />
       }
+      for reply in replies if reply.suitor is none {
+        <Refusal court={reply.court} our_painter={ours.painter}/>
+      }
     </Choices>
-    for reply in replies if reply.suitor is none {
-      <p class="refusal">
-        <strong>"{reply.court.title} declines. "</strong>
-        "{reply.court.ruler} is unmoved, and {opinion(reply.court, ours.painter)}."
-      </p>
-    }
     <Onward
       label={if @suitor is some(suitor) { "Send for {suitor.name}" } else { "Choose a suitor" }}
       prompt="Once a suitor has set out, the match can't be called off."
@@ -43,9 +43,25 @@ pub view Offers(ours: Sitting, replies: List<Reply>) {
       on.go={if @chosen is some(court) { reign.play(:accept(court)) }}
     />
   </Scene>
+  for reply in @offers if reply.court == @inspected {
+    dog = reply.suitor else continue
+    <Dossier
+      reply={reply}
+      suitor={dog}
+      is_corrected={edit @is_corrected}
+      on.close={@inspected = none}
+    />
+  }
 }
 
-view Offer(reply: Reply, our_painter: Painter, is_corrected: Bool, is_chosen: Bool, on.choose) {
+view Offer(
+  reply: Reply,
+  our_painter: Painter,
+  is_corrected: Bool,
+  is_chosen: Bool,
+  on.choose,
+  on.inspect,
+) {
   sitting = reply.sittings(reign.game.year).first() else return
   suitor = sitting.sitter
 
@@ -69,7 +85,24 @@ view Offer(reply: Reply, our_painter: Painter, is_corrected: Bool, is_chosen: Bo
         :cold => { <b>"is unmoved,"</b> " but needs the alliance." }
       }
     </p>
+    <button class="link closer" aria-label="Look closer at {suitor.name}" on.click={on.inspect()}>
+      if reply.second_painter is some(second) {
+        "See {second.surname}'s picture"
+      } else {
+        "Look closer"
+      }
+    </button>
   </Choice>
+}
+
+view Refusal(court: Court, our_painter: Painter) {
+  <li class="refusal parchment light">
+    <p>
+      <strong>"{court.title} declines. "</strong>
+      "{court.ruler} is unmoved, and {opinion(court, our_painter)}."
+    </p>
+    <span class="seal" aria-hidden="true">{court.title[..1]}</span>
+  </li>
 }
 
 // What a court thinks of the painter that the keeper hired.

@@ -1,0 +1,52 @@
+import test_tabs { css }
+import ../playing { draws, looks_of, reign_7_after, trusting_moves_until }
+
+with test_tabs
+
+test "a second painter shows the underbite that the first one hid" {
+  tab = reign_7_after([:commission(:van_tyke), :send_portrait])
+  tab.click("Look closer at Figaro")
+  expect tab.is_visible("Figaro is from the provinces, and has no parents on record.")
+  expect tab.is_visible("Send Cagnoleschi") and not tab.is_visible("Send Le Bark")
+  tab.click("Send Cagnoleschi")
+  expect draws(tab, ".opinion .frame-le_bark", looks_of([10, 5, 2, 11, 9, 10]))
+  expect draws(tab, ".opinion .frame-cagnoleschi", looks_of([6, 0, 8, 11, 9, 6]))
+  expect tab.texts(css(".opinion .shown b")) == ["85", "34"]
+  expect tab.count(css(".errand")) == 0
+
+  tab.press("escape")
+  expect tab.is_visible("See Cagnoleschi's picture") and tab.is_disabled("Choose a suitor")
+  tab.click("Figaro")
+  tab.click("Send for Figaro")
+  tab.click("Figaro by Cagnoleschi")
+  tab.type("Figure", "4")
+  expect tab.is_visible("Corrections for Cagnoleschi")
+  expect tab.texts(css(".shelf small")) == ["unexplained", "explained"]
+}
+
+test "the treasury pays for three journeys" {
+  tab = reign_7_after([:commission(:van_tyke), :send_portrait])
+  for (name, left) in [
+    ("Gaspard", "3 more journeys"), ("Dumpling", "2 more journeys"), ("Custard", "1 more journey"),
+  ] {
+    tab.click("Look closer at {name}")
+    expect tab.has_text(css(".errand"), "pay for {left} in")
+    tab.click("Send Le Bark")
+    tab.click("Close")
+  }
+
+  tab.click("Look closer at Percival")
+  expect tab.is_visible("The treasury will pay for no more journeys.")
+  expect tab.count(css(".errand button")) == 0
+}
+
+test "a suitor's family is shown" {
+  tab = reign_7_after(trusting_moves_until(1662) + [:commission(:van_tyke), :send_portrait])
+  tab.click("Look closer at Bijou")
+  parents = tab.texts(css(".family > ul > li > .ancestor b"))
+  tab.click("Close")
+  tab.click("Pedigrees")
+  tab.click("Perragon")
+  expect tab.texts(css(".union p"))[0].contains("Bijou")
+  expect tab.texts(css(".spouse b"))[..2] == parents
+}
