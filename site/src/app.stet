@@ -5,6 +5,7 @@ import ./reign
 import ./rules/realm { first_year, jubilee_year }
 import ./views/arrival { Arrival }
 import ./views/commission { Commission }
+import ./views/jubilee { Jubilee }
 import ./views/litter { Litter }
 import ./views/notebook { Notebook }
 import ./views/offers { Offers }
@@ -43,7 +44,9 @@ view Palace() {
       view label(item) { {item.label} }
     </tabs.Tabs>
     <Calendar/>
-    <button class="ghost small" on.click={ask_to_resign()}>"Resign"</button>
+    <button class="ghost small" on.click={reign.offer_to_end("Resign your post?", "Yes, resign")}>
+      "Resign"
+    </button>
   </header>
   <main>
     <tabs.Panel id="rooms">
@@ -57,7 +60,7 @@ view Palace() {
 
 view ThisYear() {
   if reign.game.stage is :jubilee {
-    <h1>"The Jubilee"</h1>
+    <Jubilee/>
   } else {
     <div class="kennel"><Sidebar/><Business/></div>
   }
@@ -90,18 +93,4 @@ view Calendar() {
       }
     </small>
   </p>
-}
-
-action ask_to_resign() {
-  skip if running
-
-  detail = "Reign {reign.number} will be forgotten, with its dogs and your notes."
-  if await dialog.confirm(
-    "Resign your post?",
-    detail,
-    accept: "Yes, resign",
-    is_destructive: true,
-  ) {
-    reign.abandon()
-  }
 }

@@ -1,6 +1,7 @@
 // The reign that's being played, which is kept in the browser.
 import json { Json }
 import storage
+import widgets/dialog
 import ./rules/chronicle { Chronicle, ReignNumber, last_reign, replay }
 import ./rules/game { Move }
 import ./rules/habits { Habits }
@@ -36,7 +37,14 @@ pub fn begin(chosen: ReignNumber?) {
   @saved.set(Saved { reign: Chronicle { number: reign_number } })
 }
 
-pub fn abandon() { @saved.set(Saved {}) }
+pub action offer_to_end(question: Text, accept: Text) {
+  skip if running
+
+  detail = "Reign {@number} will be forgotten, with its dogs and your notes."
+  if await dialog.confirm(question, detail, accept: accept, is_destructive: true) {
+    @saved.set(Saved {})
+  }
+}
 
 pub fn play(move: Move) {
   @saved.change(it => if edit it.reign is some(reign) { reign.add(move) })

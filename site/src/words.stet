@@ -79,6 +79,19 @@ pub fn lies(habits: Habits) -> List<Text> {
   phrases
 }
 
+// How the keeper's notes compare with a painter's true habits.
+pub fn lies_caught(notes: Habits, truth: Habits) -> Text {
+  (marked, told) = (lies(notes), lies(truth))
+  caught = marked.count(lie => told.has(lie))
+  astray = marked.size - caught
+  tally = "You caught {caught} of {told.size}"
+  if astray == 0 {
+    "{tally}."
+  } else {
+    "{tally}, and made {astray.with_noun("wrong mark", "wrong marks")}."
+  }
+}
+
 // Joins phrases as in "a, b and c".
 pub fn series(phrases: [Text]) -> Text {
   last = phrases.last() else return ""

@@ -19,12 +19,7 @@ pub view Sidebar() {
       <Gauges looks={@heir.looks}/>
     </div>
     <div class="standard">
-      <Ideal
-        looks={reign.game.realm.standard}
-        title="The Queen's standard"
-        coat={:blenheim}
-        color="#2f4a86"
-      />
+      <Standard/>
       <p>
         <strong>"The Queen's standard"</strong> <small>
           "100 points, less 3 for each step away"
@@ -39,4 +34,14 @@ pub view Sidebar() {
       </p>
     </div>
   </aside>
+}
+
+// The Queen doesn't mind about color, so her standard wears the heir's coat.
+pub view Standard() {
+  <Ideal
+    looks={reign.game.realm.standard}
+    title="The Queen's standard"
+    coat={reign.game.heir.coat}
+    color="#4a68a8"
+  />
 }
