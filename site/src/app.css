@@ -21,3 +21,8 @@ main { max-width: 92rem; margin: auto; padding: 1.25rem 1.25rem 0; }
   main { padding: 0.75rem 0.75rem 0; }
   .kennel { grid-template-columns: minmax(0, 1fr); gap: 1rem; }
 }
+
+/* On a phone the sidebar would push the sliders out of sight. */
+@media (max-width: 46rem) {
+  .kennel:has(:global(.studio)) > :global(aside) { display: none; }
+}

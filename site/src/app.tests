@@ -1,5 +1,5 @@
 import test_tabs { css, open_tab }
-import ./playing { begin_reign }
+import ./playing { begin_reign, reign_7_after, trusting_moves_until }
 
 with test_tabs
 
@@ -39,4 +39,67 @@ test "a damaged save is reported, and a new reign can begin" {
   expect tab.is_visible("Your saved reign couldn't be read.")
   tab.click("Take up your post")
   expect tab.is_visible("1660")
+}
+
+test "resigning doesn't erase a reign that another tab has begun meanwhile" {
+  first = begin_reign(7)
+  first.click("Resign")
+  second = open_tab("/")
+  second.click("Resign")
+  second.click("Yes, resign")
+  second.type("Reign number", "8")
+  second.click("Take up your post")
+  first.click("Yes, resign")
+  expect second.is_visible("1660")
+}
+
+test "a move in one tab is followed in another" {
+  first = reign_7_after([:commission(:van_tyke), :send_portrait])
+  second = open_tab("/")
+  second.click("Look closer at Gaspard")
+  first.click("Figaro")
+  first.click("Send for Figaro")
+  expect second.texts(css("h1")) == ["Figaro arrives"] and second.count(css("dialog")) == 0
+}
+
+test "the game goes on when the browser can't save it" {
+  tab = begin_reign(7)
+  tab.set_storage_full(true)
+  tab.click("Anthony van Tyke")
+  tab.click("Commission Van Tyke")
+  tab.type("Ears", "-5")
+  tab.click("Send it to the courts")
+  expect tab.texts(css(".appraisal .shown b"))[1] == "61"
+}
+
+test "a whole reign can be played, and each scene takes the focus" {
+  tab = begin_reign(each(1, 2))
+  for year in 1660..1667 {
+    expect tab.texts(css(".calendar strong")) == ["{year}"]
+    for _ in 0..5 {
+      expect tab.is_focused(css("h1"))
+      if tab.count(css(".choice")) > 0 { tab.click(css(".choice:nth-child(2) .choose")) }
+      tab.click(css(".onward button"))
+    }
+  }
+
+  expect tab.texts(css("h1")) == ["The Jubilee of 1667"]
+}
+
+test "nothing that's pressed at random breaks the page" {
+  set_time_limit(120s)
+  moves = trusting_moves_until(1667)
+  tab = reign_7_after(moves[..moves.size - each(1, 3, 4)])
+  tab.run_random_steps(40)
+}
+
+test "every screen fits a phone" {
+  set_time_limit(120s)
+  moves = trusting_moves_until(1667)
+  tab = reign_7_after(moves[..moves.size - each(0..=5)])
+  tab.resize(360, 740)
+  for room in ["Kennel", "Notebook", "Pedigrees"] {
+    tab.click(room)
+    expect not tab.overflows_horizontally(css("html"))
+  }
 }

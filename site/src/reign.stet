@@ -40,10 +40,12 @@ pub fn begin(chosen: ReignNumber?) {
 pub action offer_to_end(question: Text, accept: Text) {
   skip if running
 
-  detail = "Reign {@number} will be forgotten, with its dogs and your notes."
-  if await dialog.confirm(question, detail, accept: accept, is_destructive: true) {
-    @saved.set(Saved {})
-  }
+  ending = @number
+  detail = "Reign {ending} will be forgotten, with its dogs and your notes."
+  is_sure = await dialog.confirm(question, detail, accept: accept, is_destructive: true)
+
+  // Another tab may have begun a new reign while the question was up.
+  if is_sure and @number == ending { @saved.set(Saved {}) }
 }
 
 pub fn play(move: Move) {

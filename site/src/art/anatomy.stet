@@ -74,8 +74,8 @@ pub fn jaw(looks: Looks) -> Text {
 pub fn teeth(looks: Looks) -> Text {
   excess = max(0, looks.jaw - level_jaw)
   (tip, gum) = (chin_x(looks), gum_y(looks))
-  (height, half) = (min(excess * 3, 6 + excess * 3 / 4), min(excess * 2, 3))
-  tooth(tip - 15, gum + 1, half, height) + tooth(tip - 7, gum, half, height * 2 / 3)
+  (height, half) = (min(excess * 4, 8 + excess * 3 / 4), min(excess * 2, 4))
+  tooth(tip - 17, gum + 1, half, height) + tooth(tip - 8, gum, half, height * 2 / 3)
 }
 
 fn tooth(x: Int, y: Int, half_width: Int, height: Int) -> Text {
