@@ -41,6 +41,9 @@ pub type Game {
   nursery: Nursery,
 }
   claim 0 <= @second_opinions_left <= second_opinions_in_reign
+  // The dog whose portrait goes to the courts is the heir.
+  claim if @stage is :unveiling(sitting) { sitting.sitter == @heir }
+  claim if @stage is :offers(ours, _) { ours.sitter == @heir }
 
 pub fn Game.new(seed: Int) -> Game {
   var rng = random.new(seed)

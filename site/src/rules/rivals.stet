@@ -76,6 +76,11 @@ pub fn replies_to(sitting: Sitting, rivals: [Rival], realm: Realm) -> List<Reply
     reply.esteem == rivals[i].memory.esteem(realm.portrait(sitting), taste)
   }
 
+  // Nobody is offered a littermate, or a dog of the same sex.
+  claim every reply in result {
+    if reply.suitor is some(suitor) { can_marry(sitting.sitter, suitor) }
+  }
+
   esteems = rivals.map(rival => rival.esteem(sitting, realm))
   rivals.map(rival => {
     esteem = rival.esteem(sitting, realm)

@@ -66,3 +66,18 @@ pub proof fn both_families_have_it(book: StudBook, entry: Match) {
 pub proof fn no_family_boasts(book: StudBook, house: House, entry: Match) {
   claim if book.pedigree(house).has(entry) { book.pedigree(entry.sides(house).1.house).has(entry) }
 }
+
+// Two houses list the matches between them the same number of times, and in the same order.
+pub proof fn families_agree(book: StudBook, a: House, b: House) {
+  claim book.pedigree(a).filter(entry => entry.involves(b))
+    == book.pedigree(b).filter(entry => entry.involves(a))
+
+  either_house_first(book.matches, a, b)
+}
+
+proof fn either_house_first(matches: [Match], a: House, b: House) {
+  claim matches.filter(entry => entry.involves(a)).filter(entry => entry.involves(b))
+    == matches.filter(entry => entry.involves(b)).filter(entry => entry.involves(a))
+
+  if matches.size > 0 { either_house_first(matches[..matches.size - 1], a, b) }
+}
