@@ -22,7 +22,8 @@ main { max-width: 92rem; margin: auto; padding: 1.25rem 1.25rem 0; }
   .kennel { grid-template-columns: minmax(0, 1fr); gap: 1rem; }
 }
 
-/* On a phone the sidebar would push the sliders out of sight. */
-@media (max-width: 46rem) {
+/* Unless the window is wide, the sidebar would crowd the easels or push the sliders out of sight. */
+@media (max-width: 76rem) {
+  .kennel:has(:global(.studio)) { display: block; }
   .kennel:has(:global(.studio)) > :global(aside) { display: none; }
 }

@@ -10,10 +10,10 @@ figcaption { margin-top: 0.4rem; color: inherit; font-size: 1.1rem; font-style: 
 ol, ul { display: grid; gap: 0.8rem; margin: 0; padding: 0; list-style: none; text-align: center; }
 li { display: flex; flex-direction: column; gap: 0.3rem; margin: 0; }
 .line { grid-template-columns: repeat(8, minmax(0, 1fr)); }
-.line b { color: var(--gold); }
+.line b { display: block; line-height: 1; color: var(--gold); }
 .unmasked { grid-template-columns: repeat(5, minmax(0, 1fr)); gap: 1.5rem; }
 .caught { color: var(--faint); font-size: 0.9rem; }
-.farewell { display: grid; gap: 0.7rem; justify-items: center; padding-block: 1rem 2.5rem; font-style: italic; text-align: center; }
+.farewell { display: grid; gap: 0.7rem; justify-items: center; padding-block: 1rem 2.5rem; text-align: center; }
 
 @media (max-width: 48rem) {
   .judgment { grid-template-columns: 1fr 1fr; gap: 1rem; }
