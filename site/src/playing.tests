@@ -3,6 +3,7 @@
 //
 //     The standard          10  7  2 10 10  9
 //     The fashion of 1660   10  7  2 10 15  4
+//     The fashion of 1662    5  7  2 10 10 14
 //     Meringue, our heir     5 10  6  7 13  8
 //     Gaspard, Schnauzburg   6  7 10  9  8 10
 //     Dumpling, Barkendam    4  7  3  5  6  5

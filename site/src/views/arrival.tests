@@ -1,4 +1,5 @@
 import test_tabs { css }
+import ../art/anatomy
 import ../playing { draws, looks_of, reign_7_after }
 
 with test_tabs
@@ -24,6 +25,9 @@ test "marks that suit one sitter are checked against the painter's others" {
   }
 
   expect tab.texts(css(".shelf small")) == ["unexplained", "explained"]
+  expect tab.texts(css(".lead"))[0]
+    .starts_with("The portrait promised 76 points, and the dog earns 40.")
+  expect tab.count(css(".tracing path[d='{anatomy.ear(looks_of([4, 7, 3, 5, 6, 5]))}']")) == 1
   tab.click("Meringue by Van Tyke")
   expect draws(tab, ".sitter", looks_of([5, 10, 6, 7, 13, 8]))
   tab.type("Brow", "-3")

@@ -1,5 +1,5 @@
 import test_tabs { css }
-import ../playing { begin_reign, draws, looks_of, resume }
+import ../playing { begin_reign, draws, looks_of, reign_7_after, resume, trusting_moves_until }
 import ../rules/chronicle { Chronicle }
 
 with test_tabs
@@ -35,4 +35,10 @@ test "a forecast comes from the keeper's notes, even when they're wrong" {
   expect tab.count(css(".choice .spaniel")) == 1
   expect draws(tab, ".choice .frame-van_tyke", looks_of([5, 8, 6, 7, 13, 8]))
   expect tab.texts(css(".lies"))[..2] == ["No habits marked", "Shortens the muzzle by 2"]
+}
+
+test "the fashion changes with the year" {
+  tab = reign_7_after(trusting_moves_until(1662))
+  expect tab.is_visible("All the rage: a stout figure and short ears")
+  expect draws(tab, ".fashion", looks_of([5, 7, 2, 10, 10, 14]))
 }

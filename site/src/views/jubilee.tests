@@ -18,7 +18,9 @@ test "the last heir is judged in the flesh" {
 
 // Casimir is 6 8 2 6 7 6, which Van Tyke makes 11 8 2 10 10 6.
 test "the ledger sets each portrait's promise beside the dog" {
-  tab = resume(finished_reign())
+  var chronicle = finished_reign()
+  chronicle.notes[:van_tyke] = honest.with_shift(:ears, 5)
+  tab = resume(chronicle)
   expect tab.count(css(".ledger tbody tr")) == 7
   expect tab.texts(css(".ledger tbody tr:first-child :is(th, td)"))
     == ["1660", "Casimir of Barkendam", "Van Tyke", "85", "55"]

@@ -1,5 +1,5 @@
 import test_tabs { css }
-import ../playing { begin_reign, draws, looks_of, reign_7_after }
+import ../playing { begin_reign, draws, looks_of, reign_7_after, trusting_moves_until }
 
 with test_tabs
 
@@ -23,4 +23,14 @@ test "a mark made in the notebook corrects an offer, and the choice that was hal
   tab.click("Kennel")
   expect tab.texts(css(".appraisal .shown b"))[1] == "61"
   expect not tab.is_disabled("Send for Figaro")
+}
+
+// Perrázquez painted Violetta, who is 6 8 4 8 8 9, in 1662.
+test "an old portrait is corrected by the fashion of its own year" {
+  tab = reign_7_after(trusting_moves_until(1664))
+  tab.click("Notebook")
+  tab.click("Perrázquez (1)")
+  expect draws(tab, ".canvas", looks_of([5, 7, 3, 9, 9, 12]))
+  tab.click("Pulls everything toward the fashion")
+  expect draws(tab, ".canvas", looks_of([5, 7, 4, 8, 8, 10]))
 }

@@ -1,5 +1,7 @@
 import test_tabs { BrowserTab, css }
-import ../playing { begin_reign, draws, looks_of, reign_7_after, trusting_moves_until }
+import ../playing { begin_reign, draws, looks_of, reign_7_after, resume, trusting_moves_until }
+import ../rules/chronicle { Chronicle }
+import ../rules/habits { Habits }
 
 with test_tabs
 
@@ -37,6 +39,15 @@ test "the tree has each parent's own parents" {
   expect tab.texts(css(".tree > ul > li > .ancestor b")) == spouses[..2]
   grandparents = tab.texts(css(".tree ul ul .ancestor b"))
   expect grandparents.has(spouses[2]) and grandparents.has(spouses[3])
+}
+
+// Perrázquez painted Violetta, who is 6 8 4 8 8 9, in 1662.
+test "a pedigree keeps a portrait as it was sent, whatever the fashion and the notes are now" {
+  var chronicle = Chronicle { number: 7, moves: trusting_moves_until(1664) }
+  chronicle.notes[:perrazquez] = Habits { follows_fashion: true }
+  tab = resume(chronicle)
+  tab.click("Pedigrees")
+  expect draws(tab, ".spouse .frame-perrazquez", looks_of([5, 7, 3, 9, 9, 12]))
 }
 
 // The words of each entry, and what its two pictures show.
