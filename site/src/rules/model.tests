@@ -1,0 +1,197 @@
+// A slow, plain model of the courts, which follows whole reigns beside the game. It calls none of
+// the code that paints, judges or remembers, and holds no figures from any one reign. From the game
+// it takes only what is left to luck: the realm, the cousins and the puppies.
+import ./breeding { Dog }
+import ./game { Game }
+import ./houses { Court, House, Painter }
+import ./keepers { offers_in }
+import ./looks { Feature }
+import ./realm { Realm }
+import ./stud_book { Match, Party }
+
+// Six measures, in the order of `Feature.all`.
+type Row = List<Int>
+
+data Meeting { painter: Painter, picture: Row, real: Row }
+data ModelCourt { court: Court, heirs: List<Dog>, meetings: List<Meeting> }
+data Model { realm: Realm, year: Int, heir: Dog, courts: List<ModelCourt> }
+
+fn row(it: looks.Looks) -> Row { [it.ears, it.muzzle, it.jaw, it.eyes, it.brow, it.figure] }
+
+fn steps_between(a: Row, b: Row) -> Int { List.filled_by(6, i => (a[i] - b[i]).abs()).sum() }
+
+fn may_wed(a: Dog, b: Dog) -> Bool {
+  a.sex != b.sex and (a.parents is none or a.parents != b.parents)
+}
+
+fn Model.picture(self, dog: Dog, painter: Painter) -> Row {
+  (habits, fashion) = (@realm.habits(painter), row(@realm.fashion(@year).looks))
+  Feature.all.map(feature => {
+    real = row(dog.looks)[Int(feature)]
+    if feature == :jaw and habits.hides_underbite { return min(real, 2) }
+    vogue = fashion[Int(feature)]
+    pulled = if habits.follows_fashion { vogue + (real - vogue) / 2 } else { real }
+    (pulled + habits.shifts.at(feature)).clamp(0, 16)
+  })
+}
+
+fn Model.meet(edit self, court: Court, dog: Dog, painter: Painter) {
+  meeting = Meeting { painter, picture: @picture(dog, painter), real: row(dog.looks) }
+  @courts[Int(court)].meetings.push(meeting)
+}
+
+// A court takes off the painter's average excess, and resents the average lie.
+fn Model.esteem(self, court: Court, picture: Row, painter: Painter) -> Int {
+  met = @courts[Int(court)].meetings.filter(meeting => meeting.painter == painter)
+  count = max(1, met.size)
+  passion = @realm.passion(court)
+  var esteem = 100 - min(12, met.sum(it => steps_between(it.picture, it.real)) / count)
+  for i, feature in Feature.all {
+    expected = (picture[i] - met.sum(it => it.picture[i] - it.real[i]) / count).clamp(0, 16)
+    standard = row(@realm.standard)[i]
+    esteem -= if feature != passion.feature {
+      2 * (expected - row(@realm.fashion(@year).looks)[i]).abs()
+    } else if passion.is_for_more {
+      5 * max(0, standard + 4 - expected)
+    } else {
+      5 * max(0, expected - (standard - 4))
+    }
+  }
+
+  esteem
+}
+
+fn Model.pleasure(self, a: Court, of_a: Dog, b: Court, of_b: Dog) -> Int {
+  @esteem(a, @picture(of_b, b.painter), b.painter)
+    + @esteem(b, @picture(of_a, a.painter), a.painter)
+}
+
+fn Model.best_pleasure(self, a: Court, b: Court) -> Int? {
+  pleasures = @courts[Int(a)].heirs.flat_map(one => {
+    others = @courts[Int(b)].heirs.filter(other => may_wed(one, other))
+    others.map(other => @pleasure(a, one, b, other))
+  })
+
+  pleasures.max()
+}
+
+// The most that two matches among the other four courts could please them.
+fn Model.best_total(self, taken: Court) -> Int? {
+  rest = Court.all.filter(court => court != taken)
+  totals = rest[1..].filter_map(partner => {
+    others = rest[1..].filter(court => court != partner)
+    some((try @best_pleasure(rest[0], partner)) + (try @best_pleasure(others[0], others[1])))
+  })
+
+  totals.max()
+}
+
+fn Model.check_replies(self, game: Game, painter: Painter) {
+  :offers(_, replies) = game.stage else panic("the portrait has been sent")
+  esteems = Court.all.map(court => @esteem(court, @picture(@heir, painter), painter))
+  expect replies.map(reply => (reply.court, reply.esteem))
+    == Court.all.map(court => (court, esteems[Int(court)]))
+
+  second_best = esteems.sorted()[3]
+  for i, reply in replies {
+    expect (reply.suitor is not none) == (esteems[i] >= 38 or esteems[i] >= second_best)
+    suitor = reply.suitor else continue
+    eligible = (@courts[i].heirs + game.rivals[i].cousins).filter(dog => may_wed(@heir, dog))
+    faults = eligible.map(dog => steps_between(row(dog.looks), row(@realm.standard)))
+    place = eligible.find(suitor) else panic("{suitor.name} isn't this court's to offer")
+    expect faults[place] == if esteems[i] >= 62 { faults.min() } else { faults.max() }
+  }
+}
+
+fn court_of(party: Party) -> Court {
+  :rival(court) = party.house else panic("we make one match a year")
+  court
+}
+
+fn Model.follow_rivals(edit self, matches: [Match], taken: Court) {
+  parties = matches.flat_map(entry => [entry.sire, entry.dam])
+  expect parties.map(party => Int(court_of(party))).sorted()
+    == Court.all.filter(court => court != taken).map(court => Int(court))
+  for party in parties {
+    expect party.painter == court_of(party).painter
+    expect @courts[Int(court_of(party))].heirs.has(party.dog)
+  }
+
+  expect @best_total(taken)
+    == matches.sum(it => @pleasure(court_of(it.sire), it.sire.dog, court_of(it.dam), it.dam.dog))
+
+  for entry in matches {
+    (a, b) = (court_of(entry.sire), court_of(entry.dam))
+    @meet(a, entry.dam.dog, b.painter)
+    @meet(b, entry.sire.dog, a.painter)
+
+    // The first of the two courts has the first half of the litter.
+    @courts[min(Int(a), Int(b))].heirs = entry.puppies[..2]
+    @courts[max(Int(a), Int(b))].heirs = entry.puppies[2..]
+  }
+}
+
+fn Model.check_memories(self, game: Game) {
+  for i, rival in game.rivals {
+    for painter in Painter.all {
+      met = @courts[i].meetings.filter(meeting => meeting.painter == painter)
+      known = rival.memory.of(painter)
+      expect known.sitters == met.size
+      expect known.lies == met.sum(it => steps_between(it.picture, it.real))
+      for at, feature in Feature.all {
+        expect known.excess.at(feature) == met.sum(it => it.picture[at] - it.real[at])
+      }
+    }
+  }
+}
+
+fn model_of(game: Game) -> Model {
+  courts = game.rivals.map(it => ModelCourt { court: it.court, heirs: it.heirs, meetings: [] })
+  var model = Model { realm: game.realm, year: 1660, heir: game.heir, courts }
+  for rival in game.rivals { model.meet(rival.court, rival.heirs[0], rival.court.painter) }
+  model
+}
+
+// What the keeper does in a year. The numbers are taken round the offers and the puppies.
+data Choices { painter: Painter, offer: u8, second_painter: Painter?, puppy: u8 }
+
+fn Model.follow_year(edit self, edit game: Game, choices: Choices) {
+  game.play(:commission(choices.painter))
+  game.play(:send_portrait)
+  @check_replies(game, choices.painter)
+
+  offers = offers_in(game)
+  reply = offers[Int(choices.offer) % offers.size]
+  (court, suitor) = (reply.court, reply.suitor else panic("it's an offer"))
+  if choices.second_painter is some(painter) and painter != court.painter {
+    if game.second_opinions_left > 0 { game.play(:ask_second_opinion(court, painter)) }
+  }
+
+  @check_memories(game)
+  game.play(:accept(court))
+  made = game.book.matches[3 * (@year - 1660)..].map(entry => entry)
+  expect made.map(entry => entry.year) == [@year, @year, @year]
+  ours = Party { house: :ours, dog: @heir, painter: choices.painter }
+  theirs = Party { house: House.rival(court), dog: suitor, painter: court.painter }
+  expect [made[0].sire, made[0].dam]
+    == if @heir.sex == :male { [ours, theirs] } else { [theirs, ours] }
+  @meet(court, @heir, choices.painter)
+  @follow_rivals(made[1..], court)
+  @check_memories(game)
+
+  kept = Int(choices.puppy) % 4
+  game.play(:see_litter)
+  game.play(:keep(kept))
+  @heir = made[0].puppies[kept]
+  @courts[Int(court)].heirs = made[0].puppies[..kept] + made[0].puppies[kept + 1..]
+  @year += 1
+  expect game.heir == @heir and game.year == @year
+  expect game.rivals.map(rival => rival.heirs) == @courts.map(it => it.heirs)
+  @check_memories(game)
+}
+
+test "the courts do what a plain model does, all through a reign" (seed: u32, years: [Choices; 7]) {
+  var game = Game(seed), model = model_of(game)
+  for choices in years { model.follow_year(edit game, choices) }
+  expect game.stage == :jubilee
+}
