@@ -16,7 +16,11 @@ pub data Dog { key name: Text, sex: Sex, coat: Coat, looks: Looks, parents: Pare
 
 pub fn are_littermates(a: Dog, b: Dog) -> Bool { a.parents is not none and a.parents == b.parents }
 
-pub fn can_marry(a: Dog, b: Dog) -> Bool { a.sex != b.sex and not are_littermates(a, b) }
+pub fn can_marry(a: Dog, b: Dog) -> Bool {
+  claim result == (a.sex != b.sex and (a.parents is none or a.parents != b.parents))
+
+  a.sex != b.sex and not are_littermates(a, b)
+}
 
 pub fn takes_after(puppy: Dog, sire: Dog, dam: Dog) -> Bool {
   puppy.parents == Parents { sire: sire.name, dam: dam.name }
@@ -38,6 +42,8 @@ pub fn Nursery.new(take rng: random.Rng) -> Nursery {
 
 // A dog from the provinces, within `spread` steps of the local stock in each feature.
 pub fn Nursery.foundling(edit self, sex: Sex, coat: Coat, stock: Looks, spread: Int) -> Dog {
+  claim result.sex == sex and result.parents is none
+
   looks = by_feature(feature => on_scale(stock.at(feature) + @rng.between(-spread, spread)))
   Dog { name: @next_name(sex), sex, coat, looks }
 }

@@ -1,6 +1,6 @@
 // A reign, and the moves that the keeper can make in it.
 import random
-import ./breeding { Dog, Nursery }
+import ./breeding { Dog, Nursery, can_marry }
 import ./houses { Court, Painter }
 import ./looks { points }
 import ./realm { Realm, Sitting, first_year, jubilee_year }
@@ -44,6 +44,15 @@ pub type Game {
   // The dog whose portrait goes to the courts is the heir.
   claim if @stage is :unveiling(sitting) { sitting.sitter == @heir }
   claim if @stage is :offers(ours, _) { ours.sitter == @heir }
+  claim @rivals.size == 5 and every i, rival in @rivals { Int(rival.court) == i }
+  // Every court has replied, and at least two with a suitor whom the heir can marry.
+  claim if @stage is :offers(_, replies) {
+    replies.size == 5
+      and replies.count(reply => reply.suitor is not none) >= 2
+      and every i, reply in replies {
+        Int(reply.court) == i and if reply.suitor is some(suitor) { can_marry(@heir, suitor) }
+      }
+  }
 
 pub fn Game.new(seed: Int) -> Game {
   var rng = random.new(seed)

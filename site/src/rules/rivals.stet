@@ -13,23 +13,41 @@ pub const least_offers = 2
 const cousin_spread = 1
 
 // `heirs` are the court's share of its last litter, and `cousins` come up from the provinces.
-pub data Rival { court: Court, memory: Memory, heirs: List<Dog>, cousins: List<Dog> = [] }
+pub type Rival {
+  pub readonly court: Court,
+  pub readonly memory: Memory,
+  pub heirs: List<Dog>,
+  pub readonly cousins: List<Dog>,
+}
+  claim has_stranger_of_each_sex(@cousins)
+
+// Whatever dog comes courting, one of these can marry it.
+spec fn has_stranger_of_each_sex(dogs: [Dog]) -> Bool {
+  every sex: Sex {
+    any dog in dogs { dog.sex == sex and dog.parents is none }
+  }
+}
 
 // A court begins by knowing its own painter, having seen both its dog and the picture.
 pub fn Rival.new(court: Court, realm: Realm, edit nursery: Nursery) -> Rival {
   heirs = Sex.all.map(sex => nursery.foundling(sex, court.coat, realm.stock(court), cousin_spread))
-  var rival = Rival { court, memory: Memory(), heirs }
+  cousins = cousins_of(court, first_year, realm, edit nursery)
+  var rival = Rival { court, memory: Memory(), heirs, cousins }
   rival.meet(Sitting { sitter: heirs[0], painter: court.painter, year: first_year }, realm)
-  rival.send_for_cousins(first_year, realm, edit nursery)
   rival
+}
+
+pub fn Rival.send_for_cousins(edit self, year: Int, realm: Realm, edit nursery: Nursery) {
+  @cousins = cousins_of(@court, year, realm, edit nursery)
 }
 
 // As word of the Queen's standard spreads, more cousins are free of the family's faults. Their
 // painter corrects those faults all the same, so a fine dog can have a poor portrait.
-pub fn Rival.send_for_cousins(edit self, year: Int, realm: Realm, edit nursery: Nursery) {
+fn cousins_of(court: Court, year: Int, realm: Realm, edit nursery: Nursery) -> List<Dog> {
+  claim has_stranger_of_each_sex(result)
+
   chance = 0.09 * F64(year - first_year)
-  court = @court
-  @cousins = Sex.all.map(sex => {
+  Sex.all.map(sex => {
     stock = nursery.improved(realm.stock(court), realm.standard, chance)
     nursery.foundling(sex, court.coat, stock, cousin_spread)
   })
@@ -43,10 +61,29 @@ pub fn Rival.esteem(self, sitting: Sitting, realm: Realm) -> Int {
   @memory.esteem(realm.portrait(sitting), realm.taste(@court, sitting.year))
 }
 
-// A smitten court offers the dog that is nearest the Queen's standard. Any other offers the one
-// that it would most like to be rid of.
+// Of its own dogs that could marry ours, a smitten court offers the one that is nearest the Queen's
+// standard. A civil or a cold one offers the farthest, which it would most like to be rid of.
+pub spec fn Rival.would_offer(
+  self,
+  suitor: Dog,
+  ours: Dog,
+  verdict: Verdict,
+  realm: Realm,
+) -> Bool {
+  kennel = @heirs + @cousins
+  faults = distance(suitor.looks, realm.standard)
+  kennel.has(suitor) and can_marry(ours, suitor) and every other in kennel {
+    if can_marry(ours, other) {
+      match verdict {
+        :smitten => faults <= distance(other.looks, realm.standard)
+        :civil | :cold => faults >= distance(other.looks, realm.standard)
+      }
+    }
+  }
+}
+
 fn Rival.suitor_for(self, dog: Dog, verdict: Verdict, realm: Realm) -> Dog? {
-  claim if result is some(suitor) { can_marry(dog, suitor) }
+  claim result is some(suitor) and @would_offer(suitor, dog, verdict, realm)
 
   eligible = (@heirs + @cousins).filter(suitor => can_marry(dog, suitor))
   sign = if verdict == :smitten { 1 } else { -1 }
@@ -76,19 +113,52 @@ pub fn replies_to(sitting: Sitting, rivals: [Rival], realm: Realm) -> List<Reply
     reply.esteem == rivals[i].memory.esteem(realm.portrait(sitting), taste)
   }
 
+  // A court declines just if it's cold, and two others are keener.
+  claim every reply in result {
+    (reply.suitor is none)
+      == (reply.verdict() == :cold and result.count(other => other.esteem > reply.esteem) >= 2)
+  }
+
+  claim every i, reply in result {
+    if reply.suitor is some(suitor) {
+      rivals[i].would_offer(suitor, sitting.sitter, reply.verdict(), realm)
+    }
+  }
+
+  // However poor the portrait, there's a choice of suitors.
+  claim if rivals.size >= 2 { result.count(reply => reply.suitor is not none) >= 2 }
+
   // Nobody is offered a littermate, or a dog of the same sex.
   claim every reply in result {
     if reply.suitor is some(suitor) { can_marry(sitting.sitter, suitor) }
   }
 
   esteems = rivals.map(rival => rival.esteem(sitting, realm))
-  rivals.map(rival => {
+  replies = rivals.map(rival => {
     esteem = rival.esteem(sitting, realm)
     verdict = verdict_for(esteem)
     makes_offer = verdict != :cold or esteems.count(other => other > esteem) < least_offers
     suitor = if makes_offer { rival.suitor_for(sitting.sitter, verdict, realm) } else { none }
     Reply { court: rival.court, esteem, suitor }
   })
+
+  proof two_make_offers(replies)
+  replies
+}
+
+// Either no court declines, or the keenest that does has two above it, and those don't decline.
+proof fn two_make_offers(replies: [Reply]) {
+  require every reply in replies {
+    reply.suitor is not none or replies.count(other => other.esteem > reply.esteem) >= 2
+  }
+
+  claim replies.count(reply => reply.suitor is not none) >= min(2, replies.size)
+
+  if replies.filter(reply => reply.suitor is none).max_by(reply => reply.esteem) is some(keenest) {
+    prove every reply in replies { reply.esteem <= keenest.esteem or reply.suitor is not none }
+    prove replies.count(other => other.esteem > keenest.esteem)
+      <= replies.count(reply => reply.suitor is not none)
+  }
 }
 
 // Two rivals' dogs, and how much the courts think of each other's portraits, added together.
