@@ -4,7 +4,7 @@ import ./breeding { Dog, Nursery, can_marry }
 import ./houses { Court, Painter }
 import ./looks { points }
 import ./realm { Realm, Sitting, first_year, jubilee_year }
-import ./rivals { Reply, Rival, marry_the_rest, replies_to }
+import ./rivals { Reply, Rival, are_all_courts, marry_the_rest, replies_to }
 import ./stud_book { Match, Party, StudBook }
 
 pub const second_opinions_in_reign = 3
@@ -41,10 +41,11 @@ pub type Game {
   nursery: Nursery,
 }
   claim 0 <= @second_opinions_left <= second_opinions_in_reign
-  // The dog whose portrait goes to the courts is the heir.
-  claim if @stage is :unveiling(sitting) { sitting.sitter == @heir }
-  claim if @stage is :offers(ours, _) { ours.sitter == @heir }
-  claim @rivals.size == 5 and every i, rival in @rivals { Int(rival.court) == i }
+  claim first_year <= @year <= jubilee_year and (@stage is :jubilee) == (@year == jubilee_year)
+  // The portrait that goes to the courts is this year's, and of the heir.
+  claim if @stage is :unveiling(sitting) { sitting.sitter == @heir and sitting.year == @year }
+  claim if @stage is :offers(ours, _) { ours.sitter == @heir and ours.year == @year }
+  claim are_all_courts(@rivals)
   // Every court has replied, and at least two with a suitor whom the heir can marry.
   claim if @stage is :offers(_, replies) {
     replies.size == 5

@@ -32,6 +32,8 @@ pub type Realm {
   passions: List<Liking>,
   painters: List<Habits>,
 }
+  claim @fashions.size == years_in_reign
+  claim @stocks.size == 5 and @passions.size == 5 and @painters.size == 5
 
 pub fn Realm.fashion(self, year: Int) -> Fashion { @fashions[year - first_year] }
 
