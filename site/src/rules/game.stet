@@ -4,7 +4,7 @@ import ./breeding { Dog, Nursery, can_marry }
 import ./houses { Court, Painter }
 import ./looks { points }
 import ./realm { Realm, Sitting, first_year, jubilee_year }
-import ./rivals { Reply, Rival, are_all_courts, marry_the_rest, replies_to }
+import ./rivals { Reply, Rival, are_all_courts, are_chosen_by_portrait, marry_the_rest, replies_to }
 import ./stud_book { Match, Party, StudBook }
 
 pub const second_opinions_in_reign = 3
@@ -71,6 +71,14 @@ pub fn Game.play(edit self, move: Move) {
   claim @realm == old @realm
   claim @book.matches.starts_with(old @book.matches)
 
+  // Matches are made, and courts learn, only when a suitor is accepted.
+  claim if succeeds and move is :accept(court) {
+    @has_made_matches(old self, court)
+  } else {
+    @book.matches == old @book.matches
+      and every i, rival in @rivals { identical(rival.memory, (old @rivals)[i].memory) }
+  }
+
   match move {
     :commission(painter) => @commission(painter)
     :send_portrait => @send_portrait()
@@ -79,6 +87,32 @@ pub fn Game.play(edit self, move: Move) {
     :see_litter => @see_litter()
     :keep(puppy) => @keep(puppy)
   }
+}
+
+// Since `before`, the keeper has accepted this court's suitor. The book has gained our match, with
+// the very sittings whose portraits were exchanged, and then the two among the other courts. Each
+// court has learned from the dog that it met.
+spec fn Game.has_made_matches(self, before: Game, court: Court) -> Bool {
+  :offers(sent, replies) = before.stage else return false
+  suitor = replies[Int(court)].suitor else return false
+  count = before.book.matches.size
+  if @book.matches.size != count + 3 { return false }
+  made = @book.matches[count..]
+  (ours, theirs) = made[0].sides(:ours)
+
+  (ours.house, theirs.house) == (:ours, :rival(court))
+    and made[0].sitting_of(ours) == sent
+    and made[0].sitting_of(theirs)
+      == Sitting { sitter: suitor, painter: court.painter, year: before.year }
+    and @stage == :arrival(court, made[0])
+    and are_chosen_by_portrait(made[1..], before.rivals, court, before.year, @realm)
+    and every entry in made {
+      every i, rival in @rivals {
+        if entry.involves(:rival(rival.court)) {
+          rival.has_learned_from(entry, before.rivals[i], @realm)
+        }
+      }
+    }
 }
 
 fn Game.commission(edit self, painter: Painter) {
@@ -116,6 +150,8 @@ fn Game.accept(edit self, court: Court) {
       and @book.matches.has(entry)
   }
 
+  claim if succeeds { @has_made_matches(old self, court) }
+
   :offers(ours, replies) = copy @stage else fail NotAllowed {}
   reply = replies[Int(court)]
   suitor = reply.suitor else fail NotAllowed {}
@@ -123,16 +159,18 @@ fn Game.accept(edit self, court: Court) {
   our_side = Party { house: :ours, dog: ours.sitter, painter: ours.painter }
   their_side = Party { house: :rival(court), dog: suitor, painter: court.painter }
   entry = Match(@year, our_side, their_side, edit @nursery)
+  others = marry_the_rest(edit @rivals, court, @year, @realm, edit @nursery)
   @book.record(entry)
+  @book.record(others[0])
+  @book.record(others[1])
 
   // Each side now learns what the other's portrait was worth.
   @studies.append(reply.sittings(@year))
   @rivals[Int(court)].meet(ours, @realm)
-
-  for other in marry_the_rest(edit @rivals, court, @year, @realm, edit @nursery) {
-    @book.record(other)
-  }
-
+  prove identical(@book.matches[old @book.matches.size..], [entry, others[0], others[1]])
+  prove identical(@book.matches[old @book.matches.size..][1..], others)
+  prove @rivals[Int(court)].has_learned_from(entry, old @rivals[Int(court)], @realm)
+  prove not others[0].involves(:rival(court)) and not others[1].involves(:rival(court))
   @stage = :arrival(court, entry)
 }
 

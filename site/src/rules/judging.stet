@@ -100,8 +100,20 @@ pub fn Memory.of(self, painter: Painter) -> Experience {
   @experiences.get(painter) else Experience {}
 }
 
+// This memory is `before`, with just one more meeting, which counts against its own painter alone.
+pub spec fn Memory.adds_meeting(self, before: Memory, portrait: Portrait, real: Looks) -> Bool {
+  (now, earlier) = (@of(portrait.painter), before.of(portrait.painter))
+  now.sitters == earlier.sitters + 1
+    and now.lies == earlier.lies + distance(portrait.looks, real)
+    and (every f: Feature {
+      now.excess.at(f) == earlier.excess.at(f) + portrait.looks.at(f) - real.at(f)
+    })
+    and (every other: Painter { other == portrait.painter or @of(other) == before.of(other) })
+}
+
 // The court sets a portrait beside the dog that has arrived.
 pub fn Memory.meet(edit self, portrait: Portrait, real: Looks) {
+  claim @adds_meeting(old self, portrait, real)
   claim @of(portrait.painter) == (old self).of(portrait.painter).after_meeting(portrait.looks, real)
   claim every other: Painter {
     other == portrait.painter or @of(other) == (old self).of(other)

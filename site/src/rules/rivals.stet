@@ -30,6 +30,12 @@ spec fn has_stranger_of_each_sex(dogs: [Dog]) -> Bool {
 
 // A court begins by knowing its own painter, having seen both its dog and the picture.
 pub fn Rival.new(court: Court, realm: Realm, edit nursery: Nursery) -> Rival {
+  claim result.court == court
+  claim any heir in result.heirs {
+    portrait = realm.portrait(Sitting { sitter: heir, painter: court.painter, year: first_year })
+    result.memory.adds_meeting(Memory(), portrait, heir.looks)
+  }
+
   heirs = Sex.all.map(sex => nursery.foundling(sex, court.coat, realm.stock(court), cousin_spread))
   cousins = cousins_of(court, first_year, realm, edit nursery)
   var rival = Rival { court, memory: Memory(), heirs, cousins }
@@ -38,6 +44,8 @@ pub fn Rival.new(court: Court, realm: Realm, edit nursery: Nursery) -> Rival {
 }
 
 pub fn Rival.send_for_cousins(edit self, year: Int, realm: Realm, edit nursery: Nursery) {
+  claim identical(self, Rival { ..old self, cousins: @cousins })
+
   @cousins = cousins_of(@court, year, realm, edit nursery)
 }
 
@@ -53,7 +61,17 @@ fn cousins_of(court: Court, year: Int, realm: Realm, edit nursery: Nursery) -> L
   })
 }
 
+// Since `before`, the court has met the dog on the other side of this match, and no other. It has
+// set that dog beside the portrait that the match records.
+pub spec fn Rival.has_learned_from(self, entry: Match, before: Rival, realm: Realm) -> Bool {
+  guest = entry.sides(:rival(@court)).1
+  @memory.adds_meeting(before.memory, realm.portrait(entry.sitting_of(guest)), guest.dog.looks)
+}
+
 pub fn Rival.meet(edit self, sitting: Sitting, realm: Realm) {
+  claim @memory.adds_meeting(old @memory, realm.portrait(sitting), sitting.sitter.looks)
+  claim identical(self, Rival { ..old self, memory: @memory })
+
   @memory.meet(realm.portrait(sitting), sitting.sitter.looks)
 }
 
@@ -299,6 +317,10 @@ fn best_pairing(four: [Rival], year: Int, realm: Realm) -> [Couple; 2] {
     else panic("last year's matches can rule out only one pairing")
 }
 
+spec fn Rival.has_share_of(self, entry: Match) -> Bool {
+  @heirs.size == 2 and every heir in @heirs { entry.puppies.has(heir) }
+}
+
 // There's a rival for each court, in the order of `Court.all`.
 pub spec fn are_all_courts(rivals: [Rival]) -> Bool {
   rivals.size == 5 and every i, rival in rivals { Int(rival.court) == i }
@@ -329,6 +351,8 @@ pub spec fn are_chosen_by_portrait(
   year: Int,
   realm: Realm,
 ) -> Bool {
+  opaque
+
   require are_all_courts(rivals)
 
   [first, second] = matches else return false
@@ -357,6 +381,14 @@ pub fn marry_the_rest(
   proved require first_year <= year < jubilee_year and are_all_courts(rivals)
   claim are_all_courts(rivals)
   claim are_chosen_by_portrait(result, old rivals, taken, year, realm)
+  claim identical(rivals[Int(taken)], old rivals[Int(taken)])
+  claim every entry in result {
+    every i, rival in rivals {
+      if entry.involves(:rival(rival.court)) {
+        rival.has_learned_from(entry, (old rivals)[i], realm) and rival.has_share_of(entry)
+      }
+    }
+  }
 
   spec before = rivals
   four = rivals[..Int(taken)] + rivals[Int(taken) + 1..]
@@ -399,11 +431,19 @@ fn wed(
   edit nursery: Nursery,
 ) -> Match {
   proved require are_all_courts(rivals)
+  proved require couple.sittings.0.year == year and couple.sittings.1.year == year
   spec parties =
     (party(couple.courts.0, couple.sittings.0), party(couple.courts.1, couple.sittings.1))
   claim are_all_courts(rivals)
   claim result.year == year
     and ((result.sire, result.dam) == parties or (result.dam, result.sire) == parties)
+  claim every i, rival in rivals {
+    if result.involves(:rival(rival.court)) {
+      rival.has_learned_from(result, (old rivals)[i], realm) and rival.has_share_of(result)
+    } else {
+      identical(rival, (old rivals)[i])
+    }
+  }
 
   ((a, b), (from_a, from_b)) = (couple.courts, couple.sittings)
   entry = Match(year, party(a, from_a), party(b, from_b), edit nursery)

@@ -2,6 +2,7 @@
 // party to, so two families have nothing to disagree about.
 import ./breeding { Dog, Nursery, are_littermates, can_marry, litter_size, takes_after }
 import ./houses { House, Painter }
+import ./realm { Sitting }
 
 // One side of a match: a house, its dog, and who painted the portrait that it sent ahead.
 pub data Party { house: House, dog: Dog, painter: Painter }
@@ -29,8 +30,18 @@ pub fn Match.new(year: Int, a: Party, b: Party, edit nursery: Nursery) -> Match 
 
 pub fn Match.involves(self, house: House) -> Bool { @sire.house == house or @dam.house == house }
 
+// The sitting for the portrait that one side sent ahead.
+pub fn Match.sitting_of(self, party: Party) -> Sitting {
+  claim result.sitter == party.dog and result.painter == party.painter and result.year == @year
+
+  Sitting { sitter: party.dog, painter: party.painter, year: @year }
+}
+
 // The side that belongs to a house, and then the other.
 pub fn Match.sides(self, house: House) -> (Party, Party) {
+  claim result == (@sire, @dam) or result == (@dam, @sire)
+  claim if @involves(house) { result.0.house == house and result.1.house != house }
+
   if @sire.house == house { (@sire, @dam) } else { (@dam, @sire) }
 }
 
