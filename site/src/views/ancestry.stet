@@ -1,14 +1,13 @@
 // A family tree that branches to the right, from a pair of parents.
 import ../art/pictures { InTheFlesh, Painting }
 import ../reign
-import ../rules/realm { Sitting }
 import ../rules/stud_book { Match, Party }
 
 pub view Ancestry(entry: Match, generations: Int) {
   <ul class="ancestry">
     for party in [entry.sire, entry.dam] key party.dog.name {
       <li>
-        <Ancestor party={party} year={entry.year}/>
+        <Ancestor entry={entry} party={party}/>
         if generations > 1 and reign.game.book.birth_of(party.dog.name) is some(birth) {
           <Ancestry entry={birth} generations={generations - 1}/>
         }
@@ -17,11 +16,15 @@ pub view Ancestry(entry: Match, generations: Int) {
   </ul>
 }
 
-view Ancestor(party: Party, year: Int) {
+view Ancestor(entry: Match, party: Party) {
   live is_met = reign.game.has_met(party.dog)
 
   <div class="ancestor">
-    if @is_met { <InTheFlesh dog={party.dog}/> } else { <PortraitSent party={party} year={year}/> }
+    if @is_met {
+      <InTheFlesh dog={party.dog}/>
+    } else {
+      <PortraitSent entry={entry} party={party}/>
+    }
     <p>
       <b>{party.dog.name}</b>
       <small>"of {party.house.title()}"</small>
@@ -33,8 +36,8 @@ view Ancestor(party: Party, year: Int) {
 }
 
 // The portrait on which a match was agreed.
-pub view PortraitSent(party: Party, year: Int) {
-  live sitting = Sitting { sitter: party.dog, painter: party.painter, year }
+pub view PortraitSent(entry: Match, party: Party) {
+  live sitting = entry.sitting_of(party)
 
   <Painting portrait={reign.picture(@sitting, false)} name={party.dog.name} coat={party.dog.coat}/>
 }

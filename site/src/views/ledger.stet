@@ -2,7 +2,6 @@
 import fields
 import extra/data_table
 import ../reign
-import ../rules/realm { Sitting }
 import ../rules/stud_book { Match }
 
 data Row { year: Text, suitor: Text, painter: Text, promised: Int, delivered: Int }
@@ -10,7 +9,7 @@ Row is fields.Fields
 
 fn row_for(entry: Match) -> Row {
   (_, theirs) = entry.sides(:ours)
-  sitting = Sitting { sitter: theirs.dog, painter: theirs.painter, year: entry.year }
+  sitting = entry.sitting_of(theirs)
   Row {
     year: "{entry.year}",
     suitor: "{theirs.dog.name} of {theirs.house.title()}",

@@ -50,22 +50,22 @@ pub view Pedigrees() {
 // An entry isn't told whose pedigree it's in, so it can't read differently in another's.
 view Entry(entry: Match, on.visit: House) {
   <li class="entry parchment light">
-    <Spouse party={entry.sire} year={entry.year} on.visit={on.visit(value)}/>
+    <Spouse entry={entry} party={entry.sire} on.visit={on.visit(value)}/>
     <div class="union">
       <h2>"{entry.year}"</h2>
       <p>"had {words.series(entry.puppies.map(puppy => unbroken(puppy.name)))}"</p>
     </div>
-    <Spouse party={entry.dam} year={entry.year} on.visit={on.visit(value)}/>
+    <Spouse entry={entry} party={entry.dam} on.visit={on.visit(value)}/>
   </li>
 }
 
-view Spouse(party: Party, year: Int, on.visit: House) {
+view Spouse(entry: Match, party: Party, on.visit: House) {
   <div class="spouse">
-    <PortraitSent party={party} year={year}/>
+    <PortraitSent entry={entry} party={party}/>
     <b>{party.dog.name}</b>
     <button
       class="link"
-      aria-label="{party.house.title()}'s pedigree, from {year}"
+      aria-label="{party.house.title()}'s pedigree, from {entry.year}"
       on.click={on.visit(party.house)}
     >
       "of {party.house.title()}"

@@ -1,7 +1,12 @@
 import test_tabs { BrowserTab, css }
 import ../playing { begin_reign, draws, looks_of, reign_7_after, resume, trusting_moves_until }
-import ../rules/chronicle { Chronicle }
+import ../rules/chronicle { Chronicle, ReignNumber }
+import ../rules/game { Game, Move }
 import ../rules/habits { Habits }
+import ../rules/houses { Painter }
+import ../rules/keepers { Keeper }
+import ../rules/looks { Looks, by_feature }
+import ../rules/realm { Sitting }
 
 with test_tabs
 
@@ -75,5 +80,56 @@ test "after a whole reign, each of the 21 matches reads the same in just two ped
   expect readers.size == 21
   for entry, titles in readers {
     expect titles.size == 2 and titles.all(title => entry.contains("of {title}"))
+  }
+}
+
+// A reign in which every picture is noted in the year that it's painted, by its sitter's name.
+data Gallery { chronicle: Chronicle, game: Game, pictures: Map<Text, Looks> }
+
+fn gallery_of(number: ReignNumber) -> Gallery {
+  var game = Game(number), chronicle = Chronicle { number }, pictures = Map<Text, Looks>()
+  while Keeper.trusting.next_move(game) is some(move) {
+    if game.stage is :offers(ours, _) {
+      pictures[ours.sitter.name] = game.realm.portrait(ours).looks
+      for rival in game.rivals {
+        for sitter in rival.heirs + rival.cousins {
+          sitting = Sitting { sitter, painter: rival.court.painter, year: game.year }
+          pictures[sitter.name] = game.realm.portrait(sitting).looks
+        }
+      }
+
+      // Neither a second opinion nor the keeper's marks belong in a pedigree.
+      if move is :accept(court) and game.second_opinions_left > 0 {
+        ask = Move.ask_second_opinion(court, Painter.all[(Int(court) + 1) % 5])
+        game.play(ask)
+        chronicle.moves.push(ask)
+      }
+    }
+
+    game.play(move)
+    chronicle.moves.push(move)
+  }
+
+  for painter in Painter.all {
+    chronicle.notes[painter] = Habits { shifts: by_feature(_ => 2) }
+  }
+
+  Gallery { chronicle, game, pictures }
+}
+
+test "every pedigree draws each of its matches with the two portraits that were exchanged" {
+  gallery = gallery_of(each(1, 2))
+  tab = resume(gallery.chronicle)
+  tab.click("Pedigrees")
+  for house in all_houses {
+    tab.click(if house == :ours { "Whitepaw (yours)" } else { house.title() })
+    expect tab.count(css(".entry")) == 7
+    for i, entry in gallery.game.book.pedigree(house) {
+      for (side, party) in [("first", entry.sire), ("last", entry.dam)] {
+        spouse = ".entry:nth-child({7 - i}) .spouse:{side}-child"
+        expect tab.texts(css("{spouse} b")) == [party.dog.name]
+        expect draws(tab, "{spouse} .frame-{party.painter.name}", gallery.pictures[party.dog.name])
+      }
+    }
   }
 }
