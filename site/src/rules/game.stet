@@ -4,7 +4,9 @@ import ./breeding { Dog, Nursery, can_marry }
 import ./houses { Court, Painter }
 import ./looks { points }
 import ./realm { Realm, Sitting, first_year, jubilee_year }
-import ./rivals { Reply, Rival, are_all_courts, are_chosen_by_portrait, marry_the_rest, replies_to }
+import ./rivals {
+  Reply, Rival, are_all_courts, are_chosen_by_portrait, are_replies_to, marry_the_rest, replies_to,
+}
 import ./stud_book { Match, Party, StudBook }
 
 pub const second_opinions_in_reign = 3
@@ -46,6 +48,7 @@ pub type Game {
   claim if @stage is :unveiling(sitting) { sitting.sitter == @heir and sitting.year == @year }
   claim if @stage is :offers(ours, _) { ours.sitter == @heir and ours.year == @year }
   claim are_all_courts(@rivals)
+  claim if @stage is :offers(ours, replies) { are_replies_to(replies, ours, @rivals, @realm) }
   // Every court has replied, and at least two with a suitor whom the heir can marry.
   claim if @stage is :offers(_, replies) {
     replies.size == 5
@@ -64,8 +67,59 @@ pub fn Game.new(seed: Int) -> Game {
   Game { realm, heir, rivals, book: StudBook(), nursery }
 }
 
+// Just these moves are open to the keeper.
+spec fn Game.allows(self, move: Move) -> Bool {
+  match (@stage, move) {
+    (:commission, :commission(_))
+      | (:unveiling(_), :send_portrait)
+      | (:arrival(_, _), :see_litter) => true
+    (:offers(_, replies), :ask_second_opinion(court, painter)) => {
+      reply = replies[Int(court)]
+      reply.suitor is not none
+        and reply.second_painter is none
+        and painter != court.painter
+        and @second_opinions_left > 0
+    }
+    (:offers(_, replies), :accept(court)) => replies[Int(court)].suitor is not none
+    (:litter(_, _), :keep(puppy)) => 0 <= puppy < 4
+    else => false
+  }
+}
+
+// How many of a reign's 35 steps have been taken. A second opinion isn't one.
+spec fn Game.steps_taken(self) -> Int {
+  5 * (@year - first_year) + match @stage {
+    :commission | :jubilee => 0
+    :unveiling(_) => 1
+    :offers(_, _) => 2
+    :arrival(_, _) => 3
+    :litter(_, _) => 4
+  }
+}
+
+// Until the jubilee, there's always a move that takes the reign a step on.
+pub proof fn never_stuck(game: Game) {
+  claim game.stage is :jubilee
+    or any move: Move { game.allows(move) and move is not :ask_second_opinion(_, _) }
+
+  match game.stage {
+    :commission => { prove game.allows(:commission(:le_bark)) }
+    :unveiling(_) => { prove game.allows(:send_portrait) }
+    :offers(_, replies) => {
+      prove every reply in replies { reply.suitor is none or game.allows(:accept(reply.court)) }
+    }
+    :arrival(_, _) => { prove game.allows(:see_litter) }
+    :litter(_, _) => { prove game.allows(:keep(0)) }
+    :jubilee => {}
+  }
+}
+
 pub fn Game.play(edit self, move: Move) {
+  claim succeeds == (old self).allows(move)
   claim if fails { identical(self, old self) }
+  claim if succeeds {
+    @steps_taken() == (old self).steps_taken() + Int(move is not :ask_second_opinion(_, _))
+  }
 
   // No painter changes habits, and nothing in the stud book is ever rewritten.
   claim @realm == old @realm

@@ -124,8 +124,31 @@ pub fn Reply.sittings(self, year: Int) -> List<Sitting> {
   painters.map(painter => Sitting { sitter, painter, year })
 }
 
+// These are the rivals' replies to a portrait. A court declines just if it's cold, and two others
+// are keener.
+pub spec fn are_replies_to(
+  replies: [Reply],
+  sitting: Sitting,
+  rivals: [Rival],
+  realm: Realm,
+) -> Bool {
+  replies.size == rivals.size and every i, reply in replies {
+    rival = rivals[i]
+    keener = replies.count(other => other.esteem > reply.esteem)
+    reply.court == rival.court
+      and reply.esteem
+        == rival.memory.esteem(realm.portrait(sitting), realm.taste(rival.court, sitting.year))
+      and match reply.suitor {
+        some(suitor) => (reply.verdict() != :cold or keener < 2)
+          and rival.would_offer(suitor, sitting.sitter, reply.verdict(), realm)
+        none => reply.verdict() == :cold and keener >= 2
+      }
+  }
+}
+
 pub fn replies_to(sitting: Sitting, rivals: [Rival], realm: Realm) -> List<Reply> {
   proved require first_year <= sitting.year < jubilee_year
+  claim are_replies_to(result, sitting, rivals, realm)
   claim result.size == rivals.size
   claim every i, reply in result { reply.court == rivals[i].court }
 
@@ -133,18 +156,6 @@ pub fn replies_to(sitting: Sitting, rivals: [Rival], realm: Realm) -> List<Reply
   claim every i, reply in result {
     taste = realm.taste(reply.court, sitting.year)
     reply.esteem == rivals[i].memory.esteem(realm.portrait(sitting), taste)
-  }
-
-  // A court declines just if it's cold, and two others are keener.
-  claim every reply in result {
-    (reply.suitor is none)
-      == (reply.verdict() == :cold and result.count(other => other.esteem > reply.esteem) >= 2)
-  }
-
-  claim every i, reply in result {
-    if reply.suitor is some(suitor) {
-      rivals[i].would_offer(suitor, sitting.sitter, reply.verdict(), realm)
-    }
   }
 
   // However poor the portrait, there's a choice of suitors.
