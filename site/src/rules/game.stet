@@ -57,6 +57,46 @@ pub type Game {
         Int(reply.court) == i and if reply.suitor is some(suitor) { can_marry(@heir, suitor) }
       }
   }
+  // The book has three matches for each year, and the litter on show is ours of this year.
+  claim @book.matches.size
+    == 3 * (@year - first_year + Int(@stage is :arrival(_, _) | :litter(_, _)))
+  claim if @stage is :arrival(court, entry) | :litter(court, entry) {
+    (ours, theirs) = entry.sides(:ours)
+    entry == @book.matches[3 * (@year - first_year)]
+      and (ours.house, ours.dog, theirs.house) == (:ours, @heir, :rival(court))
+  }
+  // A court knows a painter from its own first dog, and from the guests in its pedigree, and in no
+  // other way.
+  claim every rival in @rivals {
+    every painter: Painter {
+      rival.memory.of(painter).sitters
+        == Int(painter == rival.court.painter) + guests_in(@book.matches, rival.court, painter)
+    }
+  }
+
+// The match brings one of this painter's sitters to this court.
+spec fn brings(entry: Match, court: Court, painter: Painter) -> Bool {
+  entry.involves(:rival(court)) and entry.sides(:rival(court)).1.painter == painter
+}
+
+spec fn guests_in(matches: [Match], court: Court, painter: Painter) -> Int {
+  matches.count(entry => brings(entry, court, painter))
+}
+
+proof fn guests_add_up(
+  earlier: [Match],
+  a: Match,
+  b: Match,
+  c: Match,
+  court: Court,
+  painter: Painter,
+) {
+  claim guests_in(earlier + [a] + [b] + [c], court, painter)
+    == guests_in(earlier, court, painter)
+      + Int(brings(a, court, painter))
+      + Int(brings(b, court, painter))
+      + Int(brings(c, court, painter))
+}
 
 pub fn Game.new(seed: Int) -> Game {
   var rng = random.new(seed)
@@ -224,6 +264,28 @@ fn Game.accept(edit self, court: Court) {
   prove identical(@book.matches[old @book.matches.size..], [entry, others[0], others[1]])
   prove identical(@book.matches[old @book.matches.size..][1..], others)
   prove @rivals[Int(court)].has_learned_from(entry, old @rivals[Int(court)], @realm)
+  prove every rival in @rivals {
+    every painter: Painter {
+      rival.memory.of(painter).sitters
+        == (old @rivals)[Int(rival.court)].memory.of(painter).sitters
+          + Int(brings(entry, rival.court, painter))
+          + Int(brings(others[0], rival.court, painter))
+          + Int(brings(others[1], rival.court, painter))
+    }
+  }
+
+  prove every host: Court {
+    every painter: Painter {
+      guests_in(@book.matches, host, painter)
+        == guests_in(old @book.matches, host, painter)
+          + Int(brings(entry, host, painter))
+          + Int(brings(others[0], host, painter))
+          + Int(brings(others[1], host, painter))
+    }
+  } by {
+    guests_add_up(old @book.matches, entry, others[0], others[1], host, painter)
+  }
+
   prove not others[0].involves(:rival(court)) and not others[1].involves(:rival(court))
   @stage = :arrival(court, entry)
 }

@@ -18,10 +18,13 @@ const family_underbite = 9
 // Nobody wants more or less of a jaw than a level one, so tastes differ only in these.
 const matters_of_taste: List<Feature> = [:ears, :muzzle, :eyes, :brow, :figure]
 
+// A year in which portraits are painted and matches are made.
+pub type Year = Int where first_year <= it < jubilee_year
+
 pub data Fashion { crazes: List<Liking>, looks: Looks }
 
 // A dog sat for a painter. The portrait isn't kept, since `Realm.portrait` gives it.
-pub data Sitting { sitter: Dog, painter: Painter, year: Int }
+pub data Sitting { sitter: Dog, painter: Painter, year: Year }
 
 pub type Realm {
   pub readonly standard: Looks,
@@ -35,7 +38,7 @@ pub type Realm {
   claim @fashions.size == years_in_reign
   claim @stocks.size == 5 and @passions.size == 5 and @painters.size == 5
 
-pub fn Realm.fashion(self, year: Int) -> Fashion { @fashions[year - first_year] }
+pub fn Realm.fashion(self, year: Year) -> Fashion { @fashions[year - first_year] }
 
 pub fn Realm.stock(self, court: Court) -> Looks { @stocks[Int(court)] }
 
@@ -43,7 +46,9 @@ pub fn Realm.passion(self, court: Court) -> Liking { @passions[Int(court)] }
 
 pub fn Realm.habits(self, painter: Painter) -> Habits { @painters[Int(painter)] }
 
-pub fn Realm.taste(self, court: Court, year: Int) -> Taste {
+pub fn Realm.taste(self, court: Court, year: Year) -> Taste {
+  claim never panics
+
   passion = @passion(court)
   prized = on_scale(@standard.at(passion.feature) + flaw_size * passion.direction())
   Taste { fashion: @fashion(year).looks, passion, prized }
@@ -51,6 +56,7 @@ pub fn Realm.taste(self, court: Court, year: Int) -> Taste {
 
 // Every portrait in the game comes from here.
 pub fn Realm.portrait(self, sitting: Sitting) -> Portrait {
+  claim never panics
   claim result.painter == sitting.painter
   claim result.looks
     == @habits(sitting.painter).paint(sitting.sitter.looks, @fashion(sitting.year).looks)

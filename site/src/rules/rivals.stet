@@ -4,7 +4,7 @@ import ./houses { Court, Painter }
 import ./judging { Memory, Verdict, verdict_for }
 import ./looks { distance }
 import ./names { Sex }
-import ./realm { Realm, Sitting, first_year, jubilee_year }
+import ./realm { Realm, Sitting, Year, first_year }
 import ./stud_book { Match, Party }
 
 // However poor the portrait, this many courts need the alliance, so the line never dies out.
@@ -76,9 +76,6 @@ pub fn Rival.meet(edit self, sitting: Sitting, realm: Realm) {
 }
 
 pub fn Rival.esteem(self, sitting: Sitting, realm: Realm) -> Int {
-  proved require first_year <= sitting.year < jubilee_year
-  claim never panics
-
   @memory.esteem(realm.portrait(sitting), realm.taste(@court, sitting.year))
 }
 
@@ -117,7 +114,7 @@ pub data Reply { key court: Court, esteem: Int, suitor: Dog?, second_painter: Pa
 pub fn Reply.verdict(self) -> Verdict { verdict_for(@esteem) }
 
 // The portraits that there are of the suitor, with the court's own first.
-pub fn Reply.sittings(self, year: Int) -> List<Sitting> {
+pub fn Reply.sittings(self, year: Year) -> List<Sitting> {
   sitter = @suitor else return []
   var painters: List<Painter> = [@court.painter]
   if @second_painter is some(painter) { painters.push(painter) }
@@ -147,7 +144,6 @@ pub spec fn are_replies_to(
 }
 
 pub fn replies_to(sitting: Sitting, rivals: [Rival], realm: Realm) -> List<Reply> {
-  proved require first_year <= sitting.year < jubilee_year
   claim are_replies_to(result, sitting, rivals, realm)
   claim result.size == rivals.size
   claim every i, reply in result { reply.court == rivals[i].court }
@@ -175,6 +171,12 @@ pub fn replies_to(sitting: Sitting, rivals: [Rival], realm: Realm) -> List<Reply
     Reply { court: rival.court, esteem, suitor }
   })
 
+  prove replies.size == esteems.size and every i, reply in replies { reply.esteem == esteems[i] }
+  prove every reply in replies {
+    replies.count(other => other.esteem > reply.esteem)
+      == esteems.count(other => other > reply.esteem)
+  }
+
   proof two_make_offers(replies)
   replies
 }
@@ -199,18 +201,18 @@ data Couple { courts: (Court, Court), sittings: (Sitting, Sitting), esteem: Int 
 
 // What one court thinks of another's dog. The dog comes into it only by way of the portrait that
 // its own court's painter makes.
-spec fn Rival.opinion_of(self, dog: Dog, owner: Court, year: Int, realm: Realm) -> Int {
+spec fn Rival.opinion_of(self, dog: Dog, owner: Court, year: Year, realm: Realm) -> Int {
   portrait = realm.portrait(Sitting { sitter: dog, painter: owner.painter, year })
   @memory.esteem(portrait, realm.taste(@court, year))
 }
 
 // How much two courts would like a match between their dogs.
-spec fn appeal(a: Rival, of_a: Dog, b: Rival, of_b: Dog, year: Int, realm: Realm) -> Int {
+spec fn appeal(a: Rival, of_a: Dog, b: Rival, of_b: Dog, year: Year, realm: Realm) -> Int {
   a.opinion_of(of_b, b.court, year, realm) + b.opinion_of(of_a, a.court, year, realm)
 }
 
 // The couple are heirs of these two courts who can marry, each painted by its own court's painter.
-spec fn Couple.is_from(self, a: Rival, b: Rival, year: Int, realm: Realm) -> Bool {
+spec fn Couple.is_from(self, a: Rival, b: Rival, year: Year, realm: Realm) -> Bool {
   (one, other) = (@sittings.0.sitter, @sittings.1.sitter)
   @courts == (a.court, b.court)
     and a.heirs.has(one)
@@ -222,8 +224,7 @@ spec fn Couple.is_from(self, a: Rival, b: Rival, year: Int, realm: Realm) -> Boo
 }
 
 // There's none if the two courts shared last year's litter.
-fn best_couple(a: Rival, b: Rival, year: Int, realm: Realm) -> Couple? {
-  proved require first_year <= year < jubilee_year
+fn best_couple(a: Rival, b: Rival, year: Year, realm: Realm) -> Couple? {
   claim if result is some(best) { best.is_from(a, b, year, realm) }
   claim every one in a.heirs {
     every other in b.heirs {
@@ -276,7 +277,7 @@ spec fn cannot_beat(
   b: Rival,
   c: Rival,
   d: Rival,
-  year: Int,
+  year: Year,
   realm: Realm,
 ) -> Bool {
   opaque
@@ -293,8 +294,7 @@ spec fn cannot_beat(
   }
 }
 
-fn pair_off(a: Rival, b: Rival, c: Rival, d: Rival, year: Int, realm: Realm) -> [Couple; 2]? {
-  proved require first_year <= year < jubilee_year
+fn pair_off(a: Rival, b: Rival, c: Rival, d: Rival, year: Year, realm: Realm) -> [Couple; 2]? {
   claim if result is some([first, second]) {
     first.is_from(a, b, year, realm)
       and second.is_from(c, d, year, realm)
@@ -307,8 +307,8 @@ fn pair_off(a: Rival, b: Rival, c: Rival, d: Rival, year: Int, realm: Realm) -> 
 }
 
 // Four courts can pair off in three ways, and they take the one that pleases them most.
-fn best_pairing(four: [Rival], year: Int, realm: Realm) -> [Couple; 2] {
-  proved require first_year <= year < jubilee_year and four.size == 4
+fn best_pairing(four: [Rival], year: Year, realm: Realm) -> [Couple; 2] {
+  proved require four.size == 4
   spec total = result[0].esteem + result[1].esteem
   claim any (b, c, d) in [(1, 2, 3), (2, 1, 3), (3, 1, 2)] {
     result[0].is_from(four[0], four[b], year, realm)
@@ -359,7 +359,7 @@ pub spec fn are_chosen_by_portrait(
   matches: [Match],
   rivals: [Rival],
   taken: Court,
-  year: Int,
+  year: Year,
   realm: Realm,
 ) -> Bool {
   opaque
@@ -385,11 +385,11 @@ pub spec fn are_chosen_by_portrait(
 pub fn marry_the_rest(
   edit rivals: List<Rival>,
   taken: Court,
-  year: Int,
+  year: Year,
   realm: Realm,
   edit nursery: Nursery,
 ) -> List<Match> {
-  proved require first_year <= year < jubilee_year and are_all_courts(rivals)
+  proved require are_all_courts(rivals)
   claim are_all_courts(rivals)
   claim are_chosen_by_portrait(result, old rivals, taken, year, realm)
   claim identical(rivals[Int(taken)], old rivals[Int(taken)])
@@ -437,11 +437,13 @@ spec fn Couple.has(self, court: Court) -> Bool { @courts.0 == court or @courts.1
 fn wed(
   edit rivals: List<Rival>,
   couple: Couple,
-  year: Int,
+  year: Year,
   realm: Realm,
   edit nursery: Nursery,
 ) -> Match {
   proved require are_all_courts(rivals)
+  proved require couple.courts.0 != couple.courts.1
+  proved require can_marry(couple.sittings.0.sitter, couple.sittings.1.sitter)
   proved require couple.sittings.0.year == year and couple.sittings.1.year == year
   spec parties =
     (party(couple.courts.0, couple.sittings.0), party(couple.courts.1, couple.sittings.1))

@@ -2,13 +2,13 @@
 // party to, so two families have nothing to disagree about.
 import ./breeding { Dog, Nursery, are_littermates, can_marry, litter_size, takes_after }
 import ./houses { House, Painter }
-import ./realm { Sitting }
+import ./realm { Sitting, Year }
 
 // One side of a match: a house, its dog, and who painted the portrait that it sent ahead.
 pub data Party { house: House, dog: Dog, painter: Painter }
 
 pub type Match {
-  pub readonly year: Int,
+  pub readonly year: Year,
   pub readonly sire: Party,
   pub readonly dam: Party,
   pub readonly puppies: List<Dog>,
@@ -19,8 +19,9 @@ pub type Match {
   claim @puppies.size == litter_size
   claim every puppy in @puppies { takes_after(puppy, @sire.dog, @dam.dog) }
 
-pub fn Match.new(year: Int, a: Party, b: Party, edit nursery: Nursery) -> Match {
+pub fn Match.new(year: Year, a: Party, b: Party, edit nursery: Nursery) -> Match {
   require a.house != b.house and can_marry(a.dog, b.dog)
+  proved require a.house != b.house and can_marry(a.dog, b.dog)
   claim result.year == year
   claim (result.sire, result.dam) == (a, b) or (result.sire, result.dam) == (b, a)
 

@@ -10,7 +10,7 @@ test "a match is in its two families' pedigrees, and in no other" {
   var nursery = Nursery(random.new(1)), book = StudBook()
   bride = party(edit nursery, :ours, :female)
   groom = party(edit nursery, :rival(:perragon), :male)
-  entry = Match(0, bride, groom, edit nursery)
+  entry = Match(1660, bride, groom, edit nursery)
   book.record(entry)
 
   expect entry.sire == groom and entry.sides(:ours) == (bride, groom)
