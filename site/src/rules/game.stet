@@ -3,6 +3,8 @@ import random
 import ./breeding { Dog, Nursery, can_marry }
 import ./houses { Court, Painter }
 import ./looks { points }
+import ./judging
+import ./names
 import ./realm { Realm, Sitting, first_year, jubilee_year }
 import ./rivals {
   Reply, Rival, are_all_courts, are_chosen_by_portrait, are_replies_to, marry_the_rest, replies_to,
@@ -155,6 +157,15 @@ pub proof fn never_stuck(game: Game) {
 }
 
 pub fn Game.play(edit self, move: Move) {
+  // Of these, the last three could only overflow a count. That four courts can always pair off
+  // rests on no two dogs sharing a name, which is only tested.
+  claim never panics except [
+    rivals.best_pairing,
+    breeding.Nursery.next_name,
+    names.nth_name,
+    judging.Experience.after_meeting,
+  ]
+  claim terminates
   claim succeeds == (old self).allows(move)
   claim if fails { identical(self, old self) }
   claim if succeeds {

@@ -42,6 +42,35 @@ test "whatever is tried, there's a way on to the jubilee" (seed: u32, moves: Lis
   expect game.stage == :jubilee
 }
 
+// Which courts can't marry depends only on whom the keeper took last year, and how the rest paired.
+test "the other courts can pair off, whichever courts are taken in two years running" {
+  var tried = Set<(Court, Court)>()
+  for seed in 0..20 {
+    before = at_offers(seed, :le_bark)
+    for first in offers_in(before) {
+      var game = copy before
+      for move in [
+        Move.accept(first.court),
+        :see_litter,
+        :keep(seed % 4),
+        :commission(:van_tyke),
+        :send_portrait,
+      ] {
+        game.play(move)
+      }
+
+      for second in offers_in(game) {
+        var later = copy game
+        later.play(:accept(second.court))
+        expect all_houses.all(house => later.book.pedigree(house).size == 2)
+        _ = tried.add((first.court, second.court))
+      }
+    }
+  }
+
+  expect tried.size == 25
+}
+
 test "the same two dogs have the same litter, whoever painted them" {
   var compared = 0
   for seed in 0..20 {

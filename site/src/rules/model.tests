@@ -192,6 +192,15 @@ fn Model.follow_year(edit self, edit game: Game, choices: Choices) {
 
 test "the courts do what a plain model does, all through a reign" (seed: u32, years: [Choices; 7]) {
   var game = Game(seed), model = model_of(game)
-  for choices in years { model.follow_year(edit game, choices) }
+  var dogs = [game.heir] + game.rivals.flat_map(rival => rival.heirs)
+  for choices in years {
+    dogs += game.rivals.flat_map(rival => rival.cousins)
+    model.follow_year(edit game, choices)
+  }
+
   expect game.stage == :jubilee
+
+  // Littermates are known by their parents' names, so no two dogs may share one.
+  dogs += game.book.matches.flat_map(entry => entry.puppies)
+  expect Set.of(dogs.map(dog => dog.name)).size == 1 + 10 + 7 * 10 + 21 * 4
 }

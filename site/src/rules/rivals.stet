@@ -44,6 +44,7 @@ pub fn Rival.new(court: Court, realm: Realm, edit nursery: Nursery) -> Rival {
 }
 
 pub fn Rival.send_for_cousins(edit self, year: Int, realm: Realm, edit nursery: Nursery) {
+  require year >= first_year
   claim identical(self, Rival { ..old self, cousins: @cousins })
 
   @cousins = cousins_of(@court, year, realm, edit nursery)
@@ -52,6 +53,7 @@ pub fn Rival.send_for_cousins(edit self, year: Int, realm: Realm, edit nursery: 
 // As word of the Queen's standard spreads, more cousins are free of the family's faults. Their
 // painter corrects those faults all the same, so a fine dog can have a poor portrait.
 fn cousins_of(court: Court, year: Int, realm: Realm, edit nursery: Nursery) -> List<Dog> {
+  require year >= first_year
   claim has_stranger_of_each_sex(result)
 
   chance = 0.09 * F64(year - first_year)
