@@ -22,12 +22,13 @@ pub fn can_marry(a: Dog, b: Dog) -> Bool {
   a.sex != b.sex and not are_littermates(a, b)
 }
 
+// The one step is written out, so that the claims don't follow a change to `max_stray`.
 pub fn takes_after(puppy: Dog, sire: Dog, dam: Dog) -> Bool {
   puppy.parents == Parents { sire: sire.name, dam: dam.name }
     and (puppy.coat == sire.coat or puppy.coat == dam.coat)
     and Feature.all.all(feature => {
       (his, hers) = (sire.looks.at(feature), dam.looks.at(feature))
-      min(his, hers) - max_stray <= puppy.looks.at(feature) <= max(his, hers) + max_stray
+      min(his, hers) - 1 <= puppy.looks.at(feature) <= max(his, hers) + 1
     })
 }
 
@@ -64,6 +65,12 @@ pub fn Nursery.litter(edit self, sire: Dog, dam: Dog) -> List<Dog> {
   }
 
   puppies
+}
+
+// The litter that these two would have next. It's for claims, which can't call `litter` itself.
+pub fn Nursery.next_litter(self, sire: Dog, dam: Dog) -> List<Dog> {
+  var nursery = copy self
+  nursery.litter(sire, dam)
 }
 
 fn Nursery.puppy(edit self, sex: Sex, sire: Dog, dam: Dog) -> Dog {

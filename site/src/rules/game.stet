@@ -67,6 +67,13 @@ pub type Game {
     entry == @book.matches[3 * (@year - first_year)]
       and (ours.house, ours.dog, theirs.house) == (:ours, @heir, :rival(court))
   }
+  // The keeper can set a portrait beside its sitter only if that dog has been in our kennel.
+  claim every sitting in @studies {
+    sitting.sitter == @heir or any entry in @book.matches {
+      entry.involves(:ours)
+        and (entry.sire.dog == sitting.sitter or entry.dam.dog == sitting.sitter)
+    }
+  }
   // A court knows a painter from its own first dog, and from the guests in its pedigree, and in no
   // other way.
   claim every rival in @rivals {
@@ -175,6 +182,23 @@ pub fn Game.play(edit self, move: Move) {
   // No painter changes habits, and nothing in the stud book is ever rewritten.
   claim @realm == old @realm
   claim @book.matches.starts_with(old @book.matches)
+
+  // Nothing that's done with portraits uses up any luck, so it can't change the litter.
+  claim if move is :commission(_) | :send_portrait | :ask_second_opinion(_, _) {
+    identical(@nursery, old @nursery) and @heir == old @heir and identical(@rivals, old @rivals)
+  }
+
+  claim if succeeds and @stage is :arrival(_, entry) {
+    entry.puppies == (old @nursery).next_litter(entry.sire.dog, entry.dam.dog)
+  }
+
+  // The heir changes only to the puppy that's kept.
+  claim @heir
+    == if succeeds and move is :keep(puppy) and old @stage is :litter(_, entry) {
+      entry.puppies[puppy]
+    } else {
+      old @heir
+    }
 
   // Matches are made, and courts learn, only when a suitor is accepted.
   claim if succeeds and move is :accept(court) {

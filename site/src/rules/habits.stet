@@ -28,6 +28,19 @@ pub fn Habits.paint(self, sitter: Looks, fashion: Looks) -> Looks {
   claim if self == honest { result == sitter }
   claim if @hides_underbite { result.jaw <= level_jaw }
 
+  // Halfway is rounded toward the fashion, and a shift stops at the end of the scale.
+  claim every feature: Feature {
+    (real, vogue, shift) = (sitter.at(feature), fashion.at(feature), @shifts.at(feature))
+    result.at(feature)
+      == if @hides_underbite and feature == :jaw {
+        min(real, 2)
+      } else if @follows_fashion {
+        (vogue + (real - vogue) / 2 + shift).clamp(0, 16)
+      } else {
+        (real + shift).clamp(0, 16)
+      }
+  }
+
   by_feature(feature => @paint_feature(feature, sitter.at(feature), fashion.at(feature)))
 }
 

@@ -25,6 +25,9 @@ pub fn Match.new(year: Year, a: Party, b: Party, edit nursery: Nursery) -> Match
   claim result.year == year
   claim (result.sire, result.dam) == (a, b) or (result.sire, result.dam) == (b, a)
 
+  // The puppies come from the two dogs and luck. The painters and the houses play no part.
+  claim result.puppies == (old nursery).next_litter(result.sire.dog, result.dam.dog)
+
   (sire, dam) = if a.dog.sex == :male { (a, b) } else { (b, a) }
   Match { year, sire, dam, puppies: nursery.litter(sire.dog, dam.dog) }
 }
