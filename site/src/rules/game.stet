@@ -2,13 +2,12 @@
 import random
 import ./breeding { Dog, Nursery, can_marry }
 import ./houses { Court, Painter }
-import ./looks { points }
 import ./judging
+import ./looks { points }
+import ./matchmaking { are_chosen_by_portrait, marry_the_rest }
 import ./names
 import ./realm { Realm, Sitting, first_year, jubilee_year }
-import ./rivals {
-  Reply, Rival, are_all_courts, are_chosen_by_portrait, are_replies_to, marry_the_rest, replies_to,
-}
+import ./rivals { Reply, Rival, are_all_courts, are_replies_to, replies_to }
 import ./stud_book { Match, Party, StudBook }
 
 pub const second_opinions_in_reign = 3
@@ -167,7 +166,7 @@ pub fn Game.play(edit self, move: Move) {
   // Of these, the last three could only overflow a count. That four courts can always pair off
   // rests on no two dogs sharing a name, which is only tested.
   claim never panics except [
-    rivals.best_pairing,
+    matchmaking.best_pairing,
     breeding.Nursery.next_name,
     names.nth_name,
     judging.Experience.after_meeting,

@@ -1,5 +1,6 @@
 import random
 import ./looks { by_feature }
+import ./matchmaking { marry_the_rest }
 
 data World { realm: Realm, nursery: Nursery, rivals: List<Rival> }
 
