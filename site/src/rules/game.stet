@@ -9,6 +9,7 @@ import ./names
 import ./realm { Realm, Sitting, first_year, jubilee_year }
 import ./rivals { Reply, Rival, are_all_courts, are_replies_to, replies_to }
 import ./stud_book { Match, Party, StudBook }
+import ./tally { memories_tally, tally_is_kept }
 
 pub const second_opinions_in_reign = 3
 
@@ -73,38 +74,8 @@ pub type Game {
         and (entry.sire.dog == sitting.sitter or entry.dam.dog == sitting.sitter)
     }
   }
-  // A court knows a painter from its own first dog, and from the guests in its pedigree, and in no
-  // other way.
-  claim every rival in @rivals {
-    every painter: Painter {
-      rival.memory.of(painter).sitters
-        == Int(painter == rival.court.painter) + guests_in(@book.matches, rival.court, painter)
-    }
-  }
-
-// The match brings one of this painter's sitters to this court.
-spec fn brings(entry: Match, court: Court, painter: Painter) -> Bool {
-  entry.involves(:rival(court)) and entry.sides(:rival(court)).1.painter == painter
-}
-
-spec fn guests_in(matches: [Match], court: Court, painter: Painter) -> Int {
-  matches.count(entry => brings(entry, court, painter))
-}
-
-proof fn guests_add_up(
-  earlier: [Match],
-  a: Match,
-  b: Match,
-  c: Match,
-  court: Court,
-  painter: Painter,
-) {
-  claim guests_in(earlier + [a] + [b] + [c], court, painter)
-    == guests_in(earlier, court, painter)
-      + Int(brings(a, court, painter))
-      + Int(brings(b, court, painter))
-      + Int(brings(c, court, painter))
-}
+  // A court has met no sitter but its own first dog, and the guests in its pedigree.
+  claim memories_tally(@rivals, @book.matches)
 
 pub fn Game.new(seed: Int) -> Game {
   var rng = random.new(seed)
@@ -298,28 +269,7 @@ fn Game.accept(edit self, court: Court) {
   prove identical(@book.matches[old @book.matches.size..], [entry, others[0], others[1]])
   prove identical(@book.matches[old @book.matches.size..][1..], others)
   prove @rivals[Int(court)].has_learned_from(entry, old @rivals[Int(court)], @realm)
-  prove every rival in @rivals {
-    every painter: Painter {
-      rival.memory.of(painter).sitters
-        == (old @rivals)[Int(rival.court)].memory.of(painter).sitters
-          + Int(brings(entry, rival.court, painter))
-          + Int(brings(others[0], rival.court, painter))
-          + Int(brings(others[1], rival.court, painter))
-    }
-  }
-
-  prove every host: Court {
-    every painter: Painter {
-      guests_in(@book.matches, host, painter)
-        == guests_in(old @book.matches, host, painter)
-          + Int(brings(entry, host, painter))
-          + Int(brings(others[0], host, painter))
-          + Int(brings(others[1], host, painter))
-    }
-  } by {
-    guests_add_up(old @book.matches, entry, others[0], others[1], host, painter)
-  }
-
+  proof tally_is_kept(old @rivals, @rivals, old @book.matches, entry, others[0], others[1], @realm)
   prove not others[0].involves(:rival(court)) and not others[1].involves(:rival(court))
   @stage = :arrival(court, entry)
 }
@@ -333,6 +283,10 @@ fn Game.see_litter(edit self) {
 fn Game.keep(edit self, puppy: Int) {
   claim if succeeds {
     old @stage is :litter(_, entry) and @heir == entry.puppies[puppy]
+  }
+
+  claim if succeeds and old @stage is :litter(court, entry) {
+    @rivals[Int(court)].heirs == entry.puppies[..puppy] + entry.puppies[puppy + 1..]
   }
 
   :litter(court, entry) = copy @stage else fail NotAllowed {}
