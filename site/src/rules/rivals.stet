@@ -178,7 +178,6 @@ pub fn replies_to(sitting: Sitting, rivals: [Rival], realm: Realm) -> List<Reply
     Reply { court: rival.court, esteem, suitor }
   })
 
-  prove replies.size == esteems.size and every i, reply in replies { reply.esteem == esteems[i] }
   prove every reply in replies {
     replies.count(other => other.esteem > reply.esteem)
       == esteems.count(other => other > reply.esteem)
@@ -188,7 +187,6 @@ pub fn replies_to(sitting: Sitting, rivals: [Rival], realm: Realm) -> List<Reply
   replies
 }
 
-// Either no court declines, or the keenest that does has two above it, and those don't decline.
 proof fn two_make_offers(replies: [Reply]) {
   require every reply in replies {
     reply.suitor is not none or replies.count(other => other.esteem > reply.esteem) >= 2
@@ -196,9 +194,8 @@ proof fn two_make_offers(replies: [Reply]) {
 
   claim replies.count(reply => reply.suitor is not none) >= min(2, replies.size)
 
+  // Either no court declines, or the keenest that does has two above it, and those don't decline.
   if replies.filter(reply => reply.suitor is none).max_by(reply => reply.esteem) is some(keenest) {
     prove every reply in replies { reply.esteem <= keenest.esteem or reply.suitor is not none }
-    prove replies.count(other => other.esteem > keenest.esteem)
-      <= replies.count(reply => reply.suitor is not none)
   }
 }
