@@ -48,6 +48,7 @@ pub fn Realm.habits(self, painter: Painter) -> Habits { @painters[Int(painter)] 
 
 pub fn Realm.taste(self, court: Court, year: Year) -> Taste {
   claim never panics
+  claim result.fashion == @fashion(year).looks and result.passion == @passion(court)
 
   passion = @passion(court)
   prized = on_scale(@standard.at(passion.feature) + flaw_size * passion.direction())

@@ -27,6 +27,15 @@ test "a fashion is the standard, with two features taken to extremes" (seed: u32
   }
 }
 
+// The claims and the model both read a realm through these functions, so neither would notice.
+test "each year has its own fashion, and each court and painter its own entry" (seed: u32) {
+  realm = realm_of(seed)
+  expect List.filled_by(7, i => realm.fashion(1660 + i)) == realm.fashions
+  expect Court.all.map(court => realm.stock(court)) == realm.stocks
+  expect Court.all.map(court => realm.passion(court)) == realm.passions
+  expect Painter.all.map(painter => realm.habits(painter)) == realm.painters
+}
+
 test "some foreign painter plays to each court's passion" (seed: u32) {
   realm = realm_of(seed)
   for court in Court.all {
