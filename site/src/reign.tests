@@ -1,0 +1,46 @@
+import json
+import test_tabs { BrowserTab, css, open_tab }
+import ./playing { reign_7_after, trusting_moves_until }
+
+with test_tabs
+
+const storage_key = "portrait-of-a-suitor"
+
+// Another tab saves, and this one doesn't hear of it, as happens while it's frozen.
+fn miss_save(tab: BrowserTab, newer: Saved) {
+  tab.store(:local, storage_key, json.encode(newer), is_heard: false)
+}
+
+fn saved_in(tab: BrowserTab) -> Saved? {
+  json.try_decode<Saved>(try tab.stored(:local, storage_key))
+}
+
+test "a welcome that was left open doesn't replace the reign that has been played since" {
+  tab = open_tab("/")
+  newer = Saved { reign: Chronicle { number: 7, moves: trusting_moves_until(1662) } }
+  miss_save(tab, newer)
+  tab.click("Take up your post")
+  expect saved_in(tab) == newer and tab.is_visible("Jubilee in 5 years")
+}
+
+test "a puppy that's chosen from last year's litter doesn't choose for this year's" {
+  played = trusting_moves_until(1662)
+  tab = reign_7_after(played[..4])
+  tab.click("Honey")
+  newer = Saved { reign: Chronicle { number: 7, moves: played[..9] } }
+  miss_save(tab, newer)
+  tab.click("Keep Honey")
+  expect saved_in(tab) == newer and tab.texts(css("h1")) == ["The litter of 1661"]
+}
+
+test "resigning doesn't erase a second try at the same reign, begun while the question was up" {
+  first = reign_7_after(trusting_moves_until(1662))
+  first.click("Resign")
+  second = open_tab("/")
+  second.click("Resign")
+  second.click("Yes, resign")
+  second.type("Reign number", "7")
+  second.click("Take up your post")
+  first.click("Yes, resign")
+  expect second.is_visible("Jubilee in 7 years")
+}
