@@ -44,3 +44,57 @@ test "resigning doesn't erase a second try at the same reign, begun while the qu
   first.click("Yes, resign")
   expect second.is_visible("Jubilee in 7 years")
 }
+
+// What another tab may have done to the reign that this one shows.
+type Meanwhile = played_a_year | marked(Painter, Habits) | began_again | began_another | resigned
+
+fn after(meanwhile: Meanwhile, shown: Chronicle) -> Saved {
+  var newer = copy shown
+  match meanwhile {
+    :played_a_year => newer.moves = trusting_moves_until(1667)[..shown.moves.size + 5]
+    :marked(painter, notes) => newer.notes[painter] = notes
+    :began_again => newer.moves.truncate(shown.moves.size % 5)
+    :began_another => newer = Chronicle { number: 8, moves: shown.moves[..shown.moves.size % 5] }
+    :resigned => return Saved {}
+  }
+
+  Saved { reign: newer }
+}
+
+// Each way to save from the scene that's on show.
+type Deed = go_on | mark | second_opinion | resign
+
+fn attempt(tab: BrowserTab, deed: Deed) {
+  match deed {
+    :second_opinion if tab.count(css(".closer")) > 0 => {
+      tab.click(css(".choice:first-child .closer"))
+      tab.click(css(".errand div:last-child button"))
+    }
+    :go_on | :second_opinion => {
+      if tab.count(css(".choice")) > 0 { tab.click(css(".choice:first-child .choose")) }
+      tab.click(css(".onward button"))
+    }
+    :mark => {
+      if tab.count(css(".marking")) == 0 { tab.click("Notebook") }
+      tab.type("Ears", "1")
+    }
+    :resign => {
+      tab.click("Resign")
+      tab.click("Yes, resign")
+    }
+  }
+}
+
+test "a tab that has missed a save leaves it alone, and catches up" (
+  step: u8,
+  meanwhile: Meanwhile,
+  deed: Deed,
+) {
+  shown = Chronicle { number: 7, moves: trusting_moves_until(1667)[..5 + Int(step) % 25] }
+  newer = after(meanwhile, shown)
+  tab = reign_7_after(shown.moves)
+  miss_save(tab, newer)
+  attempt(tab, deed)
+  expect saved_in(tab) == newer
+  expect tab.texts(css(".calendar strong")) == open_tab("/").texts(css(".calendar strong"))
+}
