@@ -14,6 +14,9 @@ import ./views/sidebar { Sidebar }
 import ./views/unveiling { Unveiling }
 import ./views/welcome { Welcome }
 
+// Every save goes through `reign.save`, which changes no reign but the one that the keeper saw.
+claim never uses Storage.set except [reign.save]
+
 view Page() {
   <div id="top" class="dark">
     <Pigments/>

@@ -32,27 +32,36 @@ pub fn picture(sitting: Sitting, is_corrected: Bool) -> Portrait {
   Portrait { ..portrait, looks: notes_on(sitting.painter).correct(portrait.looks, fashion) }
 }
 
+// `seen` is what the keeper had in view when deciding. If another tab has saved since, which a
+// frozen tab doesn't hear of, the decision is dropped, and this tab only catches up.
+fn save(seen: Chronicle?, next: Chronicle?) {
+  @saved.change(it => if it.reign == seen { it.reign = next })
+}
+
 pub fn begin(chosen: ReignNumber?) {
   reign_number = chosen else (1 + Random.below(last_reign))
-  @saved.set(Saved { reign: Chronicle { number: reign_number } })
+  save(none, Chronicle { number: reign_number })
 }
 
 pub action offer_to_end(question: Text, accept: Text) {
   skip if running
 
-  ending = @number
-  detail = "Reign {ending} will be forgotten, with its dogs and your notes."
-  is_sure = await dialog.confirm(question, detail, accept: accept, is_destructive: true)
-
-  // Another tab may have begun a new reign while the question was up.
-  if is_sure and @number == ending { @saved.set(Saved {}) }
+  seen = copy @chronicle
+  detail = "Reign {@number} will be forgotten, with its dogs and your notes."
+  if await dialog.confirm(question, detail, accept: accept, is_destructive: true) {
+    save(seen, none)
+  }
 }
 
 pub fn play(move: Move) {
-  @saved.change(it => if edit it.reign is some(reign) { reign.add(move) })
+  var next = copy @chronicle
+  next.add(move)
+  save(@chronicle, next)
   if move is not :ask_second_opinion(_, _) { Window.scroll_to("top") }
 }
 
 pub fn write_notes(painter: Painter, notes: Habits) {
-  @saved.change(it => if edit it.reign is some(reign) { reign.notes[painter] = notes })
+  var next = copy @chronicle
+  next.notes[painter] = notes
+  save(@chronicle, next)
 }

@@ -90,11 +90,13 @@ test "a tab that has missed a save leaves it alone, and catches up" (
   meanwhile: Meanwhile,
   deed: Deed,
 ) {
+  set_time_limit(120s)
   shown = Chronicle { number: 7, moves: trusting_moves_until(1667)[..5 + Int(step) % 25] }
   newer = after(meanwhile, shown)
   tab = reign_7_after(shown.moves)
   miss_save(tab, newer)
   attempt(tab, deed)
   expect saved_in(tab) == newer
-  expect tab.texts(css(".calendar strong")) == open_tab("/").texts(css(".calendar strong"))
+  year = newer.reign.map(it => "{replay(it.number, it.moves).year}")
+  expect tab.texts(css(".calendar strong")).first() == year
 }

@@ -25,7 +25,7 @@ pub fn replay(number: Int, moves: [Move]) -> Game {
   game
 }
 
-// A move that isn't allowed, such as one that was just made in another tab, is left out.
+// A move that isn't allowed, such as the same one made twice, is left out.
 pub fn Chronicle.add(edit self, move: Move) {
   var game = replay(@number, @moves)
   game.play(move) catch _ { return }
