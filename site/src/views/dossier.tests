@@ -1,5 +1,7 @@
 import test_tabs { css }
-import ../playing { draws, looks_of, reign_7_after, trusting_moves_until }
+import ../playing { draws, looks_of, reign_7_after, resume, trusting_moves_until }
+import ../rules/chronicle { Chronicle }
+import ../rules/habits { honest }
 
 with test_tabs
 
@@ -49,4 +51,21 @@ test "a suitor's family is shown" {
   tab.click("Perragon")
   expect tab.texts(css(".union p"))[0].contains("Bijou")
   expect tab.texts(css(".spouse b"))[..2] == parents
+}
+
+// In reign 22 the standard is 11 6 2 7 6 6. Truffle is 16 4 2 2 1 6, which earns 49 points, and
+// Perrázquez paints him 16 4 2 0 0 6.
+test "a feature that's painted to the end of the scale is shown as unknown" {
+  var chronicle = Chronicle { number: 22, moves: [:commission(:houndbein), :send_portrait] }
+  chronicle.notes[:perrazquez] =
+    honest.with_shift(:ears, 5).with_shift(:eyes, -4).with_shift(:brow, -5)
+  tab = resume(chronicle)
+  tab.click("Look closer at Truffle")
+  tab.click("Send Perrázquez")
+  expect tab.texts(css(".opinion .fault"))[6..]
+    == ["unknown", "2 short", "just so", "unknown", "unknown", "just so"]
+  expect tab.texts(css(".opinion .shown"))[1] == "82 at best"
+
+  tab.click(css("dialog button", text: "As painted"))
+  expect tab.texts(css(".opinion .fault"))[6] == "5 long"
 }

@@ -1,5 +1,7 @@
 import test_tabs { css }
-import ../playing { draws, looks_of, reign_7_after }
+import ../playing { draws, looks_of, reign_7_after, resume }
+import ../rules/chronicle { Chronicle }
+import ../rules/habits { Habits }
 
 with test_tabs
 
@@ -51,4 +53,12 @@ test "a jaw that may be hidden is shown as unknown" {
   tab.click("Send it to the courts")
   expect tab.texts(css(".appraisal .shown small"))[3] == "at best"
   expect tab.texts(css(".choice .fault"))[3 * 6 + 2] == "unknown"
+}
+
+// Percival earns 64 points. Halving a feature's distance from the fashion loses the odd step.
+test "points that are corrected for fashion aren't passed off as exact" {
+  var chronicle = Chronicle { number: 7, moves: [:commission(:van_tyke), :send_portrait] }
+  chronicle.notes[:perrazquez] = Habits { follows_fashion: true }
+  tab = resume(chronicle)
+  expect tab.texts(css(".choice:has(.frame-perrazquez) .shown")) == ["70 roughly"]
 }

@@ -72,3 +72,17 @@ test "a double click on a commission doesn't send the portrait unseen" {
   tab.double_click("Commission Van Tyke")
   expect tab.texts(css("h1")) == ["Van Tyke unveils the portrait"]
 }
+
+// In reign 2 Houndbein raises every brow by 3, but Ottoline's is only 2 from the end of the scale.
+test "a mark that fits only because the scale ran out comes with a warning" {
+  tab = begin_reign(2)
+  tab.click("Hans Houndbein")
+  tab.click("Commission Houndbein")
+  for (feature, steps) in [("Ears", "-4"), ("Figure", "-4"), ("Brow", "-2")] {
+    tab.type(feature, steps)
+  }
+
+  expect tab.is_visible("Your marks explain this portrait.")
+  expect tab.texts(css(".doubt"))
+    == ["But no painter could go further with the brow, so check against another sitter."]
+}
