@@ -1,6 +1,8 @@
 // How a painter lies, and how the lie is undone. The keeper's notes on a painter are a guess at
 // that painter's habits, so they have the same type.
-import ./looks { Feature, Features, Looks, Measure, by_feature, level_jaw, on_scale, top_measure }
+import ./looks {
+  Feature, Features, Looks, Measure, by_feature, level_jaw, on_scale, points, top_measure,
+}
 
 pub const max_shift = 6
 
@@ -64,6 +66,16 @@ fn Habits.correct_feature(self, feature: Feature, painted: Measure, fashion: Mea
   on_scale(if @follows_fashion { fashion + (pulled - fashion) * 2 } else { pulled })
 }
 
+// Whether the picture has lost this feature's measure, so that no correction can bring it back.
+pub fn Habits.obscures(self, _picture: Looks, feature: Feature) -> Bool { @hides(feature) }
+
+// How far a corrected picture can be relied on.
+pub type Certainty = exact | at_best
+
+pub fn Habits.certainty(self, picture: Looks) -> Certainty {
+  if Feature.all.any(feature => @obscures(picture, feature)) { :at_best } else { :exact }
+}
+
 // A painter has no favorites. Sitters who are alike in a feature are painted alike in it, whatever
 // else differs between them, and the one who has less of it is never given more.
 pub proof fn treats_sitters_alike(habits: Habits, a: Looks, b: Looks, fashion: Looks, f: Feature) {
@@ -73,12 +85,34 @@ pub proof fn treats_sitters_alike(habits: Habits, a: Looks, b: Looks, fashion: L
   claim if a.at(f) <= b.at(f) { painted_a <= painted_b }
 }
 
-// True notes give back the real dog, wherever the picture neither hides a feature nor runs to the
-// end of the scale. The pull of fashion is rounded, which can cost one step.
+// True notes give back each feature that the page doesn't call unknown. The pull of fashion is
+// rounded, which can cost one step.
 pub proof fn true_notes_find_the_dog(habits: Habits, sitter: Looks, fashion: Looks, f: Feature) {
   spec picture = habits.paint(sitter, fashion)
   spec error = (habits.correct(picture, fashion).at(f) - sitter.at(f)).abs()
-  claim if not habits.hides(f) and 0 < picture.at(f) < top_measure {
+  claim if not habits.obscures(picture, f) {
     error <= if habits.follows_fashion { 1 } else { 0 }
   }
+}
+
+// With true notes, a correction that's given as exact is the real dog, and no dog is worth more
+// than the points that are given as its best case.
+pub proof fn true_notes_keep_their_word(
+  habits: Habits,
+  sitter: Looks,
+  fashion: Looks,
+  standard: Looks,
+) {
+  spec picture = habits.paint(sitter, fashion)
+  spec corrected = habits.correct(picture, fashion)
+  claim if habits.certainty(picture) == :exact { corrected == sitter }
+  claim if habits.certainty(picture) == :at_best and habits.leaves_room_for(standard) {
+    points(sitter, standard) <= points(corrected, standard)
+  }
+}
+
+// A perfect dog's jaw is level, and no shift would carry such a dog past the end of the scale.
+pub fn Habits.leaves_room_for(self, standard: Looks) -> Bool {
+  standard.jaw == level_jaw
+    and Feature.all.all(feature => 0 <= standard.at(feature) + @shifts.at(feature) <= top_measure)
 }

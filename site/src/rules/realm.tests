@@ -15,6 +15,14 @@ test "every painter lies, and each kind of lie is told by someone" (seed: u32) {
   expect all_habits.any(habits => habits.follows_fashion)
 }
 
+test "no painter would carry a perfect dog past the end of the scale" (
+  seed: u32,
+  painter: Painter,
+) {
+  realm = realm_of(seed)
+  expect realm.habits(painter).leaves_room_for(realm.standard)
+}
+
 test "a fashion is the standard, with two features taken to extremes" (seed: u32) {
   realm = realm_of(seed)
   for year in first_year..jubilee_year {

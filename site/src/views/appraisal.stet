@@ -1,6 +1,7 @@
 // What a suitor's portrait is worth, as painted and as the keeper's marks correct it.
 import ../reign
-import ../rules/habits { honest }
+import ../rules/habits { Certainty, honest }
+import ../rules/looks { Feature }
 import ../rules/realm { Sitting }
 import ./gauges { Gauges }
 
@@ -18,14 +19,17 @@ pub view Appraisal(sitting: Sitting, is_corrected: Bool) {
         <b>"?"</b> " " <small>"no marks yet"</small>
       } else {
         <b>"{reign.game.points_for(@corrected)}"</b> " "
-        <small>
-          if @notes.hides_underbite { "at best" } else { "corrected" }
-        </small>
+        <small>{caption(@notes.certainty(@painted))}</small>
       }
     </span>
   </p>
   <Gauges
     looks={if is_corrected { @corrected } else { @painted }}
-    is_jaw_hidden={is_corrected and @notes.hides_underbite}
+    unknown={Feature.all.filter(feature => is_corrected and @notes.obscures(@painted, feature))}
   />
+}
+
+table caption(certainty: Certainty) -> Str {
+  :exact   => "corrected"
+  :at_best => "at best"
 }

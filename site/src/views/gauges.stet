@@ -6,13 +6,13 @@ import ../words
 // A fault of this size fills its half of the track.
 const longest_bar = 8
 
-pub view Gauges(looks: Looks, is_jaw_hidden: Bool = false) {
+pub view Gauges(looks: Looks, unknown: List<Feature> = []) {
   <dl class="gauges">
     for feature in Feature.all {
       excess = looks.at(feature) - reign.game.realm.standard.at(feature)
       <div>
         <dt>{words.label(feature)}</dt>
-        if feature == :jaw and is_jaw_hidden {
+        if unknown.has(feature) {
           <dd><span class="track unknown"></span><span class="fault">"unknown"</span></dd>
         } else {
           <dd><Bar excess={excess}/><span class="fault">{words.fault(feature, excess)}</span></dd>
