@@ -67,12 +67,17 @@ fn Habits.correct_feature(self, feature: Feature, painted: Measure, fashion: Mea
 }
 
 // Whether the picture has lost this feature's measure, so that no correction can bring it back.
-pub fn Habits.obscures(self, _picture: Looks, feature: Feature) -> Bool { @hides(feature) }
+pub fn Habits.obscures(self, picture: Looks, feature: Feature) -> Bool {
+  (painted, shift) = (picture.at(feature), @shifts.at(feature))
+  if @hides(feature) { return painted >= level_jaw }
+  (shift > 0 and painted == top_measure) or (shift < 0 and painted == 0)
+}
 
 // How far a corrected picture can be relied on.
-pub type Certainty = exact | at_best
+pub type Certainty = exact | at_best | rough
 
 pub fn Habits.certainty(self, picture: Looks) -> Certainty {
+  if @follows_fashion { return :rough }
   if Feature.all.any(feature => @obscures(picture, feature)) { :at_best } else { :exact }
 }
 
@@ -92,6 +97,16 @@ pub proof fn true_notes_find_the_dog(habits: Habits, sitter: Looks, fashion: Loo
   spec error = (habits.correct(picture, fashion).at(f) - sitter.at(f)).abs()
   claim if not habits.obscures(picture, f) {
     error <= if habits.follows_fashion { 1 } else { 0 }
+  }
+}
+
+// Nothing is called unknown without cause: some other sitter would have had the same picture.
+pub proof fn only_the_lost_is_unknown(habits: Habits, sitter: Looks, fashion: Looks, f: Feature) {
+  spec picture = habits.paint(sitter, fashion)
+  claim if habits.obscures(picture, f) and not habits.follows_fashion {
+    any other: Measure {
+      other != sitter.at(f) and habits.paint_feature(f, other, fashion.at(f)) == picture.at(f)
+    }
   }
 }
 

@@ -19,3 +19,9 @@ test "fashion pulls every feature halfway" {
   expect picture == Looks { ears: 11, muzzle: 7, jaw: 6, eyes: 7, brow: 8, figure: 11 }
   expect habits.correct(picture, fashion) == Looks { ..sitter, jaw: 10, eyes: 5 }
 }
+
+test "a painter who hides an underbite doesn't hide a weak jaw" {
+  habits = Habits { hides_underbite: true }
+  expect habits.certainty(habits.paint(sitter, fashion)) == :at_best
+  expect habits.certainty(habits.paint(Looks { ..sitter, jaw: 1 }, fashion)) == :exact
+}

@@ -32,4 +32,5 @@ pub view Appraisal(sitting: Sitting, is_corrected: Bool) {
 table caption(certainty: Certainty) -> Str {
   :exact   => "corrected"
   :at_best => "at best"
+  :rough   => "roughly"
 }

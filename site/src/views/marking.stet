@@ -69,6 +69,7 @@ view Slider(feature: Feature, shift: Shift, is_hidden: Bool, on.shift: Shift) {
 view Progress(sitting: Sitting, notes: Habits, on.clear) {
   var wants_hints = false
   live left = study.unexplained(notes, sitting, reign.game.realm).size
+  live doubts = study.in_doubt(sitting, reign.game.realm).map(feature => "the {feature.name}")
   live hint = if @wants_hints { study.hint(notes, sitting, reign.game.realm) } else { none }
 
   <div class="progress" class.done={@left == 0} role="status">
@@ -79,6 +80,11 @@ view Progress(sitting: Sitting, notes: Habits, on.clear) {
         "{@left.with_noun("feature is", "features are")} still unexplained."
       }
     </strong>
+    if @left == 0 and not @doubts.is_empty() {
+      <span class="doubt">
+        "But no painter could go further with {words.series(@doubts)}, so check against another sitter."
+      </span>
+    }
     if @hint is some(hint) { <q>{advice(hint)}</q> }
   </div>
   <div class="row">

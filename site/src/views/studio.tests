@@ -45,6 +45,7 @@ test "one tick explains a painter who follows the fashion" {
   expect tab.has_text(css(".progress q"), "fashion plate")
   tab.click("Pulls everything toward the fashion")
   expect tab.is_visible("Your marks explain this portrait.") and tab.count(css(".progress q")) == 0
+  expect tab.count(css(".doubt")) == 0
 }
 
 test "the kennel boy leads the way to a hidden underbite" {
