@@ -62,3 +62,10 @@ test "points that are corrected for fashion aren't passed off as exact" {
   tab = resume(chronicle)
   expect tab.texts(css(".choice:has(.frame-perrazquez) .shown")) == ["70 roughly"]
 }
+
+// In reign 1, Barkendam's males earn 34 points each, and Ursula 40. Our heir is female.
+test "a smitten court doesn't call a dog its best when it has a better one that can't marry ours" {
+  tab = resume(Chronicle { number: 1, moves: [:commission(:houndbein), :send_portrait] })
+  expect tab.texts(css(".choice h2"))[1] == "Jasper"
+  expect tab.texts(css(".letter"))[1].ends_with("is smitten. This is the best it can offer.")
+}
