@@ -79,7 +79,7 @@ view Offer(
       "{reply.court.ruler} {opinion(reply.court, our_painter)}, and "
       match reply.verdict() {
         :smitten => {
-          <b class="smitten">"is smitten."</b> " This is the kennel's best."
+          <b class="smitten">"is smitten."</b> " This is the best it can offer."
         }
         :civil => { <b>"is civil."</b> " This one can be spared." }
         :cold => { <b>"is unmoved,"</b> " but needs the alliance." }

@@ -22,7 +22,7 @@ test "another painter brings other offers, and each court says why" {
   tab = reign_7_after([:commission(:houndbein), :send_portrait])
   expect tab.texts(css(".choice h2")) == ["Casimir", "Percival", "Figaro"]
   expect tab.texts(css(".letter"))[0]
-    == "The Stadtholder takes Houndbein on trust, and is smitten. This is the kennel's best."
+    == "The Stadtholder takes Houndbein on trust, and is smitten. This is the best it can offer."
   expect tab.texts(css(".refusal p")) == [
     "Schnauzburg declines. The Elector is unmoved, and knows Houndbein's tricks.",
     "Cucciola declines. The Doge is unmoved, and takes Houndbein on trust.",
