@@ -103,3 +103,22 @@ test "every screen fits a phone" {
     expect not tab.overflows_horizontally(css("html"))
   }
 }
+
+test "a control that Tab reaches isn't left behind the bar at the foot of the window" {
+  tab = reign_7_after([:commission(:van_tyke), :send_portrait])
+  tab.resize(1280, 700)
+  tab.press_in("Gaspard", "tab")
+  expect tab.is_focused("Look closer at Gaspard")
+  expect not tab.bounding_box(css(":focus")).overlaps(tab.bounding_box(css(".onward")))
+}
+
+test "in a narrow window, the pictures leave room to use the sliders" {
+  tab = reign_7_after([:commission(:van_tyke), :send_portrait, :accept(:barkendam)])
+  tab.resize(730, 650)
+  tab.press_in("Never paints an underbite", "shift+tab")
+  for _ in 0..6 { tab.press("shift+tab") }
+  expect tab.is_focused("Ears")
+  (easels, foot) = (tab.bounding_box(css(".easels")), tab.bounding_box(css(".onward")))
+  expect not tab.bounding_box("Ears").overlaps(easels)
+  expect foot.y - easels.height >= 200.0
+}
