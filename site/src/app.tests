@@ -1,4 +1,4 @@
-import test_tabs { css, open_tab }
+import test_tabs { BrowserTab, css, open_tab }
 import ./playing { begin_reign, reign_7_after, trusting_moves_until }
 
 with test_tabs
@@ -121,4 +121,35 @@ test "in a narrow window, the pictures leave room to use the sliders" {
   (easels, foot) = (tab.bounding_box(css(".easels")), tab.bounding_box(css(".onward")))
   expect not tab.bounding_box("Ears").overlaps(easels)
   expect foot.y - easels.height >= 200.0
+}
+
+// Whether the focus is in the window, and clear of each part that stays in view as the page
+// scrolls.
+fn is_focus_in_sight(tab: BrowserTab, height: Int) -> Bool {
+  focus = tab.bounding_box(css(":focus"))
+  middle = focus.y + focus.height / 2.0
+  covers = [".onward", ".easels"].map(part => css("{part}:not(:focus-within)"))
+  0.0 < middle < F64(height)
+    and covers.all(
+      cover => tab.texts(cover).is_empty() or not focus.overlaps(tab.bounding_box(cover))
+    )
+}
+
+test "every control of a year is in sight when Tab reaches it, going either way" {
+  set_time_limit(120s)
+  (width, height) = each((1280, 600), (730, 650), (360, 740))
+  moves = trusting_moves_until(1667)
+  tab = reign_7_after(moves[..moves.size - each(1..=5)])
+  tab.resize(width, height)
+  var reached = 0
+  for key in ["tab", "shift+tab"] {
+    tab.press(key)
+    while tab.count(css(".scene :focus:not(.onward *)")) == 1 {
+      expect is_focus_in_sight(tab, height)
+      reached += 1
+      tab.press(key)
+    }
+  }
+
+  expect reached >= 7
 }
