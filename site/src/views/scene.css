@@ -6,6 +6,9 @@ h1 { color: var(--gold); font-size: 1.8rem; font-style: italic; font-weight: nor
 .onward p { color: var(--faint); font-style: italic; }
 .onward button { flex: none; }
 
+/* A control that takes the focus is scrolled clear of that bar. */
+.scene :global(:is(button, input):not(.onward *)) { scroll-margin-bottom: 5rem; }
+
 .choices { display: grid; grid-template-columns: repeat(auto-fit, minmax(10.2rem, 1fr)); gap: 0.6rem; margin: 0; padding: 0; list-style: none; }
 .choice { position: relative; display: flex; flex-direction: column; gap: 0.4rem; margin: 0; padding: 0.6rem; border: 1px solid var(--rule); border-radius: 6px; background: var(--panel); transition: border-color 0.15s, background 0.15s; }
 .choice > :global(.picture) { width: 100%; max-width: 13rem; margin-inline: auto; }

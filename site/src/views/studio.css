@@ -20,7 +20,9 @@ figcaption { display: grid; place-content: center; min-height: 2.2rem; margin-to
   figcaption { font-size: 0.9rem; }
 }
 @media (max-width: 46rem) and (min-height: 40rem) {
-  .easels { position: sticky; z-index: 2; top: 0; padding-block: 0.3rem; background: var(--wall); }
+  /* The pictures are 35dvh tall at most, and a control that takes the focus is scrolled clear of them. */
+  .easels { position: sticky; z-index: 2; top: 0; grid-template-columns: repeat(2, minmax(0, 28dvh)); justify-content: center; padding-block: 0.3rem; background: var(--wall); }
+  .studio :global(.marking :is(button, input)) { scroll-margin-top: calc(35dvh + 8rem); }
   .shelf { flex-wrap: nowrap; justify-content: start; overflow-x: auto; }
   .shelf :global(.picture) { display: none; }
 }
