@@ -97,7 +97,7 @@ test "every screen fits a phone" {
   set_time_limit(120s)
   moves = trusting_moves_until(1667)
   tab = reign_7_after(moves[..moves.size - each(0..=5)])
-  tab.resize(360, 740)
+  tab.resize(each(320, 360), 740)
   for room in ["Kennel", "Notebook", "Pedigrees"] {
     tab.click(room)
     expect not tab.overflows_horizontally(css("html"))
