@@ -14,7 +14,7 @@ p { display: grid; font-size: 0.92rem; line-height: 1.2; }
 small { color: var(--faint); font-size: 0.8rem; }
 
 @media (max-width: 44rem) {
-  .ancestor { flex-direction: column; gap: 0.1rem; width: 5.7rem; text-align: center; }
+  .ancestor { flex-direction: column; gap: 0.1rem; width: min(5.7rem, 27vw); text-align: center; }
   p { font-size: 0.8rem; }
   small { font-size: 0.7rem; }
   li { padding-left: 0.45rem; }
