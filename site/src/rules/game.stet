@@ -74,6 +74,8 @@ pub type Game {
         and (entry.sire.dog == sitting.sitter or entry.dam.dog == sitting.sitter)
     }
   }
+  // A suitor who has arrived can be set beside the portrait that was sent ahead.
+  claim if @stage is :arrival(_, entry) { @studies.has(entry.sitting_of(entry.sides(:ours).1)) }
   // A court has met no sitter but its own first dog, and the guests in its pedigree.
   claim memories_tally(@rivals, @book.matches)
 
@@ -169,6 +171,13 @@ pub fn Game.play(edit self, move: Move) {
     } else {
       old @heir
     }
+
+  // A rival's heirs change only to real puppies of its own, as the stud book has them.
+  claim every i, rival in @rivals {
+    rival.heirs == (old @rivals)[i].heirs or any entry in @book.matches {
+      entry.involves(:rival(rival.court)) and every heir in rival.heirs { entry.puppies.has(heir) }
+    }
+  }
 
   // Matches are made, and courts learn, only when a suitor is accepted.
   claim if succeeds and move is :accept(court) {
