@@ -1,5 +1,5 @@
 import random
-import ./looks { by_feature }
+import ./looks { Measure, by_feature }
 import ./matchmaking { marry_the_rest }
 
 data World { realm: Realm, nursery: Nursery, rivals: List<Rival> }
@@ -51,5 +51,25 @@ test "the other four courts pair off, and learn each other's painters" (seed: u3
       expect rival.memory.of(entry.sides(house).1.painter).sitters == 1
       expect rival.heirs.size == 2 and rival.heirs.all(heir => entry.puppies.has(heir))
     }
+  }
+}
+
+// The first year's couples, if the heirs whose jaws are painted level really had these.
+fn couples_with_hidden_jaws(seed: Int, jaws: [Measure; 2]) -> List<(Text, Text)> {
+  var world = world_of(seed)
+  for edit rival in world.rivals {
+    if not world.realm.habits(rival.court.painter).hides_underbite { continue }
+    for i in 0..2 { rival.heirs[i].looks.jaw = jaws[i] }
+  }
+
+  taken = Court.all[seed % 5]
+  matches = marry_the_rest(edit world.rivals, taken, 1660, world.realm, edit world.nursery)
+  matches.map(entry => (entry.sire.dog.name, entry.dam.dog.name))
+}
+
+// The claims don't say how a tie is broken. Ties are rare, so this takes many reigns.
+test "an underbite that no portrait shows can't sway the rivals, even in a tie" {
+  for seed in 0..500 {
+    expect couples_with_hidden_jaws(seed, [2, 16]) == couples_with_hidden_jaws(seed, [16, 2])
   }
 }
