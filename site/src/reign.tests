@@ -100,3 +100,28 @@ test "a tab that has missed a save leaves it alone, and catches up" (
   year = newer.reign.map(it => "{replay(it.number, it.moves).year}")
   expect tab.texts(css(".calendar strong")).first() == year
 }
+
+const other_rules = "Your saved reign was played under other rules, so it can't be opened."
+const refused_move = "Your saved reign can't be played, since it has a move that the rules refuse."
+
+// Reign 7 in 1662, with a mark on Van Tyke, just as the page saved it before there were editions.
+const save_without_edition = `{"reign":{"number":7,"moves":[{"commission":"van_tyke"},"send_portrait",{"accept":"barkendam"},"see_litter",{"keep":1},{"commission":"van_tyke"},"send_portrait",{"accept":"barkendam"},"see_litter",{"keep":1}],"notes":[["van_tyke",{"shifts":{"ears":5,"muzzle":0,"jaw":0,"eyes":0,"brow":0,"figure":0},"hides_underbite":false,"follows_fashion":false}]]}}`
+
+test "a save that names no edition isn't played, and is kept until a reign begins" {
+  tab = open_tab("/")
+  tab.store(:local, storage_key, save_without_edition)
+  for _ in 0..2 {
+    expect tab.texts(css(".alert")) == [other_rules] and tab.value("Reign number") == "7"
+    expect tab.stored(:local, storage_key) == save_without_edition
+    tab.reload()
+  }
+
+  tab.click("Take up your post")
+  expect tab.is_visible("1660") and tab.texts(css("h1")) == ["Who shall paint Meringue?"]
+  expect tab.texts(css(".lies")) == List.filled(5, "No habits marked")
+}
+
+test "a save with a move that's refused isn't played" {
+  tab = reign_7_after([:commission(:van_tyke), :accept(:barkendam), :send_portrait])
+  expect tab.texts(css(".alert")) == [refused_move] and tab.value("Reign number") == "7"
+}
