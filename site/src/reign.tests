@@ -1,6 +1,7 @@
 import json
 import test_tabs { BrowserTab, css, open_tab }
 import ./playing { reign_7_after, trusting_moves_until }
+import ./rules/game { Game }
 
 with test_tabs
 
@@ -124,4 +125,36 @@ test "a save that names no edition isn't played, and is kept until a reign begin
 test "a save with a move that's refused isn't played" {
   tab = reign_7_after([:commission(:van_tyke), :accept(:barkendam), :send_portrait])
   expect tab.texts(css(".alert")) == [refused_move] and tab.value("Reign number") == "7"
+}
+
+// What may have become of one move of a save.
+type Slip = intact | lost | repeated | replaced(Move)
+
+test "a save opens as the reign that its moves make, or not at all" (
+  step: u8,
+  later: u8,
+  slip: Slip,
+) {
+  set_time_limit(120s)
+  at = Int(step) % 30
+  var recorded = trusting_moves_until(1667)
+  recorded.truncate(at + 1 + Int(later) % 6)
+  match slip {
+    :intact => {}
+    :lost => _ = recorded.remove(at)
+    :repeated => recorded.insert(at, copy recorded[at])
+    :replaced(move) => recorded[at] = move
+  }
+
+  tab = reign_7_after(recorded)
+  var played = Game(7)
+  for move in recorded {
+    played.play(move) catch _ {
+      expect tab.texts(css(".alert")) == [refused_move] and tab.count(css(".calendar")) == 0
+      return
+    }
+  }
+
+  expect tab.texts(css(".calendar strong")) == ["{played.year}"]
+  expect tab.texts(css(".heir strong, .presented figcaption")) == [played.heir.name]
 }

@@ -17,8 +17,13 @@ pub data Chronicle is Json {
 
 // A move that the rules refuse can only have been written by hand, and is passed over.
 pub fn replay(number: Int, moves: [Move]) -> Game {
+  // No move is passed over.
+  claim result.moves_made() == moves.size
+
   var game = Game(number)
-  for move in moves {
+  for made, move in moves {
+    invariant game.moves_made() == made
+
     game.play(move) catch _ { continue }
   }
 

@@ -80,6 +80,8 @@ pub type Game {
   claim memories_tally(@rivals, @book.matches)
 
 pub fn Game.new(seed: Int) -> Game {
+  claim result.moves_made() == 0
+
   var rng = random.new(seed)
   realm = Realm(edit rng)
   var nursery = Nursery(rng)
@@ -118,6 +120,11 @@ spec fn Game.steps_taken(self) -> Int {
   }
 }
 
+// Every move that was allowed has left its mark, as a step or as a journey that was paid for.
+pub spec fn Game.moves_made(self) -> Int {
+  @steps_taken() + second_opinions_in_reign - @second_opinions_left
+}
+
 // Until the jubilee, there's always a move that takes the reign a step on.
 pub proof fn never_stuck(game: Game) {
   claim game.stage is :jubilee
@@ -150,6 +157,8 @@ pub fn Game.play(edit self, move: Move) {
   claim if succeeds {
     @steps_taken() == (old self).steps_taken() + Int(move is not :ask_second_opinion(_, _))
   }
+
+  claim if succeeds { @moves_made() == (old self).moves_made() + 1 }
 
   // No painter changes habits, and nothing in the stud book is ever rewritten.
   claim @realm == old @realm
