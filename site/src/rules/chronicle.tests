@@ -1,50 +1,112 @@
+import ./breeding { Dog }
+import ./houses { Court }
 import ./keepers { offers_in }
 import ./looks { Feature, Looks }
+import ./realm { Sitting }
 
-// A reign whose moves depend on its number and on which courts make offers, and on nothing else.
-fn scripted(number: ReignNumber) -> Chronicle {
-  var chronicle = Chronicle { number }, game = Game(number)
+// Seven years' moves, which depend on the reign's number and on which courts make offers.
+fn scripted(number: ReignNumber) -> List<Move> {
+  var game = Game(number), moves = List<Move>()
   for turn in number..number + 7 {
-    for step in 0..5 {
+    for step in 0..6 {
       offers = offers_in(game)
       move: Move = match step {
         0 => :commission(Painter.all[turn % 5])
         1 => :send_portrait
-        2 => :accept(offers[turn % offers.size].court)
-        3 => :see_litter
+        2 => {
+          if turn % 2 == 0 or game.second_opinions_left == 0 { continue }
+          court = offers[turn % 3 % offers.size].court
+          :ask_second_opinion(court, Painter.all[(Int(court) + 1) % 5])
+        }
+        3 => :accept(offers[turn % offers.size].court)
+        4 => :see_litter
         else => :keep(turn % 4)
       }
 
       game.play(move)
-      chronicle.moves.push(move)
+      moves.push(move)
     }
   }
 
-  chronicle
+  moves
 }
 
-fn measures(looks: Looks) -> List<Int> { Feature.all.map(feature => Int(looks.at(feature))) }
-
-// A save holds only the moves. So if this fails, the change would also rewrite the dogs and the
-// pedigrees of every reign that's in progress. Keep the old rules for those, or ask the owner,
-// before you change the figure.
-test "saved reigns replay to the same stud books as when they were played" {
-  var checksum = 0
-  for number in 1..=100 {
-    game = replay(number, scripted(number).moves)
-    var facts = measures(game.realm.standard)
-    for entry in game.book.matches {
-      for party in [entry.sire, entry.dam] {
-        facts += measures(game.realm.portrait(entry.sitting_of(party)).looks)
-      }
-
-      for dog in [entry.sire.dog, entry.dam.dog] + entry.puppies {
-        facts += measures(dog.looks) + dog.name.bytes.map(byte => Int(byte)) + [Int(dog.coat)]
-      }
-    }
-
-    for fact in facts { checksum = (checksum * 131 + fact) % 1_000_000_007 }
+fn every_move() -> List<Move> {
+  var moves: List<Move> = [:send_portrait, :see_litter]
+  for puppy in -1..=4 { moves.push(:keep(puppy)) }
+  for court in Court.all {
+    moves += [Move.commission(court.painter), :accept(court)]
+    for painter in Painter.all { moves.push(:ask_second_opinion(court, painter)) }
   }
 
-  expect checksum == 767_732_534
+  moves
+}
+
+// A checksum of what the rules decide. It doesn't depend on how the code is laid out.
+data Fingerprint { sum: Int = 0 }
+
+fn Fingerprint.add(edit self, fact: Int) { @sum = (@sum * 131 + fact).floor_mod(1_000_000_007) }
+
+fn Fingerprint.add_looks(edit self, looks: Looks) {
+  for feature in Feature.all { @add(looks.at(feature)) }
+}
+
+fn Fingerprint.add_dog(edit self, dog: Dog) {
+  @add_looks(dog.looks)
+  for byte in dog.name.bytes { @add(byte) }
+  @add(Int(dog.coat))
+  @add(Int(dog.sex))
+}
+
+fn Fingerprint.add_sitting(edit self, sitting: Sitting, game: Game) {
+  @add_dog(sitting.sitter)
+  @add_looks(game.realm.portrait(sitting).looks)
+}
+
+// Which moves are open to the keeper, and how the courts have replied.
+fn Fingerprint.add_choices(edit self, game: Game) {
+  var trial = copy game
+  for move in every_move() {
+    trial.play(move) catch _ {
+      @add(0)
+      continue
+    }
+
+    @add(1)
+    trial = copy game
+  }
+
+  :offers(_, replies) = game.stage else return
+  for reply in replies {
+    @add(reply.esteem)
+    @add(Int(reply.verdict()))
+    for sitting in reply.sittings(game.year) { @add_sitting(sitting, game) }
+  }
+}
+
+fn Fingerprint.add_outcome(edit self, game: Game) {
+  @add_looks(game.realm.standard)
+  for heir in game.line() { @add(game.points_for(heir.looks)) }
+  for sitting in game.studies { @add_sitting(sitting, game) }
+  for entry in game.book.matches {
+    for party in [entry.sire, entry.dam] { @add_sitting(entry.sitting_of(party), game) }
+    for puppy in entry.puppies { @add_dog(puppy) }
+  }
+}
+
+// A save holds only the moves. So if this fails, the change would also rewrite the reigns that are
+// in progress.
+test "the rules are those that saved reigns were played under" {
+  var fingerprint = Fingerprint {}
+  for number in 1..=100 {
+    var game = Game(number)
+    for move in scripted(number) {
+      fingerprint.add_choices(game)
+      game.play(move)
+    }
+
+    fingerprint.add_outcome(game)
+  }
+
+  expect fingerprint.sum == 667_549_458
 }
