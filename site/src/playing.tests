@@ -38,7 +38,7 @@ pub fn resume(chronicle: Chronicle) -> BrowserTab {
   tab
 }
 
-pub fn reign_7_after(moves: List<Move>) -> BrowserTab { resume(Chronicle { number: 7, moves }) }
+pub fn reign_7_after(moves: List<Move>) -> BrowserTab { resume(Chronicle(7, moves: moves)) }
 
 // The moves of a keeper who believes every portrait, up to the start of a year.
 pub fn trusting_moves_until(year: Int) -> List<Move> {

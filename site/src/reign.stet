@@ -2,8 +2,8 @@
 import json { Json }
 import storage
 import widgets/dialog
-import ./rules/chronicle { Chronicle, ReignNumber, last_reign, replay }
-import ./rules/game { Move }
+import ./rules/chronicle { Chronicle, ReignNumber, current_edition, last_reign, replay }
+import ./rules/game { Game, Move }
 import ./rules/habits { Habits }
 import ./rules/houses { Painter }
 import ./rules/judging { Portrait }
@@ -11,16 +11,34 @@ import ./rules/realm { Sitting }
 
 data Saved is Json { reign: Chronicle? = none }
 
-live saved = storage.slot("portrait-of-a-suitor", Saved {})
-live chronicle = @saved.value.reign else Chronicle { number: 1 }
+// Another edition may have moves or marks that this one can't read, but it still has these.
+data Heading is Json { number: ReignNumber, edition: Int }
+data SavedHeading is Json { reign: Heading }
 
-pub live has_begun = @saved.value.reign is not none
-pub live is_unreadable = @saved.is_unreadable
+fn read_save(text: Str) -> Saved? {
+  if json.try_decode<Saved>(text) is some(whole) { return whole }
+  heading = (try json.try_decode<SavedHeading>(text)).reign
+  if heading.edition == current_edition { return none }
+  Saved { reign: Chronicle { number: heading.number, edition: heading.edition } }
+}
 
-// The game follows these two alone, so that marking a picture doesn't replay it.
+live saved = storage.slot("portrait-of-a-suitor", Saved {}, from_text: read_save)
+live chronicle = @saved.value.reign else Chronicle(1)
+
+// The game follows these three alone, so that marking a picture doesn't replay it.
+live edition = @chronicle.edition
 pub live number = @chronicle.number
 live moves = @chronicle.moves
-pub live game = replay(@number, @moves)
+pub live replayed = replay(@edition, @number, @moves)
+
+pub live has_begun = @saved.value.reign is not none and @replayed is :played(_)
+pub live is_unreadable = @saved.is_unreadable
+
+// A save that doesn't fit the rules, which is kept until a reign begins.
+pub live unplayable = if @replayed is :played(_) { none } else { @saved.value.reign }
+
+// It's shown only while `has_begun`.
+pub live game = if @replayed is :played(played) { played } else { Game(@number) }
 
 pub fn notes_on(painter: Painter) -> Habits { @chronicle.notes_on(painter) }
 
@@ -40,7 +58,7 @@ fn save(seen: Chronicle?, next: Chronicle?) {
 
 pub fn begin(chosen: ReignNumber?) {
   reign_number = chosen else (1 + Random.below(last_reign))
-  save(none, Chronicle { number: reign_number })
+  save(@unplayable, Chronicle(reign_number))
 }
 
 pub action offer_to_end(question: Text, accept: Text) {

@@ -18,7 +18,7 @@ fn saved_in(tab: BrowserTab) -> Saved? {
 
 test "a welcome that was left open doesn't replace the reign that has been played since" {
   tab = open_tab("/")
-  newer = Saved { reign: Chronicle { number: 7, moves: trusting_moves_until(1662) } }
+  newer = Saved { reign: Chronicle(7, moves: trusting_moves_until(1662)) }
   miss_save(tab, newer)
   tab.click("Take up your post")
   expect saved_in(tab) == newer and tab.is_visible("Jubilee in 5 years")
@@ -28,7 +28,7 @@ test "a puppy that's chosen from last year's litter doesn't choose for this year
   played = trusting_moves_until(1662)
   tab = reign_7_after(played[..4])
   tab.click("Honey")
-  newer = Saved { reign: Chronicle { number: 7, moves: played[..9] } }
+  newer = Saved { reign: Chronicle(7, moves: played[..9]) }
   miss_save(tab, newer)
   tab.click("Keep Honey")
   expect saved_in(tab) == newer and tab.texts(css("h1")) == ["The litter of 1661"]
@@ -55,7 +55,7 @@ fn after(meanwhile: Meanwhile, shown: Chronicle) -> Saved {
     :played_a_year => newer.moves = trusting_moves_until(1667)[..shown.moves.size + 5]
     :marked(painter, notes) => newer.notes[painter] = notes
     :began_again => newer.moves.truncate(shown.moves.size % 5)
-    :began_another => newer = Chronicle { number: 8, moves: shown.moves[..shown.moves.size % 5] }
+    :began_another => newer = Chronicle(8, moves: shown.moves[..shown.moves.size % 5])
     :resigned => return Saved {}
   }
 
@@ -92,13 +92,13 @@ test "a tab that has missed a save leaves it alone, and catches up" (
   deed: Deed,
 ) {
   set_time_limit(120s)
-  shown = Chronicle { number: 7, moves: trusting_moves_until(1667)[..5 + Int(step) % 25] }
+  shown = Chronicle(7, moves: trusting_moves_until(1667)[..5 + Int(step) % 25])
   newer = after(meanwhile, shown)
   tab = reign_7_after(shown.moves)
   miss_save(tab, newer)
   attempt(tab, deed)
   expect saved_in(tab) == newer
-  year = newer.reign.map(it => "{replay(it.number, it.moves).year}")
+  year = newer.reign.map(it => "{1660 + it.moves.size / 5}")
   expect tab.texts(css(".calendar strong")).first() == year
 }
 
@@ -157,4 +157,38 @@ test "a save opens as the reign that its moves make, or not at all" (
 
   expect tab.texts(css(".calendar strong")) == ["{played.year}"]
   expect tab.texts(css(".heir strong, .presented figcaption")) == [played.heir.name]
+}
+
+// Reign 12, with a move that this edition has never heard of.
+fn strange_save(named: Int) -> Text {
+  json.fill(`{"reign":{"number":12,"edition":?,"moves":["elope"],"dowry":3}}`, named)
+}
+
+test "a save of another edition is told from a damaged one, whatever its moves" {
+  tab = open_tab("/")
+  tab.store(:local, storage_key, strange_save(current_edition))
+  expect tab.texts(css(".alert")) == ["Your saved reign couldn't be read."]
+
+  readable = Saved { reign: Chronicle { number: 12, edition: current_edition + 1 } }
+  tab.store(:local, storage_key, each(json.encode(readable), strange_save(current_edition + 1)))
+  expect tab.texts(css(".alert")) == [other_rules] and tab.value("Reign number") == "12"
+  tab.type("Reign number", "7")
+  tab.click("Take up your post")
+  expect saved_in(tab) == Saved { reign: Chronicle(7) }
+}
+
+test "a tab that has missed a save of another edition leaves its text untouched" {
+  text = each(save_without_edition, strange_save(current_edition + 1))
+  tab = reign_7_after([:commission(:van_tyke)])
+  tab.store(:local, storage_key, text, is_heard: false)
+  tab.click("Send it to the courts")
+  expect tab.stored(:local, storage_key) == text and tab.texts(css(".alert")) == [other_rules]
+}
+
+test "a welcome to a save that can't be played doesn't replace the reign that has begun since" {
+  tab = reign_7_after([:send_portrait])
+  newer = Saved { reign: Chronicle(7, moves: trusting_moves_until(1662)) }
+  miss_save(tab, newer)
+  tab.click("Take up your post")
+  expect saved_in(tab) == newer and tab.is_visible("Jubilee in 5 years")
 }

@@ -1,5 +1,5 @@
-// A reign as it's saved: its number, the moves so far, and the keeper's notes. The game is played
-// again from these, so no saved text can hold a dog or a match that the rules didn't make.
+// A reign as it's saved: its number and edition, the moves so far, and the keeper's notes. The game
+// is played again from these, so no save can hold a dog or a match that the rules didn't make.
 import json { Json }
 import ./game { Game, Move }
 import ./habits { Habits, honest }
@@ -9,38 +9,51 @@ pub const last_reign = 999_999
 
 pub type ReignNumber = Int where 1 <= it <= last_reign, "Give a number from 1 to 999999."
 
+// An edition of the rules is named by a checksum of what they decide, which chronicle.tests works
+// out. So that test fails after a change of rules until this has changed too.
+pub const current_edition = 667_549_458
+
 pub data Chronicle is Json {
   number: ReignNumber,
+  // The edition that it was played under. The oldest saves name none.
+  edition: Int? = none,
   moves: List<Move> = [],
   notes: Map<Painter, Habits> = Map(),
 }
 
-// A move that the rules refuse can only have been written by hand, and is passed over.
-pub fn replay(number: Int, moves: [Move]) -> Game {
-  // No move is passed over.
-  claim result.moves_made() == moves.size
+pub fn Chronicle.new(number: ReignNumber, take moves: List<Move> = []) -> Chronicle {
+  Chronicle { number, edition: current_edition, moves }
+}
 
+// The reign that a save holds, or why it can't be played.
+pub type Replay = played(Game) | other_rules | refused_move
+
+pub fn replay(edition: Int?, number: Int, moves: [Move]) -> Replay {
+  claim (result is :other_rules) == (edition != current_edition)
+
+  // No move is passed over.
+  claim if result is :played(game) { game.moves_made() == moves.size }
+
+  if edition != current_edition { return :other_rules }
   var game = Game(number)
   for made, move in moves {
     invariant game.moves_made() == made
 
-    game.play(move) catch _ { continue }
+    game.play(move) catch _ { return :refused_move }
   }
 
-  game
+  :played(game)
 }
 
 // A move that isn't allowed, such as the same one made twice, is left out.
 pub fn Chronicle.add(edit self, move: Move) {
-  var game = replay(@number, @moves)
-  game.play(move) catch _ { return }
-  @moves.push(move)
+  if replay(@edition, @number, @moves + [move]) is :played(_) { @moves.push(move) }
 }
 
 pub fn Chronicle.notes_on(self, painter: Painter) -> Habits { @notes.get(painter) else honest }
 
 test "a move that's made twice is recorded once" {
-  var chronicle = Chronicle { number: 7 }
+  var chronicle = Chronicle(7)
   chronicle.add(:commission(:le_bark))
   chronicle.add(:commission(:le_bark))
   chronicle.add(:send_portrait)

@@ -94,9 +94,9 @@ fn Fingerprint.add_outcome(edit self, game: Game) {
   }
 }
 
-// A save holds only the moves. So if this fails, the change would also rewrite the reigns that are
-// in progress.
-test "the rules are those that saved reigns were played under" {
+// If a change of rules fails this, give `current_edition` the new sum. Every reign in progress then
+// has to be begun again, so leave what the sum takes in as it is unless the rules change too.
+test "the edition is that of the rules as they are" {
   var fingerprint = Fingerprint {}
   for number in 1..=100 {
     var game = Game(number)
@@ -108,5 +108,19 @@ test "the rules are those that saved reigns were played under" {
     fingerprint.add_outcome(game)
   }
 
-  expect fingerprint.sum == 667_549_458
+  expect fingerprint.sum == current_edition
+}
+
+test "a reign that's saved move by move opens just as it was left" (
+  number: ReignNumber,
+  tries: List<Move>,
+) {
+  var chronicle = Chronicle(number), game = Game(number)
+  for move in tries + scripted(number) {
+    chronicle.add(move)
+    game.play(move) catch _ { continue }
+    saved = json.decode<Chronicle>(json.encode(chronicle))
+    expect replay(saved.edition, saved.number, saved.moves) is :played(opened)
+      and (opened.heir, opened.stage, opened.book) == (game.heir, game.stage, game.book)
+  }
 }

@@ -29,7 +29,7 @@ test "a painter has to be chosen, and the choice can be changed" {
 }
 
 test "a forecast comes from the keeper's notes, even when they're wrong" {
-  var chronicle = Chronicle { number: 7 }
+  var chronicle = Chronicle(7)
   chronicle.notes[:van_tyke] = honest.with_shift(:muzzle, -2)
   tab = resume(chronicle)
   expect tab.count(css(".choice .spaniel")) == 1

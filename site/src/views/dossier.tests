@@ -56,7 +56,7 @@ test "a suitor's family is shown" {
 // In reign 22 the standard is 11 6 2 7 6 6. Truffle is 16 4 2 2 1 6, which earns 49 points, and
 // Perrázquez paints him 16 4 2 0 0 6.
 test "a feature that's painted to the end of the scale is shown as unknown" {
-  var chronicle = Chronicle { number: 22, moves: [:commission(:houndbein), :send_portrait] }
+  var chronicle = Chronicle(22, moves: [:commission(:houndbein), :send_portrait])
   chronicle.notes[:perrazquez] =
     honest.with_shift(:ears, 5).with_shift(:eyes, -4).with_shift(:brow, -5)
   tab = resume(chronicle)

@@ -5,7 +5,7 @@ import ../rules/habits { Habits, honest }
 
 with test_tabs
 
-fn finished_reign() -> Chronicle { Chronicle { number: 7, moves: trusting_moves_until(1667) } }
+fn finished_reign() -> Chronicle { Chronicle(7, moves: trusting_moves_until(1667)) }
 
 test "the last heir is judged in the flesh" {
   tab = resume(finished_reign())

@@ -57,7 +57,7 @@ test "a jaw that may be hidden is shown as unknown" {
 
 // Percival earns 64 points. Halving a feature's distance from the fashion loses the odd step.
 test "points that are corrected for fashion aren't passed off as exact" {
-  var chronicle = Chronicle { number: 7, moves: [:commission(:van_tyke), :send_portrait] }
+  var chronicle = Chronicle(7, moves: [:commission(:van_tyke), :send_portrait])
   chronicle.notes[:perrazquez] = Habits { follows_fashion: true }
   tab = resume(chronicle)
   expect tab.texts(css(".choice:has(.frame-perrazquez) .shown")) == ["70 roughly"]
@@ -65,7 +65,7 @@ test "points that are corrected for fashion aren't passed off as exact" {
 
 // In reign 1, Barkendam's males earn 34 points each, and Ursula 40. Our heir is female.
 test "a smitten court doesn't call a dog its best when it has a better one that can't marry ours" {
-  tab = resume(Chronicle { number: 1, moves: [:commission(:houndbein), :send_portrait] })
+  tab = resume(Chronicle(1, moves: [:commission(:houndbein), :send_portrait]))
   expect tab.texts(css(".choice h2"))[1] == "Jasper"
   expect tab.texts(css(".letter"))[1].ends_with("is smitten. This is the best it can offer.")
 }

@@ -48,7 +48,7 @@ test "the tree has each parent's own parents" {
 
 // Perrázquez painted Violetta, who is 6 8 4 8 8 9, in 1662.
 test "a pedigree keeps a portrait as it was sent, whatever the fashion and the notes are now" {
-  var chronicle = Chronicle { number: 7, moves: trusting_moves_until(1664) }
+  var chronicle = Chronicle(7, moves: trusting_moves_until(1664))
   chronicle.notes[:perrazquez] = Habits { follows_fashion: true }
   tab = resume(chronicle)
   tab.click("Pedigrees")
@@ -87,7 +87,7 @@ test "after a whole reign, each of the 21 matches reads the same in just two ped
 data Gallery { chronicle: Chronicle, game: Game, pictures: Map<Text, Looks> }
 
 fn gallery_of(number: ReignNumber) -> Gallery {
-  var game = Game(number), chronicle = Chronicle { number }, pictures = Map<Text, Looks>()
+  var game = Game(number), chronicle = Chronicle(number), pictures = Map<Text, Looks>()
   while Keeper.trusting.next_move(game) is some(move) {
     if game.stage is :offers(ours, _) {
       pictures[ours.sitter.name] = game.realm.portrait(ours).looks

@@ -19,6 +19,8 @@ const as_delivered = Dog {
 }
 
 pub view Welcome() {
+  live suggested = if reign.unplayable is some(save) { "{save.number}" } else { "" }
+
   <main>
     <hgroup>
       <h1>"Portrait of a Suitor"</h1>
@@ -45,20 +47,23 @@ pub view Welcome() {
         "compare the dog with the picture, and take notes. The puppies will take after the dog."
       </p>
       <p class="signature">"Henrietta, Queen at Whitepaw"</p>
-      <BeginForm/>
+      <BeginForm key={@suggested} suggested={@suggested}/>
     </div>
   </main>
 }
 
-view BeginForm() {
-  var typed = ""
+view BeginForm(suggested: Text) {
+  var typed = suggested
   live chosen = ReignNumber.of(@typed.trim().to_int() else 0)
   live is_mistyped = @chosen is none and not @typed.is_blank()
+  live trouble: Text? = match reign.replayed {
+    :other_rules => "Your saved reign was played under other rules, so it can't be opened."
+    :refused_move => "Your saved reign can't be played, since it has a move that the rules refuse."
+    :played(_) => if reign.is_unreadable { "Your saved reign couldn't be read." } else { none }
+  }
 
   <form on.submit={if not @is_mistyped { reign.begin(@chosen) }}>
-    if reign.is_unreadable {
-      <p class="alert warning">"Your saved reign couldn't be read."</p>
-    }
+    if @trouble is some(trouble) { <p class="alert warning">{trouble}</p> }
     <button class="primary" disabled={@is_mistyped}>"Take up your post"</button>
     <label>"Reign number" <input inputmode="numeric" placeholder="any" value={edit @typed}/></label>
     <small role="status">
