@@ -154,3 +154,18 @@ test "knowing the painters breeds a better dog than believing them" {
 
   expect totals[Int(Keeper.shrewd)] / 60 >= totals[Int(Keeper.trusting)] / 60 + 5
 }
+
+fn esteems_in(game: Game) -> List<Int> {
+  :offers(_, replies) = game.stage else return []
+  replies.map(reply => reply.esteem)
+}
+
+// Perrázquez follows the fashion in reign 7, and so does Cagnoleschi in reign 3.
+test "a court that knows a follower of fashion allows for the pull" {
+  expect esteems_in(at_offers(7, :perrazquez)) == [56, 69, 46, 84, 56]
+  expect esteems_in(at_offers(3, :cagnoleschi))[Int(Court.cucciola)] == 24
+}
+
+test "a court that knows any other painter takes off the average excess" {
+  expect esteems_in(at_offers(7, :van_tyke)) == [54, 47, 75, 76, 54]
+}

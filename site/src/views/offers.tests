@@ -69,3 +69,10 @@ test "a smitten court doesn't call a dog its best when it has a better one that 
   expect tab.texts(css(".choice h2"))[1] == "Jasper"
   expect tab.texts(css(".letter"))[1].ends_with("is smitten. This is the best it can offer.")
 }
+
+test "Perragon allows for its own painter's pull toward the fashion, and so makes an offer" {
+  tab = reign_7_after([:commission(:perrazquez), :send_portrait])
+  expect tab.texts(css(".letter"))[2]
+    == "The Infanta knows Perrázquez's tricks, and is civil. This one can be spared."
+  expect tab.count(css(".refusal")) == 0
+}
