@@ -1,6 +1,8 @@
 import ./breeding { takes_after }
+import ./habits { Habits }
 import ./houses { all_houses }
 import ./keepers { Keeper, offers_in }
+import ./looks { Feature, Looks, gap }
 import ./realm { years_in_reign }
 
 fn at_offers(seed: Int, painter: Painter) -> Game {
@@ -168,4 +170,25 @@ test "a court that knows a follower of fashion allows for the pull" {
 
 test "a court that knows any other painter takes off the average excess" {
   expect esteems_in(at_offers(7, :van_tyke)) == [54, 47, 75, 76, 54]
+}
+
+test "knowing a painter who only follows the fashion never makes a court's guess worse" (
+  seed: u32,
+  keeper: Keeper,
+  real: Looks,
+) {
+  var game = Game(seed)
+  follower = Habits { follows_fashion: true }
+  painter = Painter.all.first_where(it => game.realm.habits(it) == follower)
+    else panic("every reign has one")
+  while keeper.next_move(game) is some(move) {
+    fashion = game.realm.fashion(game.year).looks
+    picture = follower.paint(real, fashion)
+    for rival in game.rivals {
+      guess = rival.memory.of(painter).see_through(picture)
+      expect Feature.all.all(f => gap(guess, real, f) <= gap(picture, real, f))
+    }
+
+    game.play(move)
+  }
 }

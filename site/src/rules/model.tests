@@ -12,7 +12,7 @@ import ./stud_book { Match, Party }
 // Six measures, in the order of `Feature.all`.
 type Row = List<Int>
 
-data Meeting { painter: Painter, picture: Row, real: Row }
+data Meeting { painter: Painter, picture: Row, real: Row, fashion: Row }
 data ModelCourt { court: Court, heirs: List<Dog>, meetings: List<Meeting> }
 data Model { realm: Realm, year: Int, heir: Dog, courts: List<ModelCourt> }
 
@@ -36,18 +36,41 @@ fn Model.picture(self, dog: Dog, painter: Painter) -> Row {
 }
 
 fn Model.meet(edit self, court: Court, dog: Dog, painter: Painter) {
-  meeting = Meeting { painter, picture: @picture(dog, painter), real: row(dog.looks) }
+  fashion = row(@realm.fashion(@year).looks)
+  meeting = Meeting { painter, picture: @picture(dog, painter), real: row(dog.looks), fashion }
   @courts[Int(court)].meetings.push(meeting)
 }
 
-// A court takes off the painter's average excess, and resents the average lie.
+fn Meeting.pulled(self) -> Row {
+  List.filled_by(6, i => @fashion[i] + (@real[i] - @fashion[i]) / 2)
+}
+
+fn features_apart(a: Row, b: Row) -> Int { List.filled_by(6, i => Int(a[i] != b[i])).sum() }
+
+// A court takes off the painter's average excess. If the pulled dogs fit the pictures better,
+// that's the excess over those, and it then undoes this year's pull.
+fn Model.guess(self, met: [Meeting], picture: Row) -> Row {
+  (count, fashion) = (max(1, met.size), row(@realm.fashion(@year).looks))
+  is_follower = met.sum(it => features_apart(it.picture, it.pulled()))
+    < met.sum(it => features_apart(it.picture, it.real))
+  List.filled_by(6, i => {
+    if not is_follower {
+      return (picture[i] - met.sum(it => it.picture[i] - it.real[i]) / count).clamp(0, 16)
+    }
+
+    pulled = picture[i] - met.sum(it => it.picture[i] - it.pulled()[i]) / count
+    (2 * pulled - fashion[i]).clamp(0, 16)
+  })
+}
+
+// A court judges the dog that it expects, and resents the painter's average lie.
 fn Model.esteem(self, court: Court, picture: Row, painter: Painter) -> Int {
   met = @courts[Int(court)].meetings.filter(meeting => meeting.painter == painter)
   count = max(1, met.size)
-  passion = @realm.passion(court)
+  (guess, passion) = (@guess(met, picture), @realm.passion(court))
   var esteem = 100 - min(12, met.sum(it => steps_between(it.picture, it.real)) / count)
   for i, feature in Feature.all {
-    expected = (picture[i] - met.sum(it => it.picture[i] - it.real[i]) / count).clamp(0, 16)
+    expected = guess[i]
     standard = row(@realm.standard)[i]
     esteem -= if feature != passion.feature {
       2 * (expected - row(@realm.fashion(@year).looks)[i]).abs()
