@@ -100,7 +100,7 @@ test "only the court that meets our dog learns from our portrait" (seed: u32, pa
   picture = before.realm.portrait(before.studies[0]).looks
   known = before.rivals[Int(court)].memory.of(painter)
   expect after.rivals[Int(court)].memory.of(painter)
-    == known.after_meeting(picture, before.heir.looks)
+    == known.after_meeting(picture, before.heir.looks, before.realm.fashion(1660).looks)
   for rival in after.rivals {
     expect Painter.all.sum(other => rival.memory.of(other).sitters) == 2
   }
@@ -162,14 +162,37 @@ fn esteems_in(game: Game) -> List<Int> {
   replies.map(reply => reply.esteem)
 }
 
-// Perrázquez follows the fashion in reign 7, and so does Cagnoleschi in reign 3.
+fn row(looks: Looks) -> List<Int> { Feature.all.map(feature => Int(looks.at(feature))) }
+
+// A court's two counts for the painter of the heir's portrait, and the dog that it expects.
+fn reasoning(game: Game, court: Court) -> (Int, Int, List<Int>) {
+  portrait = game.realm.portrait(game.studies[0])
+  known = game.rivals[Int(court)].memory.of(portrait.painter)
+  guess = known.see_through(portrait.looks, game.realm.fashion(game.year).looks)
+  (known.misses, known.pulled_misses, row(guess))
+}
+
+// Perrázquez follows the fashion in reign 7. So does Cagnoleschi in reign 3, who also slims by 4.
 test "a court that knows a follower of fashion allows for the pull" {
-  expect esteems_in(at_offers(7, :perrazquez)) == [56, 69, 46, 84, 56]
-  expect esteems_in(at_offers(3, :cagnoleschi))[Int(Court.cucciola)] == 24
+  (seventh, third) = (at_offers(7, :perrazquez), at_offers(3, :cagnoleschi))
+  expect reasoning(seventh, :perragon) == (6, 0, [6, 9, 6, 8, 13, 8])
+  expect esteems_in(seventh) == [56, 69, 46, 84, 56]
+  expect reasoning(third, :cucciola) == (4, 1, [10, 4, 6, 11, 5, 4])
+  expect esteems_in(third)[Int(Court.cucciola)] == 24
+}
+
+test "the pull that a court undoes is toward the present year's fashion" {
+  game = Game(7)
+  known = game.rivals[Int(Court.perragon)].memory.of(:perrazquez)
+  picture = Looks { ears: 5, muzzle: 8, jaw: 4, eyes: 9, brow: 11, figure: 11 }
+  expect row(game.realm.fashion(1662).looks) == [5, 7, 2, 10, 10, 14]
+  expect row(known.see_through(picture, game.realm.fashion(1662).looks)) == [5, 9, 6, 8, 12, 8]
 }
 
 test "a court that knows any other painter takes off the average excess" {
-  expect esteems_in(at_offers(7, :van_tyke)) == [54, 47, 75, 76, 54]
+  game = at_offers(7, :van_tyke)
+  expect reasoning(game, :barkendam) == (3, 5, [5, 10, 6, 7, 13, 8])
+  expect esteems_in(game) == [54, 47, 75, 76, 54]
 }
 
 test "knowing a painter who only follows the fashion never makes a court's guess worse" (
@@ -185,7 +208,7 @@ test "knowing a painter who only follows the fashion never makes a court's guess
     fashion = game.realm.fashion(game.year).looks
     picture = follower.paint(real, fashion)
     for rival in game.rivals {
-      guess = rival.memory.of(painter).see_through(picture)
+      guess = rival.memory.of(painter).see_through(picture, fashion)
       expect Feature.all.all(f => gap(guess, real, f) <= gap(picture, real, f))
     }
 

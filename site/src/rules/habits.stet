@@ -1,7 +1,8 @@
 // How a painter lies, and how the lie is undone. The keeper's notes on a painter are a guess at
 // that painter's habits, so they have the same type.
 import ./looks {
-  Feature, Features, Looks, Measure, by_feature, level_jaw, on_scale, points, top_measure,
+  Feature, Features, Looks, Measure, by_feature, level_jaw, on_scale, points, pull, top_measure,
+  undo_pull,
 }
 
 pub const max_shift = 6
@@ -48,7 +49,7 @@ pub fn Habits.paint(self, sitter: Looks, fashion: Looks) -> Looks {
 
 fn Habits.paint_feature(self, feature: Feature, real: Measure, fashion: Measure) -> Measure {
   if @hides(feature) { return min(real, level_jaw) }
-  pulled: Int = if @follows_fashion { fashion + (real - fashion) / 2 } else { real }
+  pulled: Int = if @follows_fashion { pull(real, fashion) } else { real }
   on_scale(pulled + @shifts.at(feature))
 }
 
@@ -63,7 +64,7 @@ pub fn Habits.correct(self, picture: Looks, fashion: Looks) -> Looks {
 fn Habits.correct_feature(self, feature: Feature, painted: Measure, fashion: Measure) -> Measure {
   if @hides(feature) { return painted }
   pulled = painted - @shifts.at(feature)
-  on_scale(if @follows_fashion { fashion + (pulled - fashion) * 2 } else { pulled })
+  if @follows_fashion { undo_pull(pulled, fashion) } else { on_scale(pulled) }
 }
 
 // Whether the picture has lost this feature's measure, so that no correction can bring it back.

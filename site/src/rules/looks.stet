@@ -42,6 +42,21 @@ pub fn gap(a: Looks, b: Looks, feature: Feature) -> Int { (a.at(feature) - b.at(
 
 pub fn distance(a: Looks, b: Looks) -> Int { Feature.all.sum(feature => gap(a, b, feature)) }
 
+// How many features aren't the same in both.
+pub fn differences(a: Looks, b: Looks) -> Int {
+  claim result == Feature.all.sum(feature => Int(a.at(feature) != b.at(feature)))
+
+  Feature.all.count(feature => a.at(feature) != b.at(feature))
+}
+
+// A measure that's pulled halfway to the fashion, and rounded toward it.
+pub fn pull(real: Measure, fashion: Measure) -> Measure { fashion + (real - fashion) / 2 }
+
+// The measure before that pull, to within a step.
+pub fn undo_pull(pulled: Int, fashion: Measure) -> Measure {
+  on_scale(fashion + (pulled - fashion) * 2)
+}
+
 // Points out of 100. Each step away from the standard, in any feature, costs three.
 pub fn points(looks: Looks, standard: Looks) -> Int {
   claim 0 <= result <= 100

@@ -161,7 +161,10 @@ fn Model.check_memories(self, game: Game) {
       known = rival.memory.of(painter)
       expect known.sitters == met.size
       expect known.lies == met.sum(it => steps_between(it.picture, it.real))
+      expect known.misses == met.sum(it => features_apart(it.picture, it.real))
+      expect known.pulled_misses == met.sum(it => features_apart(it.picture, it.pulled()))
       for at, feature in Feature.all {
+        expect known.pulled_excess.at(feature) == met.sum(it => it.picture[at] - it.pulled()[at])
         expect known.excess.at(feature) == met.sum(it => it.picture[at] - it.real[at])
       }
     }

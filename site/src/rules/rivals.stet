@@ -38,7 +38,7 @@ pub fn Rival.new(court: Court, realm: Realm, edit nursery: Nursery) -> Rival {
   claim result.court == court
   claim any heir in result.heirs {
     portrait = realm.portrait(Sitting { sitter: heir, painter: court.painter, year: first_year })
-    result.memory.adds_meeting(Memory(), portrait, heir.looks)
+    result.memory.adds_meeting(Memory(), portrait, heir.looks, realm.fashion(first_year).looks)
   }
 
   heirs = Sex.all.map(sex => nursery.foundling(sex, court.coat, realm.stock(court), cousin_spread))
@@ -69,17 +69,19 @@ fn cousins_of(court: Court, year: Int, realm: Realm, edit nursery: Nursery) -> L
 }
 
 // Since `before`, the court has met the dog on the other side of this match, and no other. It has
-// set that dog beside the portrait that the match records.
+// set that dog beside the portrait that the match records, and the fashion of the match's year.
 pub spec fn Rival.has_learned_from(self, entry: Match, before: Rival, realm: Realm) -> Bool {
   guest = entry.sides(:rival(@court)).1
-  @memory.adds_meeting(before.memory, realm.portrait(entry.sitting_of(guest)), guest.dog.looks)
+  portrait = realm.portrait(entry.sitting_of(guest))
+  @memory.adds_meeting(before.memory, portrait, guest.dog.looks, realm.fashion(entry.year).looks)
 }
 
 pub fn Rival.meet(edit self, sitting: Sitting, realm: Realm) {
-  claim @memory.adds_meeting(old @memory, realm.portrait(sitting), sitting.sitter.looks)
+  spec fashion = realm.fashion(sitting.year).looks
+  claim @memory.adds_meeting(old @memory, realm.portrait(sitting), sitting.sitter.looks, fashion)
   claim identical(self, Rival { ..old self, memory: @memory })
 
-  @memory.meet(realm.portrait(sitting), sitting.sitter.looks)
+  @memory.meet(realm.portrait(sitting), sitting.sitter.looks, realm.fashion(sitting.year).looks)
 }
 
 pub fn Rival.esteem(self, sitting: Sitting, realm: Realm) -> Int {

@@ -9,11 +9,11 @@ fn finished_reign() -> Chronicle { Chronicle(7, moves: trusting_moves_until(1667
 
 test "the last heir is judged in the flesh" {
   tab = resume(finished_reign())
-  expect draws(tab, ".presented", looks_of([8, 8, 3, 8, 10, 4]))
-  expect tab.texts(css(".total")) == ["67 points"]
+  expect draws(tab, ".presented", looks_of([7, 9, 2, 9, 10, 5]))
+  expect tab.texts(css(".total")) == ["70 points"]
   expect tab.texts(css(".verdict h2")) == ["You are made Under-Keeper of the Bowls"]
   line = tab.texts(css(".line p"))
-  expect line.size == 8 and line[0] == "Meringue 43" and line[7] == "Ottoline II 67"
+  expect line.size == 8 and line[0] == "Meringue 43" and line[7] == "Ottoline II 70"
 }
 
 // Casimir is 6 8 2 6 7 6, which Van Tyke makes 11 8 2 10 10 6.
@@ -35,7 +35,7 @@ test "the painters' true habits are set against the keeper's notes" {
     == ["Lengthens the ears by 5", "Enlarges the eyes by 4", "Raises the brow by 3"]
   expect tab.texts(css(".caught"))[..3]
     == ["You caught 0 of 2.", "You caught 1 of 3, and made 1 wrong mark.", "You caught 1 of 1."]
-  expect draws(tab, ".unmasked .frame-van_tyke", looks_of([13, 8, 3, 12, 13, 4]))
+  expect draws(tab, ".unmasked .frame-van_tyke", looks_of([12, 9, 2, 13, 13, 5]))
 }
 
 test "a new reign has none of the old one's notes" {

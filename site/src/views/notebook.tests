@@ -29,7 +29,8 @@ test "a mark made in the notebook corrects an offer, and the choice that was hal
 test "an old portrait is corrected by the fashion of its own year" {
   tab = reign_7_after(trusting_moves_until(1664))
   tab.click("Notebook")
-  tab.click("Perrázquez (1)")
+  tab.click("Perrázquez (2)")
+  tab.click("Violetta by Perrázquez")
   expect draws(tab, ".canvas", looks_of([5, 7, 3, 9, 9, 12]))
   tab.click("Pulls everything toward the fashion")
   expect draws(tab, ".canvas", looks_of([5, 7, 4, 8, 8, 10]))

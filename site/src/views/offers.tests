@@ -66,8 +66,8 @@ test "points that are corrected for fashion aren't passed off as exact" {
 // In reign 1, Barkendam's males earn 34 points each, and Ursula 40. Our heir is female.
 test "a smitten court doesn't call a dog its best when it has a better one that can't marry ours" {
   tab = resume(Chronicle(1, moves: [:commission(:houndbein), :send_portrait]))
-  expect tab.texts(css(".choice h2"))[1] == "Jasper"
-  expect tab.texts(css(".letter"))[1].ends_with("is smitten. This is the best it can offer.")
+  expect tab.texts(css(".choice h2"))[0] == "Jasper"
+  expect tab.texts(css(".letter"))[0].ends_with("is smitten. This is the best it can offer.")
 }
 
 test "Perragon allows for its own painter's pull toward the fashion, and so makes an offer" {
