@@ -1,5 +1,8 @@
-import test_tabs
-import ../playing { reign_7_after }
+import json
+import test_tabs { BrowserTab, css, open_tab }
+import ../playing { reign_7_after, resume }
+import ../rules/chronicle { Chronicle }
+import ../rules/game { Move }
 
 with test_tabs
 
@@ -23,4 +26,85 @@ test "marks that are rubbed out can be put back, until a slider moves" {
   expect not tab.is_visible("Put back")
   tab.type("Eyes", "0")
   expect tab.is_disabled("Rub out")
+}
+
+fn saved_marks(tab: BrowserTab) -> Habits {
+  text = tab.stored(:local, "portrait-of-a-suitor") else panic("a reign has begun")
+  json.parse(text).at("reign").decode<Chronicle>().notes_on(:van_tyke)
+}
+
+// Dumpling has arrived with two portraits, and Van Tyke has painted Meringue too.
+fn arrival_with_marks(on_van_tyke: Habits) -> Chronicle {
+  var chronicle = Chronicle(7, moves: [:commission(:van_tyke), :send_portrait])
+  chronicle.moves += [Move.ask_second_opinion(:barkendam, :le_bark), :accept(:barkendam)]
+  chronicle.notes[:van_tyke] = on_van_tyke
+  chronicle
+}
+
+// What may happen between "Rub out" and "Put back".
+type Interlude =
+  | nothing
+  | ask_for_hints
+  | see_same_painter
+  | press_own_room
+  | other_tab_marks_le_bark
+  | slide_and_slide_back
+  | tick_and_untick
+  | other_tab_marks_and_rubs_out
+  | see_other_painter
+  | visit_notebook
+  | visit_pedigrees
+  | reload
+
+fn Interlude.keeps_offer(self) -> Bool {
+  self is :nothing | :ask_for_hints | :see_same_painter | :press_own_room | :other_tab_marks_le_bark
+}
+
+fn go_through(tab: BrowserTab, interlude: Interlude) {
+  match interlude {
+    :nothing => {}
+    :ask_for_hints => tab.click("Ask the kennel boy")
+    :see_same_painter => tab.click("Meringue by Van Tyke")
+    :press_own_room => tab.click("Kennel")
+    :other_tab_marks_le_bark => {
+      other = open_tab("/")
+      other.click("Dumpling by Le Bark")
+      other.type("Ears", "2")
+    }
+    :slide_and_slide_back => for steps in ["3", "0"] { tab.type("Brow", steps) }
+    :tick_and_untick => for _ in 0..2 { tab.click("Never paints an underbite") }
+    :other_tab_marks_and_rubs_out => {
+      other = open_tab("/")
+      other.type("Ears", "2")
+      other.click("Rub out")
+    }
+    :see_other_painter => {
+      tab.click("Dumpling by Le Bark")
+      expect not tab.is_visible("Put back")
+      tab.click("Dumpling by Van Tyke")
+    }
+    :visit_notebook => for room in ["Notebook", "Kennel"] { tab.click(room) }
+    :visit_pedigrees => for room in ["Pedigrees", "Kennel"] { tab.click(room) }
+    :reload => tab.reload()
+  }
+}
+
+test "any marks can be put back exactly, until they change or their page is left" (
+  marks: Habits,
+  interlude: Interlude,
+) {
+  set_time_limit(120s)
+  if marks == honest { return }
+  tab = resume(arrival_with_marks(marks))
+  tab.click("Rub out")
+  expect saved_marks(tab) == honest and tab.is_visible("Put back")
+  go_through(tab, interlude)
+  if interlude.keeps_offer() {
+    tab.click("Put back")
+    expect saved_marks(tab) == marks and not tab.is_disabled("Rub out")
+  } else {
+    expect saved_marks(tab) == honest and tab.is_disabled("Rub out")
+  }
+
+  expect not tab.is_visible("Put back")
 }
