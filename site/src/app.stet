@@ -7,6 +7,7 @@ import ./views/arrival { Arrival }
 import ./views/commission { Commission }
 import ./views/jubilee { Jubilee }
 import ./views/litter { Litter }
+import ./views/marking
 import ./views/notebook { Notebook }
 import ./views/offers { Offers }
 import ./views/pedigrees { Pedigrees }
@@ -34,6 +35,11 @@ table Room  | label: Str {
 view Palace() {
   var room = Room.kennel
 
+  fn enter(next: Room) {
+    if next != @room { marking.leave() }
+    @room = next
+  }
+
   <header class="masthead">
     <span class="title">"Portrait of a Suitor"</span>
     <tabs.Tabs
@@ -42,7 +48,7 @@ view Palace() {
       aria-label="Rooms"
       items={Room.all}
       selected={@room}
-      on.select={@room = value}
+      on.select={enter(value)}
     >
       view label(item) { {item.label} }
     </tabs.Tabs>

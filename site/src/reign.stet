@@ -51,9 +51,14 @@ pub fn picture(sitting: Sitting, is_corrected: Bool) -> Portrait {
 }
 
 // `seen` is what the keeper had in view when deciding. If another tab has saved since, which a
-// frozen tab doesn't hear of, the decision is dropped, and this tab only catches up.
-fn save(seen: Chronicle?, next: Chronicle?) {
-  @saved.change(it => if it.reign == seen { it.reign = next })
+// frozen tab doesn't hear of, the decision is dropped, and this tab only catches up. Returns
+// false if so.
+fn save(seen: Chronicle?, next: Chronicle?) -> ignorable Bool {
+  @saved.change(it => {
+    if it.reign != seen { return false }
+    it.reign = next
+    true
+  })
 }
 
 pub fn begin(chosen: ReignNumber?) {
@@ -78,7 +83,8 @@ pub fn play(move: Move) {
   if move is not :ask_second_opinion(_, _) { Window.scroll_to("top") }
 }
 
-pub fn write_notes(painter: Painter, notes: Habits) {
+// Returns false if another tab has saved first.
+pub fn write_notes(painter: Painter, notes: Habits) -> ignorable Bool {
   var next = copy @chronicle
   next.notes[painter] = notes
   save(@chronicle, next)

@@ -1,10 +1,17 @@
 // The page of the keeper's notebook on which a painter's lies are marked.
 import ../reign
 import ../rules/habits { Habits, Shift, honest, max_shift }
+import ../rules/houses { Painter }
 import ../rules/looks { Feature }
 import ../rules/realm { Sitting }
 import ../rules/study { Hint }
 import ../words
+
+// The kennel's page of marks is only hidden while the keeper is in another room, so it has to be
+// told that it was left.
+var departures = 0
+
+pub fn leave() { @departures += 1 }
 
 pub view Marking(sitting: Sitting, on.mark) {
   live notes = reign.notes_on(sitting.painter)
@@ -41,7 +48,9 @@ pub view Marking(sitting: Sitting, on.mark) {
       />
       "Never paints an underbite"
     </label>
-    <Progress sitting={sitting} notes={@notes} on.clear={write(honest)}/>
+    <Progress sitting={sitting} notes={@notes}>
+      <Eraser key={@departures} painter={sitting.painter} on.mark={on.mark()}/>
+    </Progress>
   </div>
 }
 
@@ -66,7 +75,7 @@ view Slider(feature: Feature, shift: Shift, is_hidden: Bool, on.shift: Shift) {
   </div>
 }
 
-view Progress(sitting: Sitting, notes: Habits, on.clear) {
+view Progress(sitting: Sitting, notes: Habits, children: view()) {
   var wants_hints = false
   live left = study.unexplained(notes, sitting, reign.game.realm).size
   live doubts = study.in_doubt(sitting, reign.game.realm).map(feature => "the {feature.name}")
@@ -91,10 +100,49 @@ view Progress(sitting: Sitting, notes: Habits, on.clear) {
     <button class="small" aria-pressed={@wants_hints} on.click={@wants_hints = not @wants_hints}>
       "Ask the kennel boy"
     </button>
-    <button class="small ghost end" disabled={notes == honest} on.click={on.clear()}>
+    children()
+  </div>
+}
+
+// "Rub out" and "Put back" take turns in one place, and hand the focus to each other.
+view Eraser(painter: Painter, on.mark) {
+  var rubbed_out: Habits? = none
+  var was_put_back = false
+  live notes = reign.notes_on(painter)
+
+  // Any new mark ends the offer, even one that's made in another tab.
+  task withdraw_offer {
+    run while @notes != honest
+
+    @rubbed_out = none
+  }
+
+  fn rub_out() {
+    marks = copy @notes
+    if not reign.write_notes(painter, honest) { return }
+    @rubbed_out = marks
+    @was_put_back = false
+    on.mark()
+  }
+
+  fn put_back(marks: Habits) {
+    if not reign.write_notes(painter, marks) { return }
+    @was_put_back = true
+    on.mark()
+  }
+
+  if @rubbed_out is some(marks) {
+    <button class="small ghost end" autofocus on.click={put_back(marks)}>"Put back"</button>
+  } else {
+    <button
+      class="small ghost end"
+      autofocus={@was_put_back}
+      disabled={@notes == honest}
+      on.click={rub_out()}
+    >
       "Rub out"
     </button>
-  </div>
+  }
 }
 
 fn advice(hint: Hint) -> Text {

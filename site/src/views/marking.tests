@@ -1,10 +1,12 @@
 import json
-import test_tabs { BrowserTab, css, open_tab }
+import test_tabs { BrowserTab, open_tab, wait }
 import ../playing { reign_7_after, resume }
 import ../rules/chronicle { Chronicle }
 import ../rules/game { Move }
 
 with test_tabs
+
+const storage_key = "portrait-of-a-suitor"
 
 test "marks that are rubbed out can be put back, until a slider moves" {
   tab = reign_7_after([:commission(:van_tyke)])
@@ -29,7 +31,7 @@ test "marks that are rubbed out can be put back, until a slider moves" {
 }
 
 fn saved_marks(tab: BrowserTab) -> Habits {
-  text = tab.stored(:local, "portrait-of-a-suitor") else panic("a reign has begun")
+  text = tab.stored(:local, storage_key) else panic("a reign has begun")
   json.parse(text).at("reign").decode<Chronicle>().notes_on(:van_tyke)
 }
 
@@ -107,4 +109,44 @@ test "any marks can be put back exactly, until they change or their page is left
   }
 
   expect not tab.is_visible("Put back")
+}
+
+const long_ears = honest.with_shift(:ears, 5)
+
+test "a slider keeps the focus when it ends the offer" {
+  tab = resume(arrival_with_marks(long_ears))
+  for label in ["Rub out", "Put back", "Rub out"] { tab.press_in(label, "enter") }
+  tab.type("Eyes", "1")
+  expect tab.is_focused("Eyes") and tab.is_visible("Rub out")
+}
+
+test "a double click rubs out once, or puts back once" {
+  tab = resume(arrival_with_marks(long_ears))
+  tab.double_click("Rub out")
+  expect saved_marks(tab) == honest
+  wait(1s)
+  tab.double_click("Put back")
+  expect saved_marks(tab) == long_ears
+}
+
+test "the notebook puts marks back too, until another painter is chosen" {
+  tab = resume(arrival_with_marks(long_ears))
+  tab.click("Notebook")
+  tab.click("Van Tyke (2)")
+  tab.click("Rub out")
+  tab.click("Put back")
+  expect saved_marks(tab) == long_ears and tab.is_focused("Rub out")
+  for label in ["Rub out", "Le Bark (1)", "Van Tyke (2)"] { tab.click(label) }
+  expect tab.is_disabled("Rub out")
+}
+
+test "a tab that has missed a save neither rubs out nor puts back over the newer marks" {
+  newer = each(honest, honest.with_shift(:eyes, 4))
+  is_putting_back = newer != honest and each(false, true)
+  tab = resume(arrival_with_marks(long_ears))
+  if is_putting_back { tab.click("Rub out") }
+  text = json.fill(`{"reign":?}`, arrival_with_marks(newer))
+  tab.store(:local, storage_key, text, is_heard: false)
+  tab.click(if is_putting_back { "Put back" } else { "Rub out" })
+  expect saved_marks(tab) == newer and tab.is_visible("Rub out")
 }
