@@ -69,3 +69,18 @@ test "a feature that's painted to the end of the scale is shown as unknown" {
   tab.click(css("dialog button", text: "As painted"))
   expect tab.texts(css(".opinion .fault"))[6] == "5 long"
 }
+
+test "the focus goes to a second opinion, and after resigning to the welcome" {
+  tab = reign_7_after([:commission(:van_tyke), :send_portrait])
+  tab.press_in("Look closer at Gaspard", "enter")
+  tab.press_in("Send Le Bark", "enter")
+  expect tab.is_focused(css("h3", text: "By Le Bark"))
+  tab.press("escape")
+  expect tab.is_focused("Look closer at Gaspard")
+
+  // Looking again begins at the top, as ever.
+  tab.press("enter")
+  expect tab.is_focused("Close")
+  for label in ["Close", "Resign", "Yes, resign"] { tab.press_in(label, "enter") }
+  expect tab.is_focused(css("h1", text: "Portrait of a Suitor"))
+}

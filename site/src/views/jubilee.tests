@@ -51,3 +51,9 @@ test "a new reign has none of the old one's notes" {
 
 expect reward(94).0 == "Lord High Keeper" and reward(91).0 == "Knight of the Leash"
 expect reward(82).0 == "Keeper in Ordinary" and reward(52).0 == "Keeper of the Royal Geese"
+
+test "beginning a new reign takes the focus to the welcome" {
+  tab = resume(finished_reign())
+  for label in ["Begin a new reign", "Yes, begin again"] { tab.press_in(label, "enter") }
+  expect tab.is_focused(css("h1", text: "Portrait of a Suitor"))
+}
