@@ -1,5 +1,8 @@
 import test_tabs { BrowserTab, css, open_tab }
-import ./playing { begin_reign, reign_7_after, trusting_moves_until }
+import ./playing { begin_reign, reign_7_after, resume, trusting_moves_until }
+import ./rules/chronicle { Chronicle }
+import ./rules/habits { honest }
+import ./rules/houses { Painter }
 
 with test_tabs
 
@@ -152,4 +155,22 @@ test "every control of a year is in sight when Tab reaches it, going either way"
   }
 
   expect reached >= 7
+}
+
+// Each number is how many times Tab is pressed before the next Enter.
+test "whatever is pressed from the keyboard, something has the focus afterward" (
+  step: u8,
+  hops: [u8; 6],
+) {
+  set_time_limit(120s)
+  moves = trusting_moves_until(1667)
+  var chronicle = Chronicle(7, moves: moves[..moves.size - Int(step) % 6])
+  for painter in Painter.all { chronicle.notes[painter] = honest.with_shift(:ears, 1) }
+  tab = resume(chronicle)
+  for hop in hops {
+    for _ in 0..Int(hop) % 16 { tab.press("tab") }
+    if tab.count(css("button:focus")) == 0 { continue }
+    tab.press("enter")
+    expect tab.count(css(":focus")) == 1
+  }
 }
