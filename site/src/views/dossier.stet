@@ -11,6 +11,8 @@ import ./lies { Lies }
 import ./studio { Spectacles }
 
 pub view Dossier(reply: Reply, suitor: Dog, edit is_corrected: Bool, on.close) {
+  // A picture that comes while this is open takes the focus from the button that sent for it.
+  var pictures_at_first = reply.sittings(reign.game.year).size
   live birth = reign.game.book.birth_of(suitor.name)
 
   <dialog.Dialog class="dossier" aria-label="About {suitor.name}" on.close={on.close()}>
@@ -20,14 +22,14 @@ pub view Dossier(reply: Reply, suitor: Dog, edit is_corrected: Bool, on.close) {
       <button class="small" autofocus on.click={on.close()}>"Close"</button>
     </header>
     <div class="opinions">
-      for sitting in reply.sittings(reign.game.year) key sitting.painter.name {
+      for i, sitting in reply.sittings(reign.game.year) key sitting.painter.name {
         <div class="opinion">
           <Painting
             portrait={reign.picture(sitting, @is_corrected)}
             name={suitor.name}
             coat={suitor.coat}
           />
-          <h3>"By {sitting.painter.surname}"</h3>
+          <h3 tabindex="-1" autofocus={i >= @pictures_at_first}>"By {sitting.painter.surname}"</h3>
           <Appraisal sitting={sitting} is_corrected={@is_corrected}/>
         </div>
       }

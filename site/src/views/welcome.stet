@@ -23,7 +23,7 @@ pub view Welcome() {
 
   <main>
     <hgroup>
-      <h1>"Portrait of a Suitor"</h1>
+      <h1 tabindex="-1" autofocus>"Portrait of a Suitor"</h1>
       <p>"A game of spaniels, dynasties and lies in oil paint"</p>
     </hgroup>
     <div class="pair">
