@@ -1,3 +1,4 @@
+import random
 import test_tabs { BrowserTab, css, open_tab }
 import ./playing { begin_reign, reign_7_after, resume, trusting_moves_until }
 import ./rules/chronicle { Chronicle }
@@ -157,18 +158,16 @@ test "every control of a year is in sight when Tab reaches it, going either way"
   expect reached >= 7
 }
 
-// Each number is how many times Tab is pressed before the next Enter.
-test "whatever is pressed from the keyboard, something has the focus afterward" (
-  step: u8,
-  hops: [u8; 6],
-) {
+test "whatever is pressed from the keyboard, something has the focus afterward" {
   set_time_limit(120s)
+  (steps_back, walk) = (each(0..=5), each(0..3))
   moves = trusting_moves_until(1667)
-  var chronicle = Chronicle(7, moves: moves[..moves.size - Int(step) % 6])
+  var chronicle = Chronicle(7, moves: moves[..moves.size - steps_back])
   for painter in Painter.all { chronicle.notes[painter] = honest.with_shift(:ears, 1) }
   tab = resume(chronicle)
-  for hop in hops {
-    for _ in 0..Int(hop) % 16 { tab.press("tab") }
+  var rng = random.new(6 * walk + steps_back)
+  for _ in 0..15 {
+    for _ in 0..rng.below(12) { tab.press("tab") }
     if tab.count(css("button:focus")) == 0 { continue }
     tab.press("enter")
     expect tab.count(css(":focus")) == 1
