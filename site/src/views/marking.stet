@@ -110,7 +110,7 @@ view Eraser(painter: Painter, on.mark) {
   var was_put_back = false
   live notes = reign.notes_on(painter)
 
-  // Any new mark ends the offer, even one that's made in another tab.
+  // The offer ends once there are marks again, whether put back, new, or made in another tab.
   task withdraw_offer {
     run while @notes != honest
 
