@@ -23,7 +23,7 @@ pub view Arrival(suitor: Dog) {
 }
 
 table gossip(shortfall: Int) -> Str {
-  ..0     => "For once, the painter was unkind."
+  ..0     => "The painter was unkind."
   0..=6   => "The court is pleasantly surprised."
   7..=15  => "There is some coughing among the ladies."
   16..=30 => "The Queen asks whether this is the luggage."

@@ -33,3 +33,5 @@ test "marks that suit one sitter are checked against the painter's others" {
   tab.type("Brow", "-3")
   expect tab.texts(css(".shelf small")) == ["explained", "explained"]
 }
+
+expect gossip(-3) == "The painter was unkind."

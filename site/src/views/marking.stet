@@ -48,6 +48,9 @@ pub view Marking(sitting: Sitting, on.mark) {
       />
       "Never paints an underbite"
     </label>
+    if @notes.follows_fashion {
+      <p class="help">"The pull is rounded, so even true marks may leave the fit a step off."</p>
+    }
     <Progress sitting={sitting} notes={@notes}>
       <Eraser key={@departures} painter={sitting.painter} on.mark={on.mark()}/>
     </Progress>

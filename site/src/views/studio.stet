@@ -44,7 +44,7 @@ view Canvas(sitting: Sitting, is_corrected: Bool) {
     name={sitting.sitter.name}
     coat={sitting.sitter.coat}
   >
-    if is_corrected { <Tracing looks={sitting.sitter.looks}/> }
+    <Tracing looks={sitting.sitter.looks}/>
   </Painting>
 }
 

@@ -11,7 +11,8 @@ test "the portrait is the painter's, and marking it brings it back to the dog" {
   tab.click("Anthony van Tyke")
   tab.click("Commission Van Tyke")
   expect draws(tab, ".canvas", looks_of([10, 10, 6, 11, 16, 8])) and draws(tab, ".sitter", meringue)
-  expect tab.is_visible("3 features are still unexplained.") and tab.count(css(".tracing")) == 0
+  expect tab.is_visible("3 features are still unexplained.")
+  expect tab.count(css(".tracing path[d='{anatomy.ear(meringue)}']")) == 1
 
   tab.type("Ears", "-5")
   tab.type("Eyes", "-4")
@@ -46,6 +47,15 @@ test "one tick explains a painter who follows the fashion" {
   tab.click("Pulls everything toward the fashion")
   expect tab.is_visible("Your marks explain this portrait.") and tab.count(css(".progress q")) == 0
   expect tab.count(css(".doubt")) == 0
+}
+
+test "with the fashion box ticked, the keeper is told that the fit may be a step off" {
+  caveat = "The pull is rounded, so even true marks may leave the fit a step off."
+  tab = reign_7_after([:commission(:perrazquez)])
+  for is_ticked in [false, true, false] {
+    expect tab.is_visible(caveat) == is_ticked
+    tab.click("Pulls everything toward the fashion")
+  }
 }
 
 test "the kennel boy leads the way to a hidden underbite" {
