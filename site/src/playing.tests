@@ -21,6 +21,7 @@ import test_tabs { BrowserTab, css, open_tab }
 import ./art/anatomy
 import ./rules/chronicle { Chronicle }
 import ./rules/game { Game, Move }
+import ./rules/houses { Court, Painter }
 import ./rules/keepers { Keeper }
 import ./rules/looks { Looks, by_feature }
 
@@ -49,6 +50,23 @@ pub fn trusting_moves_until(year: Int) -> List<Move> {
   }
 
   moves
+}
+
+// A year's moves for each of these courts, with the same painter and the same pick of the litter.
+pub fn years_with(painter: Painter, courts: [Court], puppy: Int) -> List<Move> {
+  courts.flat_map(court => {
+    [Move.commission(painter), :send_portrait, :accept(court), :see_litter, :keep(puppy)]
+  })
+}
+
+// Reign 4242, with Barkendam's suitor in even years and Schnauzburg's in odd ones.
+pub fn close_bred_reign(years: Int) -> Chronicle {
+  courts = List.filled_by(years, i => if i % 2 == 0 { Court.barkendam } else { :schnauzburg })
+  Chronicle(4242, moves: years_with(:van_tyke, courts, 1))
+}
+
+pub fn resume_after(chronicle: Chronicle, more: List<Move>) -> BrowserTab {
+  resume(Chronicle { ..chronicle, moves: chronicle.moves + more })
 }
 
 pub fn looks_of(row: [Int; 6]) -> Looks { by_feature(feature => row[Int(feature)]) }

@@ -3,6 +3,7 @@ import random
 import ./breeding { Dog, Nursery, can_marry }
 import ./houses { Court, Painter }
 import ./judging
+import ./kinship
 import ./looks { points }
 import ./matchmaking { are_chosen_by_portrait, marry_the_rest }
 import ./names
@@ -346,6 +347,11 @@ pub fn Game.has_met(self, dog: Dog) -> Bool {
   dog == @heir or @book.pedigree(:ours).any(entry => {
     entry.sire.dog == dog or entry.dam.dog == dog or entry.puppies.has(dog)
   })
+}
+
+// The dogs through whom this one is kin to the heir, if any.
+pub fn Game.shared_with_heir(self, dog: Dog) -> List<Text> {
+  kinship.shared_by(@heir.name, dog.name, @book)
 }
 
 // The courts that have met a sitter of this painter's.

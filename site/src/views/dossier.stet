@@ -5,6 +5,7 @@ import ../reign
 import ../rules/breeding { Dog }
 import ../rules/houses { Court, Painter }
 import ../rules/rivals { Reply }
+import ../words
 import ./ancestry { Ancestry }
 import ./appraisal { Appraisal }
 import ./lies { Lies }
@@ -14,6 +15,7 @@ pub view Dossier(reply: Reply, suitor: Dog, edit is_corrected: Bool, on.close) {
   // A picture that comes while this is open takes the focus from the button that sent for it.
   var pictures_at_first = reply.sittings(reign.game.year).size
   live birth = reign.game.book.birth_of(suitor.name)
+  live shared = reign.game.shared_with_heir(suitor)
 
   <dialog.Dialog class="dossier" aria-label="About {suitor.name}" on.close={on.close()}>
     <header>
@@ -21,6 +23,12 @@ pub view Dossier(reply: Reply, suitor: Dog, edit is_corrected: Bool, on.close) {
       <Spectacles is_on={edit @is_corrected}/>
       <button class="small" autofocus on.click={on.close()}>"Close"</button>
     </header>
+    if not @shared.is_empty() {
+      <p class="kinship">
+        "{suitor.name} is kin to {reign.game.heir.name} through {words.series(@shared)}. "
+        "Their puppies would be close-bred, and lose 6 show points at the Jubilee."
+      </p>
+    }
     <div class="opinions">
       for i, sitting in reply.sittings(reign.game.year) key sitting.painter.name {
         <div class="opinion">

@@ -1,4 +1,5 @@
 .origin { margin-top: -0.35rem; color: var(--faint); font-size: 0.82rem; font-style: italic; line-height: 1.2; text-align: center; }
+.kin { padding: 0.15rem 0.3rem; border-radius: 3px; background: var(--ink); font-size: 0.88rem; font-weight: bold; line-height: 1.2; text-align: center; }
 .letter { color: var(--faint); font-size: 0.84rem; line-height: 1.25; }
 .letter b { color: #f5ecd7; }
 .letter .smitten { color: #ffb3c1; }

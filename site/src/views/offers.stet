@@ -75,6 +75,9 @@ view Offer(
     }
     <p class="origin">"of {reply.court.title}, by {sitting.painter.surname}"</p>
     <Appraisal sitting={sitting} is_corrected={is_corrected}/>
+    if not reign.game.shared_with_heir(suitor).is_empty() {
+      <p class="kin">"Kin to {reign.game.heir.name}"</p>
+    }
     <p class="letter">
       "{reply.court.ruler} {opinion(reply.court, our_painter)}, and "
       match reply.verdict() {

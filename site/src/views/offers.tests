@@ -1,5 +1,5 @@
 import test_tabs { css }
-import ../playing { draws, looks_of, reign_7_after, resume }
+import ../playing { close_bred_reign, draws, looks_of, reign_7_after, resume, resume_after }
 import ../rules/chronicle { Chronicle }
 import ../rules/habits { Habits }
 
@@ -75,4 +75,25 @@ test "Perragon allows for its own painter's pull toward the fashion, and so make
   expect tab.texts(css(".letter"))[2]
     == "The Infanta knows Perrázquez's tricks, and is civil. This one can be spared."
   expect tab.count(css(".refusal")) == 0
+}
+
+test "a suitor's card warns of kin, and a closer look names the dogs that they share" {
+  tab = resume_after(close_bred_reign(2), [:commission(:van_tyke), :send_portrait])
+  expect tab.texts(css(".choice:has(.kin) h2")) == ["Horace", "Osric"]
+  expect tab.texts(css(".kin")) == ["Kin to Olympia", "Kin to Olympia"]
+  for (name, shared) in [("Horace", "Orlando and Damson"), ("Osric", "Nutmeg and Hortense")] {
+    tab.click("Look closer at {name}")
+    expect tab.texts(css(".kinship")) == [
+      "{name} is kin to Olympia through {shared}. Their puppies would be close-bred, and lose 6 show points at the Jubilee.",
+    ]
+    tab.click("Close")
+  }
+}
+
+test "forebears who are too far back don't make a suitor kin" {
+  tab = resume_after(close_bred_reign(4), [:commission(:van_tyke), :send_portrait])
+  expect tab.texts(css("h1"))[0].ends_with("for Beatrix II")
+  expect not tab.texts(css(".choice:has(.kin) h2")).has("Dumpling II")
+  tab.click("Look closer at Dumpling II")
+  expect tab.is_visible("Dumpling II of Perragon") and tab.count(css(".kinship")) == 0
 }

@@ -11,5 +11,6 @@
 
 .union h2 { color: var(--ink); font-size: 1.5rem; }
 .union p { font-size: 0.88rem; font-style: italic; line-height: 1.25; }
+.kin { margin-top: 0.3rem; color: var(--ink); }
 .tree h2 { margin-bottom: 0.5rem; font-size: 1.1rem; font-style: italic; font-weight: normal; }
 .blank { padding: 3rem; color: var(--faint); font-style: italic; text-align: center; }

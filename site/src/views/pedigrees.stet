@@ -2,6 +2,7 @@
 import widgets/tabs
 import ../reign
 import ../rules/houses { House, all_houses }
+import ../rules/kinship
 import ../rules/stud_book { Match, Party }
 import ../words
 import ./ancestry { Ancestry, PortraitSent }
@@ -49,11 +50,16 @@ pub view Pedigrees() {
 
 // An entry isn't told whose pedigree it's in, so it can't read differently in another's.
 view Entry(entry: Match, on.visit: House) {
+  live shared = kinship.shared_in(entry, reign.game.book)
+
   <li class="entry parchment light">
     <Spouse entry={entry} party={entry.sire} on.visit={on.visit(value)}/>
     <div class="union">
       <h2>"{entry.year}"</h2>
       <p>"had {words.series(entry.puppies.map(puppy => unbroken(puppy.name)))}"</p>
+      if not @shared.is_empty() {
+        <p class="kin"><b>"A match of kin,"</b> " through {words.series(@shared.map(unbroken))}"</p>
+      }
     </div>
     <Spouse entry={entry} party={entry.dam} on.visit={on.visit(value)}/>
   </li>

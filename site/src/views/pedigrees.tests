@@ -1,5 +1,7 @@
 import test_tabs { BrowserTab, css }
-import ../playing { begin_reign, draws, looks_of, reign_7_after, resume, trusting_moves_until }
+import ../playing {
+  begin_reign, close_bred_reign, draws, looks_of, reign_7_after, resume, trusting_moves_until,
+}
 import ../rules/chronicle { Chronicle, ReignNumber }
 import ../rules/game { Game, Move }
 import ../rules/habits { Habits }
@@ -131,5 +133,15 @@ test "every pedigree draws each of its matches with the two portraits that were 
         expect draws(tab, "{spouse} .frame-{party.painter.name}", gallery.pictures[party.dog.name])
       }
     }
+  }
+}
+
+test "a match of kin is marked in both families' pedigrees" {
+  tab = resume(close_bred_reign(3))
+  tab.click("Pedigrees")
+  for house in ["Whitepaw (yours)", "Barkendam"] {
+    tab.click(house)
+    expect tab.texts(css(".entry:has(.kin) .spouse b")) == ["Horace", "Olympia"]
+    expect tab.texts(css(".kin")) == ["A match of kin, through Orlando and Damson"]
   }
 }
