@@ -18,8 +18,8 @@ const family_underbite = 9
 // Nobody wants more or less of a jaw than a level one, so tastes differ only in these.
 const matters_of_taste: List<Feature> = [:ears, :muzzle, :eyes, :brow, :figure]
 
-// A year in which portraits are painted and matches are made.
-pub type Year = Int where first_year <= it < jubilee_year
+// A year in which portraits are painted: one with matches to make, or the Jubilee's.
+pub type Year = Int where first_year <= it <= jubilee_year
 
 pub data Fashion { crazes: List<Liking>, looks: Looks }
 
@@ -38,7 +38,14 @@ pub type Realm {
   claim @fashions.size == years_in_reign
   claim @stocks.size == 5 and @passions.size == 5 and @painters.size == 5
 
-pub fn Realm.fashion(self, year: Year) -> Fashion { @fashions[year - first_year] }
+// The last year's fashion lasts through the Jubilee.
+pub fn Realm.fashion(self, year: Year) -> Fashion {
+  @fashions[min(year, jubilee_year - 1) - first_year]
+}
+
+pub proof fn the_last_fashion_lasts(realm: Realm) {
+  claim realm.fashion(1667) == realm.fashion(1666)
+}
 
 pub fn Realm.stock(self, court: Court) -> Looks { @stocks[Int(court)] }
 
