@@ -5,6 +5,7 @@ import ./reign
 import ./rules/realm { first_year, jubilee_year }
 import ./views/arrival { Arrival }
 import ./views/commission { Commission }
+import ./views/entering { Entering }
 import ./views/jubilee { Jubilee }
 import ./views/litter { Litter }
 import ./views/marking
@@ -68,21 +69,29 @@ view Palace() {
 }
 
 view ThisYear() {
-  if reign.game.stage is :jubilee {
-    <Jubilee/>
+  var nominee: Int? = none
+  live entrant = reign.game.entrant() else @nominee.map(place => reign.game.entrants()[place])
+
+  if reign.game.stage is :jubilee(contest) {
+    <Jubilee contest={contest}/>
   } else {
-    <div class="kennel"><Sidebar/><Business/></div>
+    <div class="kennel">
+      <Sidebar entrant={@entrant}/>
+      <Business nominee={edit @nominee}/>
+    </div>
   }
 }
 
-view Business() {
+view Business(edit nominee: Int?) {
   match reign.game.stage {
     :commission => <Commission/>
     :unveiling(sitting) => <Unveiling sitting={sitting}/>
     :offers(ours, replies) => <Offers ours={ours} replies={replies}/>
     :arrival(_, entry) => <Arrival suitor={entry.sides(:ours).1.dog}/>
     :litter(court, entry) => <Litter court={court} entry={entry}/>
-    :jubilee => {}
+    :entering => <Entering nominee={edit @nominee}/>
+    :entry_unveiling(ours, painter) => <Unveiling sitting={ours.sitting_for(painter)}/>
+    :jubilee(_) => {}
   }
 }
 

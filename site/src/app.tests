@@ -78,9 +78,9 @@ test "the game goes on when the browser can't save it" {
 
 test "a whole reign can be played, and each scene takes the focus" {
   tab = begin_reign(each(1, 2))
-  for year in 1660..1667 {
+  for year in 1660..=1667 {
     expect tab.texts(css(".calendar strong")) == ["{year}"]
-    for _ in 0..5 {
+    for _ in 0..if year < 1667 { 5 } else { 3 } {
       expect tab.is_focused(css("h1"))
       if tab.count(css(".choice")) > 0 { tab.click(css(".choice:nth-child(2) .choose")) }
       tab.click(css(".onward button"))

@@ -65,6 +65,11 @@ pub fn close_bred_reign(years: Int) -> Chronicle {
   Chronicle(4242, moves: years_with(:van_tyke, courts, 1))
 }
 
+// Reign 7, with Cagnoleschi, Barkendam's suitor and the first puppy every year.
+pub fn bijous_reign() -> Chronicle {
+  Chronicle(7, moves: years_with(:cagnoleschi, List.filled(7, Court.barkendam), 0))
+}
+
 pub fn resume_after(chronicle: Chronicle, more: List<Move>) -> BrowserTab {
   resume(Chronicle { ..chronicle, moves: chronicle.moves + more })
 }

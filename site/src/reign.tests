@@ -122,6 +122,15 @@ test "a save that names no edition isn't played, and is kept until a reign begin
   expect tab.texts(css(".lies")) == List.filled(5, "No habits marked")
 }
 
+test "a save of the edition that had no contest isn't played" {
+  text = save_without_edition.replace(`"number":7,`, `"number":7,"edition":877637100,`)
+  tab = open_tab("/")
+  tab.store(:local, storage_key, text)
+  tab.reload()
+  expect tab.texts(css(".alert")) == [other_rules] and tab.value("Reign number") == "7"
+  expect tab.stored(:local, storage_key) == text
+}
+
 test "a save with a move that's refused isn't played" {
   tab = reign_7_after([:commission(:van_tyke), :accept(:barkendam), :send_portrait])
   expect tab.texts(css(".alert")) == [refused_move] and tab.value("Reign number") == "7"

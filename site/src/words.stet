@@ -2,6 +2,7 @@
 import ./rules/habits { Habits }
 import ./rules/judging { Liking }
 import ./rules/looks { Feature, Looks, level_jaw }
+import ./rules/show { Deductions }
 
 // The words for less of a feature, or for more.
 data Wording { kind: Str, fault: Str, comparative: Str, alteration: Str }
@@ -90,6 +91,14 @@ pub fn lies_caught(notes: Habits, truth: Habits) -> Text {
   } else {
     "{tally}, and made {astray.with_noun("wrong mark", "wrong marks")}."
   }
+}
+
+// What comes off a dog's points, as in "less 3 for age".
+pub fn deductions(it: Deductions) -> Text {
+  var phrases = List<Text>()
+  if it.for_age() > 0 { phrases.push("{it.for_age()} for age") }
+  if it.for_breeding() > 0 { phrases.push("{it.for_breeding()} for close breeding") }
+  if phrases.is_empty() { "no deductions" } else { "less {series(phrases)}" }
 }
 
 // Joins phrases as in "a, b and c".

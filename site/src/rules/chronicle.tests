@@ -1,8 +1,11 @@
 import ./breeding { Dog }
+import ./contest { title_for }
 import ./houses { Court }
 import ./keepers { offers_in }
+import ./kinship { shared_in }
 import ./looks { Feature, Looks }
 import ./realm { Sitting }
+import ./show { Exhibit }
 
 // Seven years' moves, which depend on the reign's number and on which courts make offers.
 fn scripted(number: ReignNumber) -> List<Move> {
@@ -28,6 +31,17 @@ fn scripted(number: ReignNumber) -> List<Move> {
     }
   }
 
+  moves
+}
+
+// The contest that follows those years.
+fn scripted_contest(number: ReignNumber) -> List<Move> {
+  [:enter(7 - number % 8 / (1 + number % 3), Painter.all[number % 5]), :send_portrait]
+}
+
+fn every_contest_move() -> List<Move> {
+  var moves = every_move()
+  for place in -1..=8 { moves.push(:enter(place, :le_bark)) }
   moves
 }
 
@@ -64,9 +78,9 @@ fn Fingerprint.add_sitting(edit self, sitting: Sitting, game: Game) {
 }
 
 // Which moves are open to the keeper, and how the courts have replied.
-fn Fingerprint.add_choices(edit self, game: Game) {
+fn Fingerprint.add_choices(edit self, game: Game, moves: [Move]) {
   var trial = copy game
-  for move in every_move() {
+  for move in moves {
     trial.play(move) catch _ {
       @add(0)
       continue
@@ -94,21 +108,62 @@ fn Fingerprint.add_outcome(edit self, game: Game) {
   }
 }
 
+fn Fingerprint.add_exhibit(edit self, exhibit: Exhibit, game: Game) {
+  @add_dog(exhibit.dog)
+  @add(exhibit.deductions.for_age())
+  @add(exhibit.deductions.for_breeding())
+  @add(exhibit.show_points(game.realm.standard))
+}
+
+fn Fingerprint.add_contest(edit self, game: Game) {
+  :jubilee(contest) = game.stage else panic("the contest has been played")
+  standard = game.realm.standard
+  for entry in game.book.matches { @add(shared_in(entry, game.book).size) }
+  for exhibit in game.entrants() { @add_exhibit(exhibit, game) }
+  @add_sitting(contest.ours.sitting_for(contest.painter), game)
+  for wager in contest.wagers {
+    @add_exhibit(wager.terms.champion, game)
+    for sitting in wager.sittings() { @add_sitting(sitting, game) }
+    for fact in [wager.terms.expected, wager.terms.stake, contest.winnings(wager, standard)] {
+      @add(fact)
+    }
+  }
+
+  for placing in contest.ranking(standard) {
+    @add_dog(placing.exhibit.dog)
+    @add(placing.place)
+  }
+
+  @add(contest.honors(standard))
+}
+
 // If a change of rules fails this, give `current_edition` the new sum. Every reign in progress then
 // has to be begun again, so leave what the sum takes in as it is unless the rules change too.
 test "the edition is that of the rules as they are" {
-  var fingerprint = Fingerprint {}
+  var years = Fingerprint {}, contests = Fingerprint {}
   for number in 1..=100 {
     var game = Game(number)
     for move in scripted(number) {
-      fingerprint.add_choices(game)
+      years.add_choices(game, every_move())
       game.play(move)
     }
 
-    fingerprint.add_outcome(game)
+    years.add_outcome(game)
+    for move in scripted_contest(number) {
+      contests.add_choices(game, every_contest_move())
+      game.play(move)
+    }
+
+    contests.add_choices(game, every_contest_move())
+    contests.add_contest(game)
   }
 
-  expect fingerprint.sum == current_edition
+  for honors in 0..=130 { contests.add(Int(title_for(honors))) }
+  contests.add(years.sum)
+  expect contests.sum == current_edition
+
+  // The seven years go just as they did in the edition that had no contest.
+  expect years.sum == 877_637_100
 }
 
 test "a reign that's saved move by move opens just as it was left" (
@@ -116,7 +171,7 @@ test "a reign that's saved move by move opens just as it was left" (
   tries: List<Move>,
 ) {
   var chronicle = Chronicle(number), game = Game(number)
-  for move in tries + scripted(number) {
+  for move in tries + scripted(number) + scripted_contest(number) {
     chronicle.add(move)
     game.play(move) catch _ { continue }
     saved = json.decode<Chronicle>(json.encode(chronicle))

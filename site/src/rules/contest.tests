@@ -41,3 +41,8 @@ test "the titles' steps begin at 55, 79, 94 and 106" {
   expect [0, 54, 55, 78, 79, 93, 94, 105, 106, 130].map(honors => Int(title_for(honors)))
     == [0, 0, 1, 1, 2, 2, 3, 3, 4, 4]
 }
+
+expect Title.all.map(title => "{title.words}") == [
+  "Keeper of the Royal Geese", "Under-Keeper of the Bowls", "Keeper in Ordinary",
+  "Knight of the Leash", "Lord High Keeper",
+]

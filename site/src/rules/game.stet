@@ -1,6 +1,7 @@
 // A reign, and the moves that the keeper can make in it.
 import random
 import ./breeding { Dog, Nursery, can_marry }
+import ./contest { Contest }
 import ./houses { Court, Painter }
 import ./judging
 import ./kinship
@@ -9,19 +10,22 @@ import ./matchmaking { are_chosen_by_portrait, marry_the_rest }
 import ./names
 import ./realm { Realm, Sitting, first_year, jubilee_year }
 import ./rivals { Reply, Rival, are_all_courts, are_replies_to, replies_to }
+import ./show { Exhibit, exhibits_of }
 import ./stud_book { Match, Party, StudBook }
 import ./tally { memories_tally, tally_is_kept }
 
 pub const second_opinions_in_reign = 3
 
-// Each year goes through the first five in order.
+// Each year goes through the first five in order, and the Jubilee's through the rest.
 pub type Stage =
   | commission
   | unveiling(Sitting)
   | offers(ours: Sitting, replies: List<Reply>)
   | arrival(court: Court, entry: Match)
   | litter(court: Court, entry: Match)
-  | jubilee
+  | entering
+  | entry_unveiling(ours: Exhibit, painter: Painter)
+  | jubilee(Contest)
 
 pub type Move =
   | commission(Painter)
@@ -30,6 +34,8 @@ pub type Move =
   | accept(Court)
   | see_litter
   | keep(puppy: Int)
+  // Commissions a portrait of the dog at this place in the line, where the founder's is 0.
+  | enter(place: Int, painter: Painter)
 
 pub data NotAllowed {}
 
@@ -46,7 +52,8 @@ pub type Game {
   nursery: Nursery,
 }
   claim 0 <= @second_opinions_left <= second_opinions_in_reign
-  claim first_year <= @year <= jubilee_year and (@stage is :jubilee) == (@year == jubilee_year)
+  claim first_year <= @year <= jubilee_year
+  claim (@stage is :entering | :entry_unveiling(_, _) | :jubilee(_)) == (@year == jubilee_year)
   // The portrait that goes to the courts is this year's, and of the heir.
   claim if @stage is :unveiling(sitting) { sitting.sitter == @heir and sitting.year == @year }
   claim if @stage is :offers(ours, _) { ours.sitter == @heir and ours.year == @year }
@@ -95,7 +102,7 @@ pub fn Game.new(seed: Int) -> Game {
 spec fn Game.allows(self, move: Move) -> Bool {
   match (@stage, move) {
     (:commission, :commission(_))
-      | (:unveiling(_), :send_portrait)
+      | (:unveiling(_) | :entry_unveiling(_, _), :send_portrait)
       | (:arrival(_, _), :see_litter) => true
     (:offers(_, replies), :ask_second_opinion(court, painter)) => {
       reply = replies[Int(court)]
@@ -106,16 +113,17 @@ spec fn Game.allows(self, move: Move) -> Bool {
     }
     (:offers(_, replies), :accept(court)) => replies[Int(court)].suitor is not none
     (:litter(_, _), :keep(puppy)) => 0 <= puppy < 4
+    (:entering, :enter(place, _)) => 0 <= place < @line().size
     else => false
   }
 }
 
-// How many of a reign's 35 steps have been taken. A second opinion isn't one.
+// How many of a reign's 37 steps have been taken. A second opinion isn't one.
 spec fn Game.steps_taken(self) -> Int {
   5 * (@year - first_year) + match @stage {
-    :commission | :jubilee => 0
-    :unveiling(_) => 1
-    :offers(_, _) => 2
+    :commission | :entering => 0
+    :unveiling(_) | :entry_unveiling(_, _) => 1
+    :offers(_, _) | :jubilee(_) => 2
     :arrival(_, _) => 3
     :litter(_, _) => 4
   }
@@ -128,18 +136,19 @@ pub spec fn Game.moves_made(self) -> Int {
 
 // Until the jubilee, there's always a move that takes the reign a step on.
 pub proof fn never_stuck(game: Game) {
-  claim game.stage is :jubilee
+  claim game.stage is :jubilee(_)
     or any move: Move { game.allows(move) and move is not :ask_second_opinion(_, _) }
 
   match game.stage {
     :commission => { prove game.allows(:commission(:le_bark)) }
-    :unveiling(_) => { prove game.allows(:send_portrait) }
+    :unveiling(_) | :entry_unveiling(_, _) => { prove game.allows(:send_portrait) }
     :offers(_, replies) => {
       prove every reply in replies { reply.suitor is none or game.allows(:accept(reply.court)) }
     }
     :arrival(_, _) => { prove game.allows(:see_litter) }
     :litter(_, _) => { prove game.allows(:keep(0)) }
-    :jubilee => {}
+    :entering => { prove game.allows(:enter(0, :le_bark)) }
+    :jubilee(_) => {}
   }
 }
 
@@ -204,6 +213,7 @@ pub fn Game.play(edit self, move: Move) {
     :accept(court) => @accept(court)
     :see_litter => @see_litter()
     :keep(puppy) => @keep(puppy)
+    :enter(place, painter) => @enter(place, painter)
   }
 }
 
@@ -241,8 +251,11 @@ fn Game.commission(edit self, painter: Painter) {
 }
 
 fn Game.send_portrait(edit self) {
-  :unveiling(sitting) = @stage else fail NotAllowed {}
-  @stage = :offers(sitting, replies_to(sitting, @rivals, @realm))
+  @stage = match @stage {
+    :unveiling(sitting) => :offers(sitting, replies_to(sitting, @rivals, @realm))
+    :entry_unveiling(ours, painter) => :jubilee(Contest(ours, painter, @rivals, @book, @realm))
+    else => fail NotAllowed {}
+  }
 }
 
 fn Game.ask_second_opinion(edit self, court: Court, painter: Painter) {
@@ -316,7 +329,26 @@ fn Game.keep(edit self, puppy: Int) {
   @rivals[Int(court)].heirs = rest
   @year += 1
   for edit rival in @rivals { rival.send_for_cousins(@year, @realm, edit @nursery) }
-  @stage = if @year == jubilee_year { :jubilee } else { :commission }
+  @stage = if @year == jubilee_year { :entering } else { :commission }
+}
+
+fn Game.enter(edit self, place: Int, painter: Painter) {
+  if @stage is not :entering { fail NotAllowed {} }
+  ours = @entrants().get(place) else fail NotAllowed {}
+  @studies.push(ours.sitting_for(painter))
+  @stage = :entry_unveiling(ours, painter)
+}
+
+// The dogs that the keeper may enter for the Jubilee.
+pub fn Game.entrants(self) -> List<Exhibit> { exhibits_of(@line(), @book) }
+
+// The dog that the keeper has entered, once its portrait is commissioned.
+pub fn Game.entrant(self) -> Exhibit? {
+  match @stage {
+    :entry_unveiling(ours, _) => ours
+    :jubilee(contest) => contest.ours
+    else => none
+  }
 }
 
 pub fn Game.points_for(self, looks: looks.Looks) -> Int { points(looks, @realm.standard) }

@@ -14,7 +14,7 @@ fn at_offers(seed: Int, painter: Painter) -> Game {
 
 test "a whole reign gives every house a match a year" (seed: u32, keeper: Keeper) {
   game = keeper.play_reign(seed)
-  expect game.stage == :jubilee and game.year == 1667
+  expect game.stage is :jubilee(_) and game.year == 1667
   for house in all_houses {
     expect game.book.pedigree(house).map(entry => entry.year) == List.filled_by(7, i => 1660 + i)
   }
@@ -41,7 +41,7 @@ test "whatever is tried, there's a way on to the jubilee" (seed: u32, moves: Lis
     game.play(move)
   }
 
-  expect game.stage == :jubilee
+  expect game.stage is :jubilee(_)
 }
 
 // Which courts can't marry depends only on whom the keeper took last year, and how the rest paired.

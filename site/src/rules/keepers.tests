@@ -17,7 +17,7 @@ pub fn offers_in(game: Game) -> List<Reply> {
 pub fn Keeper.next_move(self, game: Game) -> Move? {
   match game.stage {
     :commission => some(:commission(@choose_painter(game)))
-    :unveiling(_) => some(:send_portrait)
+    :unveiling(_) | :entry_unveiling(_, _) => some(:send_portrait)
     :offers(_, _) => {
       best = try offers_in(game).min_by(reply => faults(game, @expects(game, reply)))
       some(:accept(best.court))
@@ -27,7 +27,12 @@ pub fn Keeper.next_move(self, game: Game) -> Move? {
       best = try entry.puppies.max_by(puppy => game.points_for(puppy.looks))
       some(:keep(try entry.puppies.find(best)))
     }
-    :jubilee => none
+    :entering => {
+      line = game.entrants()
+      best = try line.max_by(it => it.show_points(game.realm.standard))
+      some(:enter(try line.find(best), Painter.all[game.year % 5]))
+    }
+    :jubilee(_) => none
   }
 }
 

@@ -224,7 +224,7 @@ test "the courts do what a plain model does, all through a reign" (seed: u32, ye
     model.follow_year(edit game, choices)
   }
 
-  expect game.stage == :jubilee
+  expect game.stage == :entering
 
   // Littermates are known by their parents' names, so no two dogs may share one.
   dogs += game.book.matches.flat_map(entry => entry.puppies)

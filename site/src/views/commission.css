@@ -4,3 +4,4 @@
 dl { display: grid; grid-template-columns: repeat(auto-fit, minmax(8.5rem, 1fr)); gap: 0.5rem; margin: 0; line-height: 1.25; text-align: center; }
 dt { color: var(--ink); font-size: 1rem; font-weight: bold; }
 dd { margin: 0; font-style: italic; }
+.back { align-self: center; color: var(--gold); text-decoration: underline; }

@@ -1,21 +1,50 @@
-// The year's first step: choosing who will paint the heir.
+// The year's first step: choosing who will paint the heir, or the Jubilee's entry.
 import ../art/pictures { EmptyCanvas, Painting }
 import ../reign
+import ../rules/breeding { Dog }
+import ../rules/contest { bold_stake, wary_stake }
 import ../rules/habits { honest }
 import ../rules/houses { Court, Painter }
 import ../rules/judging { Portrait }
+import ../rules/show { Exhibit }
 import ../words
 import ./lies { Lies }
 import ./scene { Choice, Choices, Onward, Scene }
 
 pub view Commission() {
-  var chosen: Painter? = none
-  live heir = reign.game.heir.name
-
-  <Scene
-    title="Who shall paint {@heir}?"
+  <Painters
+    sitter={reign.game.heir}
     lead="The courts will see only the portrait. The more they admire it, the better the suitors they offer."
+    prompt="A sitting also shows you how that painter lies."
+    on.commission={reign.play(:commission(value))}
   >
+    <Tastes/>
+  </Painters>
+}
+
+// The same choice for the Jubilee's entry, who has this place in the line.
+pub view CommissionEntry(ours: Exhibit, place: Int, on.back) {
+  <Painters
+    sitter={ours.dog}
+    lead="The courts will see only the portrait, and will wager on the dog that they expect."
+    prompt="Commissioning the portrait fixes your entry."
+    on.commission={reign.play(:enter(place, value))}
+  >
+    <div class="tastes parchment light">
+      <p>
+        <strong>"From our ambassadors. "</strong>
+        "A court stakes {bold_stake} if it expects its champion to beat {ours.dog.name}, and otherwise "
+        "{wary_stake}. Where a painter is known, the court allows for the lies. Taste plays no part."
+      </p>
+    </div>
+    <button class="link back" on.click={on.back()}>"Enter another dog"</button>
+  </Painters>
+}
+
+view Painters(sitter: Dog, lead: Str, prompt: Str, on.commission: Painter, children: view()) {
+  var chosen: Painter? = none
+
+  <Scene title="Who shall paint {sitter.name}?" lead={lead}>
     <Choices>
       for painter in Painter.all {
         <Choice
@@ -23,7 +52,7 @@ pub view Commission() {
           is_chosen={@chosen == painter}
           on.choose={@chosen = painter}
         >
-          view picture() { <Forecast painter={painter}/> }
+          view picture() { <Forecast sitter={sitter} painter={painter}/> }
           <Lies habits={reign.notes_on(painter)} otherwise="No habits marked"/>
           <p class="known">
             "Known at {words.series(reign.game.courts_that_know(painter).map(court => "{court.title}"))}"
@@ -31,31 +60,30 @@ pub view Commission() {
         </Choice>
       }
     </Choices>
-    <Tastes/>
+    children()
     <Onward
       label={
         if @chosen is some(painter) { "Commission {painter.surname}" } else { "Choose a painter" }
       }
-      prompt="A sitting also shows you how that painter lies."
+      prompt={prompt}
       is_ready={@chosen is not none}
-      on.go={if @chosen is some(painter) { reign.play(:commission(painter)) }}
+      on.go={if @chosen is some(painter) { on.commission(painter) }}
     />
   </Scene>
 }
 
 // The picture that the keeper's notes lead one to expect. It gives nothing away.
-view Forecast(painter: Painter) {
+view Forecast(sitter: Dog, painter: Painter) {
   live notes = reign.notes_on(painter)
-  live heir = reign.game.heir
-  live looks = @notes.paint(@heir.looks, reign.game.realm.fashion(reign.game.year).looks)
+  live looks = @notes.paint(sitter.looks, reign.game.realm.fashion(reign.game.year).looks)
 
   if @notes == honest {
     <EmptyCanvas painter={painter}/>
   } else {
     <Painting
       portrait={Portrait { painter, looks: @looks }}
-      name="Your forecast of {@heir.name}"
-      coat={@heir.coat}
+      name="Your forecast of {sitter.name}"
+      coat={sitter.coat}
     >
       <text class="forecast" x="120" y="290" text-anchor="middle">"as your marks foretell"</text>
     </Painting>

@@ -1,6 +1,7 @@
-// The end of the reign: the heir is judged in the flesh, and the painters are unmasked.
+// The end of the reign: the entry is judged in the flesh, and the painters are unmasked.
 import ../art/pictures { InTheFlesh, Painting }
 import ../reign
+import ../rules/contest { Contest, title_for }
 import ../rules/houses { Painter }
 import ../rules/realm { Sitting, jubilee_year }
 import ../words
@@ -10,32 +11,33 @@ import ./lies { Lies }
 import ./scene { Scene }
 import ./sidebar { Standard }
 
-table reward(points: Int) -> (Str, Str) {
-  94..    => ("Lord High Keeper", "The Queen weeps, and for once no painter can improve on the dog.")
-  85..=93 => ("Knight of the Leash", "The Queen carries the dog herself, the whole length of the nave.")
-  73..=84 => ("Keeper in Ordinary", "The Queen is content, so long as the dog is seen from its good side.")
-  55..=72 => ("Under-Keeper of the Bowls", "The dog rides in the second carriage, with the blinds half down.")
-  else    => ("Keeper of the Royal Geese", "The Queen attends her Jubilee with a portrait on a cushion.")
+table reception(show_points: Int) -> Str {
+  94..    => "The Queen weeps, and for once no painter can improve on the dog."
+  85..=93 => "The Queen carries the dog herself, the whole length of the nave."
+  73..=84 => "The Queen is content, so long as the dog is seen from its good side."
+  55..=72 => "The dog rides in the second carriage, with the blinds half down."
+  else    => "The Queen attends her Jubilee with a portrait on a cushion."
 }
 
-pub view Jubilee() {
-  live heir = reign.game.heir
-  live points = reign.game.points_for(@heir.looks)
+pub view Jubilee(contest: Contest) {
+  live dog = contest.ours.dog
+  live standard = reign.game.realm.standard
+  live honors = contest.honors(@standard)
 
   <Scene
     title="The Jubilee of {jubilee_year}"
-    lead="{@heir.name} is presented to the Queen, and no portrait can help now."
+    lead="{@dog.name} is presented to the Queen, and no portrait can help now."
   >
     <div class="judgment">
       <figure class="presented">
-        <InTheFlesh dog={@heir}/>
-        <figcaption>{@heir.name}</figcaption>
+        <InTheFlesh dog={@dog}/>
+        <figcaption>{@dog.name}</figcaption>
       </figure>
       <div class="verdict">
-        <p class="total"><b>"{@points}"</b> " points"</p>
-        <p>{reward(@points).1}</p>
-        <h2><small>"You are made "</small> {reward(@points).0}</h2>
-        <Gauges looks={@heir.looks}/>
+        <p class="total"><b>"{@honors}"</b> " honors"</p>
+        <p class="reception">{reception(contest.ours.show_points(@standard))}</p>
+        <h2><small>"You are made "</small> {title_for(@honors).words}</h2>
+        <Gauges looks={@dog.looks}/>
       </div>
       <figure>
         <Standard/>

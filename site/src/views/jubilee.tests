@@ -5,12 +5,14 @@ import ../rules/habits { Habits, honest }
 
 with test_tabs
 
-fn finished_reign() -> Chronicle { Chronicle(7, moves: trusting_moves_until(1667)) }
+fn finished_reign() -> Chronicle {
+  Chronicle(7, moves: trusting_moves_until(1667) + [:enter(7, :le_bark), :send_portrait])
+}
 
 test "the last heir is judged in the flesh" {
   tab = resume(finished_reign())
   expect draws(tab, ".presented", looks_of([7, 9, 2, 9, 10, 5]))
-  expect tab.texts(css(".total")) == ["70 points"]
+  expect tab.texts(css(".total")) == ["70 honors"]
   expect tab.texts(css(".verdict h2")) == ["You are made Under-Keeper of the Bowls"]
   line = tab.texts(css(".line p"))
   expect line.size == 8 and line[0] == "Meringue 43" and line[7] == "Ottoline II 70"
@@ -48,9 +50,6 @@ test "a new reign has none of the old one's notes" {
   tab.click("Take up your post")
   expect tab.texts(css(".lies")) == List.filled(5, "No habits marked")
 }
-
-expect reward(94).0 == "Lord High Keeper" and reward(91).0 == "Knight of the Leash"
-expect reward(82).0 == "Keeper in Ordinary" and reward(52).0 == "Keeper of the Royal Geese"
 
 test "beginning a new reign takes the focus to the welcome" {
   tab = resume(finished_reign())

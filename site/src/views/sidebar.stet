@@ -1,22 +1,25 @@
 // What the keeper always has in view: the heir, the standard to breed toward, and the fashion.
 import ../art/pictures { Ideal, InTheFlesh }
 import ../reign
+import ../rules/show { Exhibit }
 import ../words
 import ./gauges { Gauges }
+import ./show_points { ShowPoints }
 
-pub view Sidebar() {
-  live heir = reign.game.heir
+// The Jubilee's `entrant` takes the heir's place.
+pub view Sidebar(entrant: Exhibit?) {
+  live dog = entrant?.dog else reign.game.heir
   live fashion = reign.game.realm.fashion(reign.game.year)
 
   <aside aria-label="The royal kennel">
     <div class="heir">
-      <InTheFlesh dog={@heir}/>
+      <InTheFlesh dog={@dog}/>
       <p>
-        <strong>{@heir.name}</strong> <small>
-          "Your heir: {reign.game.points_for(@heir.looks)} points"
+        <strong>{@dog.name}</strong> <small>
+          if entrant is none { "Your heir: {reign.game.points_for(@dog.looks)} points" } else { "Your entry" }
         </small>
       </p>
-      <Gauges looks={@heir.looks}/>
+      if entrant is some(ours) { <ShowPoints exhibit={ours}/> } else { <Gauges looks={@dog.looks}/> }
     </div>
     <div class="standard">
       <Standard/>

@@ -53,17 +53,19 @@ view Shelf(sittings: [Sitting], edit position: Int) {
   <div class="shelf" role="group" aria-label="Portraits to compare">
     for i, sitting in sittings key i {
       dog = sitting.sitter
+      has_sat_twice = sittings.count(it => it.sitter == dog and it.painter == sitting.painter) > 1
+      when = if has_sat_twice { ", {sitting.year}" } else { "" }
       fits =
         study.unexplained(reign.notes_on(sitting.painter), sitting, reign.game.realm).is_empty()
       <button
         class="plain"
         aria-pressed={i == @position}
-        aria-label="{dog.name} by {sitting.painter.surname}"
+        aria-label="{dog.name} by {sitting.painter.surname}{when}"
         on.click={@position = i}
       >
         <Painting portrait={reign.game.realm.portrait(sitting)} name={dog.name} coat={dog.coat}/>
         <span>
-          {dog.name} <small class.fits={fits}>
+          "{dog.name}{when}" <small class.fits={fits}>
             if fits { "explained" } else { "unexplained" }
           </small>
         </span>

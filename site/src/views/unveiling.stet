@@ -1,4 +1,4 @@
-// The heir's portrait is finished, and can be studied before it's sent.
+// Our dog's portrait is finished, and can be studied before it's sent.
 import ../reign
 import ../rules/realm { Sitting }
 import ./scene { Onward, Scene }
