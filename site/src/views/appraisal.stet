@@ -1,24 +1,27 @@
-// What a suitor's portrait is worth, as painted and as the keeper's marks correct it.
+// What a portrait is worth, as painted and as the keeper's marks correct it. Only a champion's has
+// deductions.
 import ../reign
 import ../rules/habits { Certainty, honest }
 import ../rules/looks { Feature }
 import ../rules/realm { Sitting }
+import ../rules/show { Deductions }
 import ./gauges { Gauges }
 
-pub view Appraisal(sitting: Sitting, is_corrected: Bool) {
+pub view Appraisal(sitting: Sitting, deductions: Deductions, is_corrected: Bool) {
   live notes = reign.notes_on(sitting.painter)
+  live standard = reign.game.realm.standard
   live painted = reign.picture(sitting, false).looks
   live corrected = reign.picture(sitting, true).looks
 
   <p class="appraisal">
     <span class.shown={not is_corrected or @notes == honest}>
-      <b>"{reign.game.points_for(@painted)}"</b> " " <small>"as painted"</small>
+      <b>"{deductions.show_points(@painted, @standard)}"</b> " " <small>"as painted"</small>
     </span>
     <span class.shown={is_corrected and @notes != honest}>
       if @notes == honest {
         <b>"?"</b> " " <small>"no marks yet"</small>
       } else {
-        <b>"{reign.game.points_for(@corrected)}"</b> " "
+        <b>"{deductions.show_points(@corrected, @standard)}"</b> " "
         <small>{caption(@notes.certainty(@painted))}</small>
       }
     </span>

@@ -10,4 +10,3 @@ button { border-color: var(--rule); background: #27463b; }
 button:hover { border-color: var(--gold); }
 .family { display: grid; flex: 1 1 24rem; gap: 0.5rem; justify-items: center; }
 .aside { color: var(--faint); font-size: 0.92rem; font-style: italic; line-height: 1.3; text-align: center; }
-.kinship { padding: 0.4rem 0.7rem; border-radius: 3px; background: var(--ink); line-height: 1.3; text-align: center; }

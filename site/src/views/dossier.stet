@@ -1,53 +1,56 @@
-// A closer look at a suitor: each portrait, the family tree, and the chance of a second opinion.
+// A closer look at a suitor or a champion: each portrait, the family tree, and the chance of a
+// second opinion.
 import widgets/dialog
 import ../art/pictures { Painting }
 import ../reign
-import ../rules/breeding { Dog }
 import ../rules/houses { Court, Painter }
-import ../rules/rivals { Reply }
-import ../words
+import ../rules/realm { Sitting }
+import ../rules/show { Deductions }
 import ./ancestry { Ancestry }
 import ./appraisal { Appraisal }
 import ./lies { Lies }
 import ./studio { Spectacles }
 
-pub view Dossier(reply: Reply, suitor: Dog, edit is_corrected: Bool, on.close) {
+// `sittings` has the court's own portrait, and then any second opinion.
+pub view Dossier(
+  court: Court,
+  sittings: List<Sitting>,
+  deductions: Deductions = Deductions {},
+  edit is_corrected: Bool,
+  on.close,
+  children: view(),
+) {
   // A picture that comes while this is open takes the focus from the button that sent for it.
-  var pictures_at_first = reply.sittings(reign.game.year).size
-  live birth = reign.game.book.birth_of(suitor.name)
-  live shared = reign.game.shared_with_heir(suitor)
+  var pictures_at_first = sittings.size
+  live dog = sittings[0].sitter
+  live birth = reign.game.book.birth_of(@dog.name)
 
-  <dialog.Dialog class="dossier" aria-label="About {suitor.name}" on.close={on.close()}>
+  <dialog.Dialog class="dossier" aria-label="About {@dog.name}" on.close={on.close()}>
     <header>
-      <h2>"{suitor.name} of {reply.court.title}"</h2>
+      <h2>"{@dog.name} of {court.title}"</h2>
       <Spectacles is_on={edit @is_corrected}/>
       <button class="small" autofocus on.click={on.close()}>"Close"</button>
     </header>
-    if not @shared.is_empty() {
-      <p class="kinship">
-        "{suitor.name} is kin to {reign.game.heir.name} through {words.series(@shared)}. "
-        "Their puppies would be close-bred, and lose 6 show points at the Jubilee."
-      </p>
-    }
+    children()
     <div class="opinions">
-      for i, sitting in reply.sittings(reign.game.year) key sitting.painter.name {
+      for i, sitting in sittings key sitting.painter.name {
         <div class="opinion">
           <Painting
             portrait={reign.picture(sitting, @is_corrected)}
-            name={suitor.name}
-            coat={suitor.coat}
+            name={@dog.name}
+            coat={@dog.coat}
           />
           <h3 tabindex="-1" autofocus={i >= @pictures_at_first}>"By {sitting.painter.surname}"</h3>
-          <Appraisal sitting={sitting} is_corrected={@is_corrected}/>
+          <Appraisal sitting={sitting} deductions={deductions} is_corrected={@is_corrected}/>
         </div>
       }
-      if reply.second_painter is none { <SecondOpinion court={reply.court}/> }
+      if sittings.size == 1 { <SecondOpinion court={court}/> }
       if @birth is some(birth) {
         <div class="family"><h3>"Family"</h3><Ancestry entry={birth} generations={2}/></div>
       }
     </div>
     if @birth is none {
-      <p class="aside">"{suitor.name} is from the provinces, and has no parents on record."</p>
+      <p class="aside">"{@dog.name} is from the provinces, and has no parents on record."</p>
     }
   </dialog.Dialog>
 }

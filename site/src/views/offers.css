@@ -1,9 +1,8 @@
-.origin { margin-top: -0.35rem; color: var(--faint); font-size: 0.82rem; font-style: italic; line-height: 1.2; text-align: center; }
 .kin { padding: 0.15rem 0.3rem; border-radius: 3px; background: var(--ink); font-size: 0.88rem; font-weight: bold; line-height: 1.2; text-align: center; }
+.kinship { padding: 0.4rem 0.7rem; border-radius: 3px; background: var(--ink); line-height: 1.3; text-align: center; }
 .letter { color: var(--faint); font-size: 0.84rem; line-height: 1.25; }
 .letter b { color: #f5ecd7; }
 .letter .smitten { color: #ffb3c1; }
-.closer { position: relative; z-index: 2; align-self: center; margin-top: auto; color: var(--gold); font-size: 0.88rem; text-decoration: underline; }
 .refusal { display: grid; gap: 0.5rem; align-self: start; justify-items: center; margin: 1.5rem 0.6rem; padding: 1.2rem 0.8rem 0.9rem; font-size: 0.95rem; line-height: 1.3; text-align: center; rotate: 2deg; }
 .refusal strong { display: block; margin-bottom: 0.4rem; }
 .refusal:nth-child(even) { rotate: -2deg; }

@@ -1,12 +1,14 @@
 // The courts' replies to the heir's portrait, and the choice among their suitors.
-import ../art/pictures { Painting }
 import ../reign
+import ../rules/breeding { Dog }
 import ../rules/houses { Court, Painter }
 import ../rules/realm { Sitting }
 import ../rules/rivals { Reply }
-import ./appraisal { Appraisal }
+import ../rules/show { close_breeding_cost }
+import ../words
+import ./candidate { Candidate }
 import ./dossier { Dossier }
-import ./scene { Choice, Choices, Onward, Scene }
+import ./scene { Choices, Onward, Scene }
 import ./studio { Spectacles }
 
 pub view Offers(ours: Sitting, replies: List<Reply>) {
@@ -46,11 +48,13 @@ pub view Offers(ours: Sitting, replies: List<Reply>) {
   for reply in @offers if reply.court == @inspected {
     dog = reply.suitor else continue
     <Dossier
-      reply={reply}
-      suitor={dog}
+      court={reply.court}
+      sittings={reply.sittings(reign.game.year)}
       is_corrected={edit @is_corrected}
       on.close={@inspected = none}
-    />
+    >
+      <Kinship suitor={dog}/>
+    </Dossier>
   }
 }
 
@@ -62,19 +66,16 @@ view Offer(
   on.choose,
   on.inspect,
 ) {
-  sitting = reply.sittings(reign.game.year).first() else return
-  suitor = sitting.sitter
+  suitor = reply.suitor else return
 
-  <Choice title={suitor.name} is_chosen={is_chosen} on.choose={on.choose()}>
-    view picture() {
-      <Painting
-        portrait={reign.picture(sitting, is_corrected)}
-        name={suitor.name}
-        coat={suitor.coat}
-      />
-    }
-    <p class="origin">"of {reply.court.title}, by {sitting.painter.surname}"</p>
-    <Appraisal sitting={sitting} is_corrected={is_corrected}/>
+  <Candidate
+    court={reply.court}
+    sittings={reply.sittings(reign.game.year)}
+    is_corrected={is_corrected}
+    is_chosen={is_chosen}
+    on.choose={on.choose()}
+    on.inspect={on.inspect()}
+  >
     if not reign.game.shared_with_heir(suitor).is_empty() {
       <p class="kin">"Kin to {reign.game.heir.name}"</p>
     }
@@ -88,14 +89,18 @@ view Offer(
         :cold => { <b>"is unmoved,"</b> " but needs the alliance." }
       }
     </p>
-    <button class="link closer" aria-label="Look closer at {suitor.name}" on.click={on.inspect()}>
-      if reply.second_painter is some(second) {
-        "See {second.surname}'s picture"
-      } else {
-        "Look closer"
-      }
-    </button>
-  </Choice>
+  </Candidate>
+}
+
+view Kinship(suitor: Dog) {
+  live shared = reign.game.shared_with_heir(suitor)
+
+  if not @shared.is_empty() {
+    <p class="kinship">
+      "{suitor.name} is kin to {reign.game.heir.name} through {words.series(@shared)}. "
+      "Their puppies would be close-bred, and lose {close_breeding_cost} show points at the Jubilee."
+    </p>
+  }
 }
 
 view Refusal(court: Court, our_painter: Painter) {
