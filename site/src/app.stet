@@ -14,6 +14,7 @@ import ./views/offers { Offers }
 import ./views/pedigrees { Pedigrees }
 import ./views/sidebar { Sidebar }
 import ./views/unveiling { Unveiling }
+import ./views/wagers { Wagers }
 import ./views/welcome { Welcome }
 
 // Every save goes through `reign.save`, which changes no reign but the one that the keeper saw.
@@ -91,6 +92,7 @@ view Business(edit nominee: Int?) {
     :litter(court, entry) => <Litter court={court} entry={entry}/>
     :entering => <Entering nominee={edit @nominee}/>
     :entry_unveiling(ours, painter) => <Unveiling sitting={ours.sitting_for(painter)}/>
+    :wagers(contest) => <Wagers contest={contest}/>
     :jubilee(_) => {}
   }
 }

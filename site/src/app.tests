@@ -80,7 +80,7 @@ test "a whole reign can be played, and each scene takes the focus" {
   tab = begin_reign(each(1, 2))
   for year in 1660..=1667 {
     expect tab.texts(css(".calendar strong")) == ["{year}"]
-    for _ in 0..if year < 1667 { 5 } else { 3 } {
+    for _ in 0..if year < 1667 { 5 } else { 4 } {
       expect tab.is_focused(css("h1"))
       if tab.count(css(".choice")) > 0 { tab.click(css(".choice:nth-child(2) .choose")) }
       tab.click(css(".onward button"))

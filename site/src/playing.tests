@@ -70,6 +70,13 @@ pub fn bijous_reign() -> Chronicle {
   Chronicle(7, moves: years_with(:cagnoleschi, List.filled(7, Court.barkendam), 0))
 }
 
+// Reign 4242, with Van Tyke, Barkendam's suitor and the second puppy every year. Trifle II has been
+// entered, and Cagnoleschi's portrait of her sent.
+pub fn trifles_wagers() -> Chronicle {
+  years = years_with(:van_tyke, List.filled(7, Court.barkendam), 1)
+  Chronicle(4242, moves: years + [Move.enter(6, :cagnoleschi), :send_portrait])
+}
+
 pub fn resume_after(chronicle: Chronicle, more: List<Move>) -> BrowserTab {
   resume(Chronicle { ..chronicle, moves: chronicle.moves + more })
 }

@@ -80,7 +80,7 @@ pub fn play(move: Move) {
   var next = copy @chronicle
   next.add(move)
   save(@chronicle, next)
-  if move is not :ask_second_opinion(_, _) { Window.scroll_to("top") }
+  if move.is_step() { Window.scroll_to("top") }
 }
 
 // Returns false if another tab has saved first.

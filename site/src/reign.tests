@@ -136,6 +136,12 @@ test "a save with a move that's refused isn't played" {
   expect tab.texts(css(".alert")) == [refused_move] and tab.value("Reign number") == "7"
 }
 
+test "a save that takes a wager before the entry's portrait is sent isn't played" {
+  early: List<Move> = each([], [:enter(7, :le_bark)])
+  tab = reign_7_after(trusting_moves_until(1667) + early + [Move.take_wager(:perragon)])
+  expect tab.texts(css(".alert")) == [refused_move] and tab.value("Reign number") == "7"
+}
+
 // What may have become of one move of a save.
 type Slip = intact | lost | repeated | replaced(Move)
 

@@ -11,7 +11,7 @@ pub type ReignNumber = Int where 1 <= it <= last_reign, "Give a number from 1 to
 
 // An edition of the rules is named by a checksum of what they decide, which chronicle.tests works
 // out. So that test fails after a change of rules until this has changed too.
-pub const current_edition = 752_450_421
+pub const current_edition = 878_425_146
 
 pub data Chronicle is Json {
   number: ReignNumber,

@@ -34,13 +34,21 @@ fn scripted(number: ReignNumber) -> List<Move> {
   moves
 }
 
-// The contest that follows those years.
+// The contest that follows those years. The number's low bits say which wagers are taken.
 fn scripted_contest(number: ReignNumber) -> List<Move> {
-  [:enter(7 - number % 8 / (1 + number % 3), Painter.all[number % 5]), :send_portrait]
+  place = if number % 3 == 0 { number % 8 } else { 7 - number % 2 }
+  var moves: List<Move> = [:enter(place, Painter.all[number % 5]), :send_portrait]
+  for i, court in Court.all {
+    if (number >> i) % 2 == 1 { moves.push(:take_wager(court)) }
+  }
+
+  if number % 4 == 1 { moves.push(:drop_wager(:schnauzburg)) }
+  moves + [Move.go_to_judging]
 }
 
 fn every_contest_move() -> List<Move> {
-  var moves = every_move()
+  var moves = every_move() + [Move.go_to_judging]
+  for court in Court.all { moves += [Move.take_wager(court), :drop_wager(court)] }
   for place in -1..=8 { moves.push(:enter(place, :le_bark)) }
   moves
 }

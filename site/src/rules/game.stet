@@ -25,6 +25,7 @@ pub type Stage =
   | litter(court: Court, entry: Match)
   | entering
   | entry_unveiling(ours: Exhibit, painter: Painter)
+  | wagers(Contest)
   | jubilee(Contest)
 
 pub type Move =
@@ -36,6 +37,14 @@ pub type Move =
   | keep(puppy: Int)
   // Commissions a portrait of the dog at this place in the line, where the founder's is 0.
   | enter(place: Int, painter: Painter)
+  | take_wager(Court)
+  | drop_wager(Court)
+  | go_to_judging
+
+// Whether the move takes the reign on to its next stage.
+pub fn Move.is_step(self) -> Bool {
+  self is not :ask_second_opinion(_, _) | :take_wager(_) | :drop_wager(_)
+}
 
 pub data NotAllowed {}
 
@@ -49,11 +58,14 @@ pub type Game {
   // The portraits whose sitters the keeper has seen in the flesh, oldest first.
   pub readonly studies: List<Sitting> = [],
   pub readonly second_opinions_left: Int = second_opinions_in_reign,
+  // How many times a wager has been taken or dropped, so that every move leaves its mark.
+  changes_of_mind: Int = 0,
   nursery: Nursery,
 }
   claim 0 <= @second_opinions_left <= second_opinions_in_reign
   claim first_year <= @year <= jubilee_year
-  claim (@stage is :entering | :entry_unveiling(_, _) | :jubilee(_)) == (@year == jubilee_year)
+  claim (@stage is :entering | :entry_unveiling(_, _) | :wagers(_) | :jubilee(_))
+    == (@year == jubilee_year)
   // The portrait that goes to the courts is this year's, and of the heir.
   claim if @stage is :unveiling(sitting) { sitting.sitter == @heir and sitting.year == @year }
   claim if @stage is :offers(ours, _) { ours.sitter == @heir and ours.year == @year }
@@ -84,6 +96,10 @@ pub type Game {
   }
   // A suitor who has arrived can be set beside the portrait that was sent ahead.
   claim if @stage is :arrival(_, entry) { @studies.has(entry.sitting_of(entry.sides(:ours).1)) }
+  // The wagers on show, and those that were settled, are just what the courts proposed.
+  claim if @stage is :wagers(contest) | :jubilee(contest) {
+    contest.is_proposed_by(@rivals, @book, @realm)
+  }
   // A court has met no sitter but its own first dog, and the guests in its pedigree.
   claim memories_tally(@rivals, @book.matches)
 
@@ -103,7 +119,8 @@ spec fn Game.allows(self, move: Move) -> Bool {
   match (@stage, move) {
     (:commission, :commission(_))
       | (:unveiling(_) | :entry_unveiling(_, _), :send_portrait)
-      | (:arrival(_, _), :see_litter) => true
+      | (:arrival(_, _), :see_litter)
+      | (:wagers(_), :go_to_judging) => true
     (:offers(_, replies), :ask_second_opinion(court, painter)) => {
       reply = replies[Int(court)]
       reply.suitor is not none
@@ -114,30 +131,37 @@ spec fn Game.allows(self, move: Move) -> Bool {
     (:offers(_, replies), :accept(court)) => replies[Int(court)].suitor is not none
     (:litter(_, _), :keep(puppy)) => 0 <= puppy < 4
     (:entering, :enter(place, _)) => 0 <= place < @line().size
+    (:wagers(contest), :ask_second_opinion(court, painter)) => {
+      contest.wagers[Int(court)].second_painter is none
+        and painter != court.painter
+        and @second_opinions_left > 0
+    }
+    (:wagers(contest), :take_wager(court)) => not contest.wagers[Int(court)].is_taken
+    (:wagers(contest), :drop_wager(court)) => contest.wagers[Int(court)].is_taken
     else => false
   }
 }
 
-// How many of a reign's 37 steps have been taken. A second opinion isn't one.
+// How many of a reign's 38 steps have been taken. A second opinion isn't one, and nor is a wager.
 spec fn Game.steps_taken(self) -> Int {
   5 * (@year - first_year) + match @stage {
     :commission | :entering => 0
     :unveiling(_) | :entry_unveiling(_, _) => 1
-    :offers(_, _) | :jubilee(_) => 2
-    :arrival(_, _) => 3
+    :offers(_, _) | :wagers(_) => 2
+    :arrival(_, _) | :jubilee(_) => 3
     :litter(_, _) => 4
   }
 }
 
-// Every move that was allowed has left its mark, as a step or as a journey that was paid for.
+// Every move that was allowed has left its mark, as a step, a journey that was paid for, or a
+// change of mind.
 pub spec fn Game.moves_made(self) -> Int {
-  @steps_taken() + second_opinions_in_reign - @second_opinions_left
+  @steps_taken() + second_opinions_in_reign - @second_opinions_left + @changes_of_mind
 }
 
 // Until the jubilee, there's always a move that takes the reign a step on.
 pub proof fn never_stuck(game: Game) {
-  claim game.stage is :jubilee(_)
-    or any move: Move { game.allows(move) and move is not :ask_second_opinion(_, _) }
+  claim game.stage is :jubilee(_) or any move: Move { game.allows(move) and move.is_step() }
 
   match game.stage {
     :commission => { prove game.allows(:commission(:le_bark)) }
@@ -148,24 +172,26 @@ pub proof fn never_stuck(game: Game) {
     :arrival(_, _) => { prove game.allows(:see_litter) }
     :litter(_, _) => { prove game.allows(:keep(0)) }
     :entering => { prove game.allows(:enter(0, :le_bark)) }
+    :wagers(_) => { prove game.allows(:go_to_judging) }
     :jubilee(_) => {}
   }
 }
 
 pub fn Game.play(edit self, move: Move) {
-  // Of these, the last three could only overflow a count. That four courts can always pair off
+  // Of these, the last four could only overflow a count. That four courts can always pair off
   // rests on no two dogs sharing a name, which is only tested.
   claim never panics except [
     matchmaking.best_pairing,
     breeding.Nursery.next_name,
     names.nth_name,
     judging.Experience.after_meeting,
+    Game.count_change_of_mind,
   ]
   claim terminates
   claim succeeds == (old self).allows(move)
   claim if fails { identical(self, old self) }
   claim if succeeds {
-    @steps_taken() == (old self).steps_taken() + Int(move is not :ask_second_opinion(_, _))
+    @steps_taken() == (old self).steps_taken() + Int(move.is_step())
   }
 
   claim if succeeds { @moves_made() == (old self).moves_made() + 1 }
@@ -214,6 +240,9 @@ pub fn Game.play(edit self, move: Move) {
     :see_litter => @see_litter()
     :keep(puppy) => @keep(puppy)
     :enter(place, painter) => @enter(place, painter)
+    :take_wager(court) => @answer_wager(court, true)
+    :drop_wager(court) => @answer_wager(court, false)
+    :go_to_judging => @go_to_judging()
   }
 }
 
@@ -253,21 +282,30 @@ fn Game.commission(edit self, painter: Painter) {
 fn Game.send_portrait(edit self) {
   @stage = match @stage {
     :unveiling(sitting) => :offers(sitting, replies_to(sitting, @rivals, @realm))
-    :entry_unveiling(ours, painter) => :jubilee(Contest(ours, painter, @rivals, @book, @realm))
+    :entry_unveiling(ours, painter) => :wagers(Contest(ours, painter, @rivals, @book, @realm))
     else => fail NotAllowed {}
   }
 }
 
 fn Game.ask_second_opinion(edit self, court: Court, painter: Painter) {
-  :offers(ours, replies) = @stage else fail NotAllowed {}
-  reply = replies[Int(court)]
-  is_allowed =
-    reply.suitor is not none and reply.second_painter is none and painter != court.painter
-  if not is_allowed or @second_opinions_left == 0 { fail NotAllowed {} }
+  if painter == court.painter or @second_opinions_left == 0 { fail NotAllowed {} }
+  match @stage {
+    :offers(ours, replies) => {
+      reply = replies[Int(court)]
+      if reply.suitor is none or reply.second_painter is not none { fail NotAllowed {} }
+      var changed = replies
+      changed[Int(court)].second_painter = painter
+      @stage = :offers(ours, changed)
+    }
+    :wagers(contest) => {
+      if contest.wagers[Int(court)].second_painter is not none { fail NotAllowed {} }
+      var changed = contest
+      changed.wagers[Int(court)].second_painter = painter
+      @stage = :wagers(changed)
+    }
+    else => fail NotAllowed {}
+  }
 
-  var changed = replies
-  changed[Int(court)].second_painter = painter
-  @stage = :offers(ours, changed)
   @second_opinions_left -= 1
 }
 
@@ -339,6 +377,23 @@ fn Game.enter(edit self, place: Int, painter: Painter) {
   @stage = :entry_unveiling(ours, painter)
 }
 
+fn Game.answer_wager(edit self, court: Court, is_taken: Bool) {
+  :wagers(contest) = @stage else fail NotAllowed {}
+  if contest.wagers[Int(court)].is_taken == is_taken { fail NotAllowed {} }
+
+  var changed = contest
+  changed.wagers[Int(court)].is_taken = is_taken
+  @stage = :wagers(changed)
+  @count_change_of_mind()
+}
+
+fn Game.count_change_of_mind(edit self) { @changes_of_mind += 1 }
+
+fn Game.go_to_judging(edit self) {
+  :wagers(contest) = @stage else fail NotAllowed {}
+  @stage = :jubilee(contest)
+}
+
 // The dogs that the keeper may enter for the Jubilee.
 pub fn Game.entrants(self) -> List<Exhibit> { exhibits_of(@line(), @book) }
 
@@ -346,7 +401,7 @@ pub fn Game.entrants(self) -> List<Exhibit> { exhibits_of(@line(), @book) }
 pub fn Game.entrant(self) -> Exhibit? {
   match @stage {
     :entry_unveiling(ours, _) => ours
-    :jubilee(contest) => contest.ours
+    :wagers(contest) | :jubilee(contest) => contest.ours
     else => none
   }
 }

@@ -19,7 +19,7 @@ pub fn Keeper.next_move(self, game: Game) -> Move? {
     :commission => some(:commission(@choose_painter(game)))
     :unveiling(_) | :entry_unveiling(_, _) => some(:send_portrait)
     :offers(_, _) => {
-      best = try offers_in(game).min_by(reply => faults(game, @expects(game, reply)))
+      best = try offers_in(game).min_by(reply => faults(game, @expects(game, reply.sittings(game.year)[0])))
       some(:accept(best.court))
     }
     :arrival(_, _) => some(:see_litter)
@@ -31,6 +31,16 @@ pub fn Keeper.next_move(self, game: Game) -> Move? {
       line = game.entrants()
       best = try line.max_by(it => it.show_points(game.realm.standard))
       some(:enter(try line.find(best), Painter.all[game.year % 5]))
+    }
+    :wagers(contest) => {
+      ours = contest.ours.show_points(game.realm.standard)
+      tempting = contest.wagers.first_where(wager => {
+        looks = @expects(game, wager.sittings()[0])
+        theirs = wager.terms.champion.deductions.show_points(looks, game.realm.standard)
+        not wager.is_taken and theirs < ours
+      })
+
+      some(if tempting is some(wager) { :take_wager(wager.court) } else { :go_to_judging })
     }
     :jubilee(_) => none
   }
@@ -59,8 +69,8 @@ fn Keeper.choose_painter(self, game: Game) -> Painter {
   best else panic("there are painters")
 }
 
-fn Keeper.expects(self, game: Game, reply: Reply) -> Looks {
-  picture = game.realm.portrait(reply.sittings(game.year)[0]).looks
+fn Keeper.expects(self, game: Game, sitting: Sitting) -> Looks {
+  picture = game.realm.portrait(sitting).looks
   if self == :trusting { return picture }
-  game.realm.habits(reply.court.painter).correct(picture, game.realm.fashion(game.year).looks)
+  game.realm.habits(sitting.painter).correct(picture, game.realm.fashion(game.year).looks)
 }

@@ -6,7 +6,10 @@ import ../rules/habits { Habits, honest }
 with test_tabs
 
 fn finished_reign() -> Chronicle {
-  Chronicle(7, moves: trusting_moves_until(1667) + [:enter(7, :le_bark), :send_portrait])
+  Chronicle(
+    7,
+    moves: trusting_moves_until(1667) + [:enter(7, :le_bark), :send_portrait, :go_to_judging],
+  )
 }
 
 test "the last heir is judged in the flesh" {

@@ -1,0 +1,109 @@
+import test_tabs { BrowserTab, css, open_tab }
+import ../playing {
+  bijous_reign, close_bred_reign, draws, looks_of, resume, resume_after, trifles_wagers,
+}
+import ../rules/habits { honest }
+
+with test_tabs
+
+fn as_painted(tab: BrowserTab) -> List<Text> {
+  tab.texts(css(".choice .appraisal span:first-child b"))
+}
+
+fn stakes(tab: BrowserTab) -> List<Text> { tab.texts(css(".stake b")) }
+
+fn expected(tab: BrowserTab) -> List<Text> { tab.texts(css(".letter b")) }
+
+test "the champions are shown by portrait, and only one that we have met in the flesh" {
+  tab = resume_after(bijous_reign(), [:enter(6, :van_tyke), :send_portrait])
+  expect tab.texts(css(".choice h2"))
+    == ["Gaspard III", "Ottoline II", "Dumpling III", "Casimir III", "Wilhelmina III"]
+  expect as_painted(tab) == ["88", "49", "76", "79", "91"]
+  expect tab.texts(css(".choice:has(.flesh) h2")) == ["Ottoline II"]
+  expect tab.texts(css(".met")) == ["85 in the flesh"]
+}
+
+test "a court that doesn't know our painter believes the portrait" {
+  tab = resume_after(bijous_reign(), [:enter(6, :van_tyke), :send_portrait])
+  expect expected(tab) == ["52", "88", "52", "52", "52"]
+    and stakes(tab) == ["6", "2", "6", "6", "6"]
+  expect tab.texts(css(".letter"))[..2] == [
+    "The Elector takes Van Tyke on trust, and expects 52 of Bijou II.",
+    "The Stadtholder knows Van Tyke, and expects 88 of Bijou II.",
+  ]
+  expect tab.texts(css(".stake small"))[..2] == ["Win 6, or lose 12", "Win 2, or lose 4"]
+
+  for name in tab.texts(css(".choice h2")) { tab.click("Wager against {name}") }
+  tab.click("Go in to the judging with 5 wagers")
+  expect tab.texts(css(".total, .verdict h2")) == ["114 honors", "You are made Lord High Keeper"]
+}
+
+test "courts that know our painter stake little against a better dog" {
+  tab = resume_after(bijous_reign(), [:enter(6, :cagnoleschi), :send_portrait])
+  expect expected(tab) == List.filled(5, "88") and stakes(tab) == List.filled(5, "2")
+  for name in tab.texts(css(".choice h2")) { tab.click("Wager against {name}") }
+  tab.click("Go in to the judging with 5 wagers")
+  expect tab.texts(css(".total, .verdict h2")) == ["98 honors", "You are made Knight of the Leash"]
+}
+
+test "a champion that only equals what its court expects is staked at 2" {
+  tab = resume_after(bijous_reign(), [:enter(7, :houndbein), :send_portrait])
+  expect expected(tab) == ["64", "85", "79", "64", "73"]
+    and stakes(tab) == ["6", "2", "2", "6", "6"]
+}
+
+test "a close-bred champion's portrait is read with its deduction" {
+  tab = resume_after(close_bred_reign(7), [:enter(4, :van_tyke), :send_portrait])
+  expect tab.texts(css(".choice h2"))[4] == "Florian II"
+  expect tab.texts(css(".deductions"))[4] == "Show points, less 6 for close breeding"
+}
+
+test "wagers can be taken and dropped until the judging, and outlast a reload" {
+  tab = resume(trifles_wagers())
+  expect tab.texts(css(".heir strong, .heir .show-points"))
+    == ["Trifle II", "91 show points 94 points, less 3 for age"]
+  expect expected(tab) == ["73", "70", "88", "91", "73"]
+    and stakes(tab) == ["6", "6", "2", "6", "6"]
+  expect as_painted(tab) == ["79", "91", "79", "67", "52"]
+  expect tab.is_visible("Go in to the judging with no wagers")
+
+  names = tab.texts(css(".choice h2"))
+  for i in [1, 2, 4, 1] {
+    tab.press_in("Wager against {names[i]}", "enter")
+    expect tab.is_focused("Wager against {names[i]}")
+  }
+
+  tab.reload()
+  expect tab.texts(css(".stake strong")) == ["Take it", "Take it", "Taken", "Take it", "Taken"]
+  tab.click("Go in to the judging with 2 wagers")
+  for _ in 0..2 {
+    expect tab.texts(css(".total")) == ["99 honors"] and tab.count(css(".choose")) == 0
+    tab.reload()
+  }
+}
+
+test "marks and a second opinion correct a champion, and change no stake" {
+  var chronicle = trifles_wagers()
+  chronicle.notes[:houndbein] = honest.with_shift(:ears, 4)
+  tab = resume(chronicle)
+  expect tab.texts(css(".choice:first-child :is(h2, .appraisal span)"))
+    == ["Biscuit III", "79 as painted", "91 corrected"]
+
+  tab.click("Look closer at Meringue III")
+  tab.click("Send Houndbein")
+  for _ in 0..2 {
+    expect draws(tab, ".opinion .frame-houndbein", looks_of([10, 6, 2, 8, 10, 7]))
+    tab.click(css("dialog button", text: "As painted"))
+    expect draws(tab, ".opinion .frame-houndbein", looks_of([14, 6, 2, 8, 10, 7]))
+    expect tab.texts(css(".opinion .appraisal span"))[2..] == ["88 as painted", "94 corrected"]
+    tab.click("Close")
+    expect stakes(tab) == ["6", "6", "2", "6", "6"]
+      and tab.texts(css(".heir strong")) == ["Trifle II"]
+    tab.reload()
+    tab.click("Look closer at Meringue III")
+  }
+
+  tab.click("Close")
+  tab.click("Look closer at Biscuit III")
+  expect tab.has_text(css(".errand"), "pay for 2 more journeys")
+}
