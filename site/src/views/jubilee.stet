@@ -6,23 +6,16 @@ import ../rules/houses { Painter }
 import ../rules/realm { Sitting, jubilee_year }
 import ../words
 import ./gauges { Gauges }
+import ./honors { Reception, Reckoning }
 import ./ledger { Ledger }
 import ./lies { Lies }
+import ./ranking { Ranking }
 import ./scene { Scene }
 import ./sidebar { Standard }
 
-table reception(show_points: Int) -> Str {
-  94..    => "The Queen weeps, and for once no painter can improve on the dog."
-  85..=93 => "The Queen carries the dog herself, the whole length of the nave."
-  73..=84 => "The Queen is content, so long as the dog is seen from its good side."
-  55..=72 => "The dog rides in the second carriage, with the blinds half down."
-  else    => "The Queen attends her Jubilee with a portrait on a cushion."
-}
-
 pub view Jubilee(contest: Contest) {
   live dog = contest.ours.dog
-  live standard = reign.game.realm.standard
-  live honors = contest.honors(@standard)
+  live honors = contest.honors(reign.game.realm.standard)
 
   <Scene
     title="The Jubilee of {jubilee_year}"
@@ -35,7 +28,7 @@ pub view Jubilee(contest: Contest) {
       </figure>
       <div class="verdict">
         <p class="total"><b>"{@honors}"</b> " honors"</p>
-        <p class="reception">{reception(contest.ours.show_points(@standard))}</p>
+        <Reception contest={contest}/>
         <h2><small>"You are made "</small> {title_for(@honors).words}</h2>
         <Gauges looks={@dog.looks}/>
       </div>
@@ -44,6 +37,10 @@ pub view Jubilee(contest: Contest) {
         <figcaption>"The Queen's standard"</figcaption>
       </figure>
     </div>
+    <h2 class="part">"Your honors"</h2>
+    <Reckoning contest={contest}/>
+    <h2 class="part">"The judging"</h2>
+    <Ranking contest={contest}/>
     <Line/>
     <Unmasking/>
     <h2 class="part">"Your matches"</h2>
@@ -61,7 +58,7 @@ pub view Jubilee(contest: Contest) {
 }
 
 view Line() {
-  <h2 class="part">"The royal line"</h2>
+  <h2 class="part">"The royal line" <small>", with points before deductions"</small></h2>
   <ol class="line">
     for dog in reign.game.line() {
       <li>

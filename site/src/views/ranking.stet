@@ -1,0 +1,43 @@
+// The six dogs in their places, each beside the portrait that was sent ahead.
+import ../art/pictures { InTheFlesh, Painting }
+import ../reign
+import ../rules/contest { Contest, Placing }
+import ./show_points { ShowPoints }
+
+const ordinals: List<Text> = ["First", "Second", "Third", "Fourth", "Fifth", "Sixth"]
+
+pub view Ranking(contest: Contest) {
+  live placings = contest.ranking(reign.game.realm.standard)
+
+  <ul class="ranking">
+    for placing in @placings key placing.exhibit.dog.name {
+      <Placed placing={placing} is_shared={@placings.count(it => it.place == placing.place) > 1}/>
+    }
+  </ul>
+}
+
+view Placed(placing: Placing, is_shared: Bool) {
+  (exhibit, dog) = (placing.exhibit, placing.exhibit.dog)
+  portrait = reign.picture(exhibit.sitting_for(placing.painter), false)
+  promised = exhibit.deductions.show_points(portrait.looks, reign.game.realm.standard)
+
+  <li class.ours={placing.house == :ours}>
+    <h3>
+      <span class="place">
+        "{ordinals[placing.place - 1]}{if is_shared { " equal" } else { "" }}"
+      </span>
+      " {dog.name} of {placing.house.title()}"
+    </h3>
+    <div>
+      <InTheFlesh dog={dog}/>
+      <ShowPoints exhibit={exhibit}/>
+    </div>
+    <div>
+      <Painting portrait={portrait} name={dog.name} coat={dog.coat}/>
+      <p class="promised">
+        <span><b>"{promised}"</b> " as painted"</span> " "
+        <small>"by {placing.painter.surname}"</small>
+      </p>
+    </div>
+  </li>
+}
