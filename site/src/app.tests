@@ -16,6 +16,11 @@ test "a reign begins with or without a number, and outlasts a reload" {
   expect tab.is_visible("Jubilee in 7 years")
 }
 
+test "the welcome explains the contest" {
+  tab = open_tab("/")
+  expect ["champions", "wager", "close breeding"].all(word => tab.has_text(css(".letter"), word))
+}
+
 test "a mistyped number doesn't begin a reign" {
   typed = each("0", "1000000", "4x", "-3")
   tab = open_tab("/")

@@ -2,12 +2,18 @@
 import ../art/pictures { InTheFlesh }
 import ../reign
 import ../rules/houses { Court }
+import ../rules/realm { jubilee_year }
 import ../rules/stud_book { Match }
 import ./gauges { Gauges }
 import ./scene { Choice, Choices, Onward, Scene }
 
 pub view Litter(court: Court, entry: Match) {
   var chosen: Int? = none
+  live prospect = if entry.year + 1 == jubilee_year {
+    "one may be its champion"
+  } else {
+    "you may meet their descendants"
+  }
 
   <Scene
     title="The litter of {entry.year}"
@@ -28,7 +34,7 @@ pub view Litter(court: Court, entry: Match) {
     </Choices>
     <Onward
       label={if @chosen is some(i) { "Keep {entry.puppies[i].name}" } else { "Choose a puppy" }}
-      prompt="The other three go to {court.title}, and you may meet their descendants."
+      prompt="The other three go to {court.title}, and {@prospect}."
       is_ready={@chosen is not none}
       on.go={if @chosen is some(i) { reign.play(:keep(i)) }}
     />

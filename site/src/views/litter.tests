@@ -1,5 +1,5 @@
 import test_tabs { css }
-import ../playing { draws, looks_of, reign_7_after }
+import ../playing { draws, looks_of, reign_7_after, trusting_moves_until }
 
 with test_tabs
 
@@ -28,4 +28,10 @@ test "the puppies have their real father's ears" {
   expect [0, 6, 12, 18].map(i => faults[i]) == ["6 short", "6 short", "6 short", "5 short"]
   expect draws(tab, ".choice:first-child", looks_of([4, 7, 4, 6, 7, 8]))
   expect tab.is_disabled("Choose a puppy")
+}
+
+test "the last litter warns that a puppy given away may be a champion" {
+  moves = trusting_moves_until(1667)
+  expect reign_7_after(moves[..29]).has_text(css(".onward"), "you may meet their descendants.")
+  expect reign_7_after(moves[..34]).has_text(css(".onward"), "one may be its champion.")
 }

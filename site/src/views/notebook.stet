@@ -12,7 +12,7 @@ pub view Notebook() {
 
   <Scene
     title="Your notebook"
-    lead="Here is every portrait whose sitter you have met. True marks explain all of a painter's work at once."
+    lead="Here are the portraits of your heirs, and of the suitors who came. True marks explain all of a painter's work at once."
     takes_focus={false}
   >
     <tabs.Tabs

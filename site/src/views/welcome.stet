@@ -46,6 +46,11 @@ pub view Welcome() {
         "They will send portraits. Every painter lies, but each always tells the same lies, so "
         "compare the dog with the picture, and take notes. The puppies will take after the dog."
       </p>
+      <p>
+        "At the Jubilee you will enter one dog of Our line against five courts' champions. Age and "
+        "close breeding count against it. Each court will offer you a wager on the strength of its "
+        "portrait, but the judging is in the flesh, and your title hangs on both."
+      </p>
       <p class="signature">"Henrietta, Queen at Whitepaw"</p>
       <BeginForm key={@suggested} suggested={@suggested}/>
     </div>
