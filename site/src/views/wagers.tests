@@ -82,6 +82,13 @@ test "wagers can be taken and dropped until the judging, and outlast a reload" {
   }
 }
 
+test "the stakes are in sight without scrolling, in a short window" {
+  tab = resume(trifles_wagers())
+  tab.resize(1280, 600)
+  bar = tab.bounding_box(css(".onward"))
+  expect tab.bounding_boxes(css(".stake")).count(stake => stake.y + stake.height < bar.y) == 5
+}
+
 test "marks and a second opinion correct a champion, and change no stake" {
   var chronicle = trifles_wagers()
   chronicle.notes[:houndbein] = honest.with_shift(:ears, 4)
