@@ -157,6 +157,35 @@ test "knowing the painters breeds a better dog than believing them" {
   expect totals[Int(Keeper.shrewd)] / 60 >= totals[Int(Keeper.trusting)] / 60 + 5
 }
 
+fn honors_in(game: Game) -> Int {
+  :jubilee(contest) = game.stage else panic("the reign is over")
+  contest.honors(game.realm.standard)
+}
+
+test "knowing the painters wins more honors than believing them" {
+  totals =
+    Keeper.all.map(keeper => List.filled_by(60, seed => honors_in(keeper.play_reign(seed))).sum())
+  expect totals[Int(Keeper.shrewd)] / 60 >= totals[Int(Keeper.trusting)] / 60 + 10
+}
+
+test "commissioning fixes the entry, and the judging fixes the wagers" (move: Move) {
+  var game = Game(1)
+  while game.stage is not :entering and Keeper.trusting.next_move(game) is some(next) {
+    game.play(next)
+  }
+
+  for place in [-1, 8] {
+    expect game.play(:enter(place, :le_bark)) fails NotAllowed {}
+  }
+
+  game.play(:enter(7, :le_bark))
+  expect game.play(:enter(6, :le_bark)) fails NotAllowed {}
+  for next in [Move.send_portrait, :take_wager(:perragon)] { game.play(next) }
+  expect game.play(:take_wager(:perragon)) fails NotAllowed {}
+  game.play(:go_to_judging)
+  expect game.play(move) fails NotAllowed {}
+}
+
 fn esteems_in(game: Game) -> List<Int> {
   :offers(_, replies) = game.stage else return []
   replies.map(reply => reply.esteem)

@@ -5,6 +5,7 @@ import ./breeding { Dog }
 import ./game { Game }
 import ./houses { Court, House, Painter }
 import ./keepers { offers_in }
+import ./kinship
 import ./looks { Feature }
 import ./realm { Realm }
 import ./stud_book { Match, Party }
@@ -14,7 +15,15 @@ type Row = List<Int>
 
 data Meeting { painter: Painter, picture: Row, real: Row, fashion: Row }
 data ModelCourt { court: Court, heirs: List<Dog>, meetings: List<Meeting> }
-data Model { realm: Realm, year: Int, heir: Dog, courts: List<ModelCourt> }
+
+data Model {
+  realm: Realm,
+  year: Int,
+  heir: Dog,
+  courts: List<ModelCourt>,
+  past_heirs: List<Dog> = [],
+  parents: Map<Text, List<Text>> = Map(),
+}
 
 fn row(it: looks.Looks) -> Row { [it.ears, it.muzzle, it.jaw, it.eyes, it.brow, it.figure] }
 
@@ -24,8 +33,20 @@ fn may_wed(a: Dog, b: Dog) -> Bool {
   a.sex != b.sex and (a.parents is none or a.parents != b.parents)
 }
 
+fn Model.fashion(self) -> Row { row(@realm.fashion(min(@year, 1666)).looks) }
+
+fn Model.parents_of(self, name: Text) -> List<Text> { @parents.get(name) else [] }
+
+fn Model.group(self, name: Text) -> List<Text> {
+  [name] + @parents_of(name) + @parents_of(name).flat_map(parent => @parents_of(parent))
+}
+
+fn Model.in_both_groups(self, a: Text, b: Text) -> Set<Text> {
+  Set.of(@group(a).filter(name => @group(b).has(name)))
+}
+
 fn Model.picture(self, dog: Dog, painter: Painter) -> Row {
-  (habits, fashion) = (@realm.habits(painter), row(@realm.fashion(@year).looks))
+  (habits, fashion) = (@realm.habits(painter), @fashion())
   Feature.all.map(feature => {
     real = row(dog.looks)[Int(feature)]
     if feature == :jaw and habits.hides_underbite { return min(real, 2) }
@@ -36,7 +57,7 @@ fn Model.picture(self, dog: Dog, painter: Painter) -> Row {
 }
 
 fn Model.meet(edit self, court: Court, dog: Dog, painter: Painter) {
-  fashion = row(@realm.fashion(@year).looks)
+  fashion = @fashion()
   meeting = Meeting { painter, picture: @picture(dog, painter), real: row(dog.looks), fashion }
   @courts[Int(court)].meetings.push(meeting)
 }
@@ -50,7 +71,7 @@ fn features_apart(a: Row, b: Row) -> Int { List.filled_by(6, i => Int(a[i] != b[
 // A court takes off the painter's average excess. If the pulled dogs fit the pictures better,
 // that's the excess over those, and it then undoes this year's pull.
 fn Model.guess(self, met: [Meeting], picture: Row) -> Row {
-  (count, fashion) = (max(1, met.size), row(@realm.fashion(@year).looks))
+  (count, fashion) = (max(1, met.size), @fashion())
   is_follower = met.sum(it => features_apart(it.picture, it.pulled()))
     < met.sum(it => features_apart(it.picture, it.real))
   List.filled_by(6, i => {
@@ -73,7 +94,7 @@ fn Model.esteem(self, court: Court, picture: Row, painter: Painter) -> Int {
     expected = guess[i]
     standard = row(@realm.standard)[i]
     esteem -= if feature != passion.feature {
-      2 * (expected - row(@realm.fashion(@year).looks)[i]).abs()
+      2 * (expected - @fashion()[i]).abs()
     } else if passion.is_for_more {
       5 * max(0, standard + 4 - expected)
     } else {
@@ -119,6 +140,7 @@ fn Model.check_replies(self, game: Game, painter: Painter) {
   for i, reply in replies {
     expect (reply.suitor is not none) == (esteems[i] >= 38 or esteems[i] >= second_best)
     suitor = reply.suitor else continue
+    expect Set.of(game.shared_with_heir(suitor)) == @in_both_groups(@heir.name, suitor.name)
     eligible = (@courts[i].heirs + game.rivals[i].cousins).filter(dog => may_wed(@heir, dog))
     faults = eligible.map(dog => steps_between(row(dog.looks), row(@realm.standard)))
     place = eligible.find(suitor) else panic("{suitor.name} isn't this court's to offer")
@@ -203,11 +225,18 @@ fn Model.follow_year(edit self, edit game: Game, choices: Choices) {
     == if @heir.sex == :male { [ours, theirs] } else { [theirs, ours] }
   @meet(court, @heir, choices.painter)
   @follow_rivals(made[1..], court)
+  for entry in made {
+    for puppy in entry.puppies {
+      @parents[puppy.name] = [entry.sire.dog.name, entry.dam.dog.name]
+    }
+  }
+
   @check_memories(game)
 
   kept = Int(choices.puppy) % 4
   game.play(:see_litter)
   game.play(:keep(kept))
+  @past_heirs.push(@heir)
   @heir = made[0].puppies[kept]
   @courts[Int(court)].heirs = made[0].puppies[..kept] + made[0].puppies[kept + 1..]
   @year += 1
@@ -216,7 +245,83 @@ fn Model.follow_year(edit self, edit game: Game, choices: Choices) {
   @check_memories(game)
 }
 
-test "the courts do what a plain model does, all through a reign" (seed: u32, years: [Choices; 7]) {
+fn Model.deductions(self, dog: Dog) -> Int {
+  is_close_bred = @parents_of(dog.name) is [sire, dam] and @in_both_groups(sire, dam).size > 0
+  heirs_after = 7 - (@past_heirs.find(dog) else 7)
+  (if is_close_bred { 6 } else { 0 }) + 3 * heirs_after
+}
+
+// What the dog would earn if it looked like this.
+fn Model.show_points(self, dog: Dog, looks: Row) -> Int {
+  max(0, 100 - 3 * steps_between(looks, row(@realm.standard)) - @deductions(dog))
+}
+
+fn Model.in_the_flesh(self, dog: Dog) -> Int { @show_points(dog, row(dog.looks)) }
+
+fn Model.champion(self, kennel: [Dog]) -> Dog {
+  var best = kennel[0]
+  for dog in kennel {
+    if @in_the_flesh(dog) > @in_the_flesh(best) { best = dog }
+  }
+
+  best
+}
+
+// What the keeper does in the contest. Each whim takes or drops a wager, or sends a painter.
+data Plan { place: u8, painter: Painter, whims: List<(Court, Painter?)> }
+
+fn Model.follow_contest(self, edit game: Game, plan: Plan) {
+  (line, standard) = (@past_heirs + [@heir], @realm.standard)
+  expect game.entrants().map(it => (it.dog, it.show_points(standard)))
+    == line.map(dog => (dog, @in_the_flesh(dog)))
+  for entry in game.book.matches {
+    expect Set.of(kinship.shared_in(entry, game.book))
+      == @in_both_groups(entry.sire.dog.name, entry.dam.dog.name)
+  }
+
+  ours = line[Int(plan.place) % 8]
+  game.play(:enter(Int(plan.place) % 8, plan.painter))
+  game.play(:send_portrait)
+  var is_taken = List.filled(5, false)
+  for (court, painter) in plan.whims {
+    if painter is some(second) {
+      game.play(:ask_second_opinion(court, second)) catch _ { continue }
+    } else {
+      game.play(if is_taken[Int(court)] { :drop_wager(court) } else { :take_wager(court) })
+      is_taken[Int(court)] = not is_taken[Int(court)]
+    }
+  }
+
+  game.play(:go_to_judging)
+  :jubilee(contest) = game.stage else panic("the judging is over")
+  var honors = @in_the_flesh(ours), ring: List<Dog> = [ours]
+  for i, wager in contest.wagers {
+    champion = @champion(@courts[i].heirs + game.rivals[i].cousins)
+    met = @courts[i].meetings.filter(meeting => meeting.painter == plan.painter)
+    expected = @show_points(ours, @guess(met, @picture(ours, plan.painter)))
+    stake = if @in_the_flesh(champion) > expected { 6 } else { 2 }
+    expect (wager.terms.champion.dog, wager.terms.expected) == (champion, expected)
+    expect wager.terms.stake == stake
+    expect row(@realm.portrait(wager.sittings()[0]).looks)
+      == @picture(champion, wager.court.painter)
+    if is_taken[i] and @in_the_flesh(ours) > @in_the_flesh(champion) { honors += stake }
+    if is_taken[i] and @in_the_flesh(ours) < @in_the_flesh(champion) { honors -= 2 * stake }
+    ring.push(champion)
+  }
+
+  expect contest.honors(standard) == max(0, honors)
+  ring.sort_by(dog => -@in_the_flesh(dog))
+  marks = ring.map(dog => @in_the_flesh(dog))
+  expect contest.ranking(standard).map(it => (it.exhibit.dog, some(it.place - 1)))
+    == ring.map(dog => (dog, marks.find(@in_the_flesh(dog))))
+  @check_memories(game)
+}
+
+test "the courts do what a plain model does, all through a reign" (
+  seed: u32,
+  years: [Choices; 7],
+  plan: Plan,
+) {
   var game = Game(seed), model = model_of(game)
   var dogs = [game.heir] + game.rivals.flat_map(rival => rival.heirs)
   for choices in years {
@@ -224,9 +329,10 @@ test "the courts do what a plain model does, all through a reign" (seed: u32, ye
     model.follow_year(edit game, choices)
   }
 
-  expect game.stage == :entering
+  model.follow_contest(edit game, plan)
+  dogs += game.rivals.flat_map(rival => rival.cousins)
 
-  // Littermates are known by their parents' names, so no two dogs may share one.
+  // Littermates and kin are known by their forebears' names, so no two dogs may share one.
   dogs += game.book.matches.flat_map(entry => entry.puppies)
-  expect Set.of(dogs.map(dog => dog.name)).size == 1 + 10 + 7 * 10 + 21 * 4
+  expect Set.of(dogs.map(dog => dog.name)).size == 1 + 10 + 8 * 10 + 21 * 4
 }
