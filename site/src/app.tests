@@ -1,7 +1,8 @@
 import random
 import test_tabs { BrowserTab, css, open_tab }
-import ./playing { begin_reign, reign_7_after, resume, trusting_moves_until }
+import ./playing { begin_reign, bijous_reign, reign_7_after, resume, trusting_moves_until }
 import ./rules/chronicle { Chronicle }
+import ./rules/game { Move }
 import ./rules/habits { honest }
 import ./rules/houses { Painter }
 
@@ -144,12 +145,8 @@ fn is_focus_in_sight(tab: BrowserTab, height: Int) -> Bool {
     )
 }
 
-test "every control of a year is in sight when Tab reaches it, going either way" {
-  set_time_limit(120s)
-  (width, height) = each((1280, 600), (730, 650), (360, 740))
-  moves = trusting_moves_until(1667)
-  tab = reign_7_after(moves[..moves.size - each(1..=5)])
-  tab.resize(width, height)
+// Goes through the scene's controls and back, expecting each to be in sight, and counts them.
+fn tab_through(tab: BrowserTab, height: Int) -> Int {
   var reached = 0
   for key in ["tab", "shift+tab"] {
     tab.press(key)
@@ -160,7 +157,16 @@ test "every control of a year is in sight when Tab reaches it, going either way"
     }
   }
 
-  expect reached >= 7
+  reached
+}
+
+test "every control of a year is in sight when Tab reaches it, going either way" {
+  set_time_limit(120s)
+  (width, height) = each((1280, 600), (730, 650), (360, 740))
+  moves = trusting_moves_until(1667)
+  tab = reign_7_after(moves[..moves.size - each(1..=5)])
+  tab.resize(width, height)
+  expect tab_through(tab, height) >= 7
 }
 
 test "whatever is pressed from the keyboard, something has the focus afterward" {
@@ -177,4 +183,44 @@ test "whatever is pressed from the keyboard, something has the focus afterward" 
     tab.press("enter")
     expect tab.count(css(":focus")) == 1
   }
+}
+
+type ContestScene = entry | painter | unveiling | wagers | jubilee
+
+fn contest_at(scene: ContestScene) -> BrowserTab {
+  var chronicle = bijous_reign()
+  moves: List<Move> = [:enter(6, :van_tyke), :send_portrait, :go_to_judging]
+  chronicle.moves += moves[..max(0, Int(scene) - 1)]
+  tab = resume(chronicle)
+  if scene == :painter {
+    for label in ["Bijou II", "Enter Bijou II"] { tab.click(label) }
+  }
+
+  tab
+}
+
+test "every scene of the contest fits a phone" {
+  set_time_limit(120s)
+  scene = each(ContestScene.all)
+  tab = contest_at(scene)
+  tab.resize(320, 740)
+  expect not tab.overflows_horizontally(css("html"))
+  if scene == :wagers {
+    expect not tab.overflows_horizontally(css(".onward button"))
+    tab.click("Look closer at Ottoline II")
+    expect not tab.overflows_horizontally(css("dialog"))
+  }
+}
+
+test "every control of the contest is in sight when Tab reaches it, going either way" {
+  set_time_limit(120s)
+  (width, height) = each((1280, 600), (360, 740))
+  tab = contest_at(each(ContestScene.entry, :painter, :wagers))
+  tab.resize(width, height)
+  expect tab_through(tab, height) >= 12
+}
+
+test "nothing that's pressed at random breaks the contest" {
+  set_time_limit(120s)
+  contest_at(each(ContestScene.painter, :wagers)).run_random_steps(40)
 }

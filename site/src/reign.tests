@@ -1,6 +1,6 @@
 import json
 import test_tabs { BrowserTab, css, open_tab }
-import ./playing { reign_7_after, trusting_moves_until }
+import ./playing { reign_7_after, resume, trifles_wagers, trusting_moves_until }
 import ./rules/game { Game }
 
 with test_tabs
@@ -100,6 +100,22 @@ test "a tab that has missed a save leaves it alone, and catches up" (
   expect saved_in(tab) == newer
   year = newer.reign.map(it => "{1660 + it.moves.size / 5}")
   expect tab.texts(css(".calendar strong")).first() == year
+}
+
+test "a tab that has missed a save changes no wager, and settles none that it didn't show" {
+  (missed, press) = each(
+    (Move.go_to_judging, "Wager against Lulu III"),
+    (Move.take_wager(:barkendam), "Go in to the judging with no wagers"),
+  )
+  var newer = trifles_wagers()
+  tab = resume(newer)
+  newer.add(missed)
+  miss_save(tab, Saved { reign: newer })
+  tab.click(press)
+  expect saved_in(tab) == Saved { reign: newer }
+  expect tab.is_visible(
+    if missed == :go_to_judging { "91 honors" } else { "Go in to the judging with 1 wager" }
+  )
 }
 
 const other_rules = "Your saved reign was played under other rules, so it can't be opened."

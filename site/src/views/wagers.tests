@@ -2,7 +2,12 @@ import test_tabs { BrowserTab, css, open_tab }
 import ../playing {
   bijous_reign, close_bred_reign, draws, looks_of, resume, resume_after, trifles_wagers,
 }
+import ../rules/chronicle { Chronicle }
+import ../rules/game { Game }
 import ../rules/habits { honest }
+import ../rules/houses { Painter }
+import ../rules/keepers { Keeper }
+import ../rules/looks { Feature, Looks }
 
 with test_tabs
 
@@ -113,4 +118,66 @@ test "marks and a second opinion correct a champion, and change no stake" {
   tab.click("Close")
   tab.click("Look closer at Biscuit III")
   expect tab.has_text(css(".errand"), "pay for 2 more journeys")
+}
+
+fn numbers_in(tab: BrowserTab, selector: Str) -> List<Int> {
+  words = tab.texts(css(selector)).join(" ").replace(",", " ").replace(".", " ")
+  words.words().list().filter_map(word => word.to_int())
+}
+
+// The figures that go with a picture, when its painter's only mark is that the ears are 2 too long.
+fn readings(picture: Looks, deducted: Int, game: Game) -> List<Int> {
+  corrected = long_ears.correct(picture, picture)
+  shown = Feature.all.filter(feature => not long_ears.obscures(picture, feature))
+  faults = shown.map(feature => looks.gap(corrected, game.realm.standard, feature))
+  [picture, corrected].map(it => max(0, game.points_for(it) - deducted))
+    + faults.filter(steps => steps > 0)
+}
+
+const long_ears = honest.with_shift(:ears, 2)
+
+// Every figure and every dog on show is accounted for, without the looks of a champion not met.
+test "until the judging, a champion that we haven't met is shown by its portraits alone" {
+  set_time_limit(120s)
+  number = each(1..=8)
+  var game = Game(number), chronicle = Chronicle(number)
+  while game.stage is not :wagers(_) and Keeper.trusting.next_move(game) is some(move) {
+    game.play(move)
+    chronicle.moves.push(move)
+  }
+
+  for painter in Painter.all { chronicle.notes[painter] = long_ears }
+  :wagers(contest) = game.stage else panic("the portrait has been sent")
+  last_litter = game.book.pedigree(:ours)[6].puppies
+  met = contest.wagers.count(wager => last_litter.has(wager.terms.champion.dog))
+  tab = resume(chronicle)
+  expect tab.count(css(".scene .spaniel")) == 5 + met and tab.count(css(".flesh")) == 1 + met
+  expect numbers_in(tab, ".lead, .onward") == [contest.ours.show_points(game.realm.standard)]
+
+  for i, wager in contest.wagers {
+    (terms, dog, card) = (wager.terms, wager.terms.champion.dog, ".choice:nth-child({i + 1})")
+    if last_litter.has(dog) { continue }
+    picture = game.realm.portrait(wager.sittings()[0]).looks
+    deductions: List<Int> = if terms.champion.deductions.is_close_bred { [6] } else { [] }
+    figures = readings(picture, deductions.sum(), game)
+    expect draws(tab, card, long_ears.correct(picture, picture))
+    expect numbers_in(tab, card)
+      == figures + deductions + [terms.expected, terms.stake, terms.stake, 2 * terms.stake]
+
+    tab.click("Look closer at {dog.name}")
+    journeys_and_marks: List<Int> = [3, 2, 2, 2, 2]
+    expect numbers_in(tab, "dialog") == deductions + figures + journeys_and_marks
+    expect tab.count(css("dialog .spaniel")) == 1 + tab.count(css(".ancestor"))
+    expect draws(tab, ".opinion", long_ears.correct(picture, picture))
+    tab.click("Close")
+  }
+}
+
+test "two tabs take wagers on the same contest, and it's judged once" {
+  first = resume(trifles_wagers())
+  second = open_tab("/")
+  first.click("Wager against Beatrix III")
+  second.click("Wager against Gaspard III")
+  first.click("Go in to the judging with 2 wagers")
+  expect second.texts(css(".total")) == ["99 honors"] and second.count(css(".choose")) == 0
 }
