@@ -232,6 +232,24 @@ pub fn Game.play(edit self, move: Move) {
       and every i, rival in @rivals { identical(rival.memory, (old @rivals)[i].memory) }
   }
 
+  // Commissioning fixes the entry, and the portrait that's sent is the one that was commissioned.
+  claim if succeeds and move is :enter(place, painter) {
+    @stage == :entry_unveiling((old self).entrants()[place], painter)
+  }
+
+  claim if succeeds and old @stage is :entry_unveiling(ours, painter) {
+    @stage is :wagers(contest)
+      and (contest.ours, contest.painter) == (ours, painter)
+      and every wager in contest.wagers { not wager.is_taken }
+  }
+
+  // What's settled is what was on show, and after the judging nothing changes at all.
+  claim if succeeds and old @stage is :wagers(before) {
+    @stage is :wagers(after) | :jubilee(after) and follows_from(after, before, move)
+  }
+
+  claim if old @stage is :jubilee(_) { fails }
+
   match move {
     :commission(painter) => @commission(painter)
     :send_portrait => @send_portrait()
@@ -269,6 +287,20 @@ spec fn Game.has_made_matches(self, before: Game, court: Court) -> Bool {
           rival.has_learned_from(entry, before.rivals[i], @realm)
         }
       }
+    }
+}
+
+// The entry, the champions and the stakes are as they were, and so is the keeper's answer to each
+// wager but the one that this move takes or drops.
+spec fn follows_from(after: Contest, before: Contest, move: Move) -> Bool {
+  (after.ours, after.painter, after.wagers.size)
+      == (before.ours, before.painter, before.wagers.size)
+    and every i, wager in after.wagers {
+      earlier = before.wagers[i]
+      (wager.court, wager.terms) == (earlier.court, earlier.terms)
+        and wager.is_taken
+          == (move == :take_wager(wager.court)
+            or (earlier.is_taken and move != :drop_wager(wager.court)))
     }
 }
 

@@ -19,7 +19,8 @@ pub fn Keeper.next_move(self, game: Game) -> Move? {
     :commission => some(:commission(@choose_painter(game)))
     :unveiling(_) | :entry_unveiling(_, _) => some(:send_portrait)
     :offers(_, _) => {
-      best = try offers_in(game).min_by(reply => faults(game, @expects(game, reply.sittings(game.year)[0])))
+      best = try offers_in(game)
+        .min_by(reply => faults(game, @expects(game, reply.sittings(game.year)[0])))
       some(:accept(best.court))
     }
     :arrival(_, _) => some(:see_litter)

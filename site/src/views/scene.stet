@@ -21,11 +21,25 @@ pub view Onward(label: Str, prompt: Str, is_ready: Bool = true, on.go) {
 
 // One of several things to choose from. A click anywhere on its card chooses it. `label` says
 // what choosing it means, where the title alone doesn't.
-pub view Choice(title: Str, label: Text? = none, is_chosen: Bool, on.choose, picture: view(), children: view()) {
+pub view Choice(
+  title: Str,
+  label: Text? = none,
+  is_chosen: Bool,
+  on.choose,
+  picture: view(),
+  children: view(),
+) {
   <li class="choice" class.chosen={is_chosen}>
     picture()
     <h2>
-      <button class="plain choose" aria-label={label} aria-pressed={is_chosen} on.click={on.choose()}>{title}</button>
+      <button
+        class="plain choose"
+        aria-label={label}
+        aria-pressed={is_chosen}
+        on.click={on.choose()}
+      >
+        {title}
+      </button>
     </h2>
     children()
   </li>

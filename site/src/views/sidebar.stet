@@ -16,10 +16,18 @@ pub view Sidebar(entrant: Exhibit?) {
       <InTheFlesh dog={@dog}/>
       <p>
         <strong>{@dog.name}</strong> <small>
-          if entrant is none { "Your heir: {reign.game.points_for(@dog.looks)} points" } else { "Your entry" }
+          if entrant is none {
+            "Your heir: {reign.game.points_for(@dog.looks)} points"
+          } else {
+            "Your entry"
+          }
         </small>
       </p>
-      if entrant is some(ours) { <ShowPoints exhibit={ours}/> } else { <Gauges looks={@dog.looks}/> }
+      if entrant is some(ours) {
+        <ShowPoints exhibit={ours}/>
+      } else {
+        <Gauges looks={@dog.looks}/>
+      }
     </div>
     <div class="standard">
       <Standard/>

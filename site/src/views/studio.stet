@@ -65,7 +65,8 @@ view Shelf(sittings: [Sitting], edit position: Int) {
       >
         <Painting portrait={reign.game.realm.portrait(sitting)} name={dog.name} coat={dog.coat}/>
         <span>
-          "{dog.name}{when}" <small class.fits={fits}>
+          "{dog.name}{when}"
+          <small class.fits={fits}>
             if fits { "explained" } else { "unexplained" }
           </small>
         </span>
