@@ -61,6 +61,14 @@ test "a close-bred champion's portrait is read with its deduction" {
   tab = resume_after(close_bred_reign(7), [:enter(4, :van_tyke), :send_portrait])
   expect tab.texts(css(".choice h2"))[4] == "Florian II"
   expect tab.texts(css(".deductions"))[4] == "Show points, less 6 for close breeding"
+
+  // His portrait is 12 steps from the standard.
+  expect as_painted(tab)[4] == "58"
+
+  var game = Game(4242)
+  for move in close_bred_reign(7).moves { game.play(move) }
+  runner_up = game.rivals[4].cousins[0]
+  expect (runner_up.name, game.points_for(runner_up.looks)) == ("Gaspard III", 76)
 }
 
 test "wagers can be taken and dropped until the judging, and outlast a reload" {
