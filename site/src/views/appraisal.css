@@ -3,3 +3,4 @@ span { display: grid; }
 b { font-size: 1.45rem; font-weight: normal; }
 small { font-size: 0.8rem; }
 .shown b { color: var(--gold); font-weight: bold; }
+.footnote { grid-column: 1 / -1; margin-top: 0.25rem; font-size: 0.82rem; font-style: italic; line-height: 1.2; }

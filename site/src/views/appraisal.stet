@@ -7,7 +7,8 @@ import ../rules/realm { Sitting }
 import ../rules/show { Deductions }
 import ./gauges { Gauges }
 
-pub view Appraisal(sitting: Sitting, deductions: Deductions, is_corrected: Bool) {
+// `footnote` explains the two figures, and is ruled off with them from the gauges.
+pub view Appraisal(sitting: Sitting, deductions: Deductions, footnote: Text? = none, is_corrected: Bool) {
   live notes = reign.notes_on(sitting.painter)
   live standard = reign.game.realm.standard
   live painted = reign.picture(sitting, false).looks
@@ -25,6 +26,7 @@ pub view Appraisal(sitting: Sitting, deductions: Deductions, is_corrected: Bool)
         <small>{caption(@notes.certainty(@painted))}</small>
       }
     </span>
+    if footnote is some(text) { <small class="footnote">{text}</small> }
   </p>
   <Gauges
     looks={if is_corrected { @corrected } else { @painted }}

@@ -45,7 +45,8 @@ pub view Wagers(contest: Contest) {
       is_corrected={edit @is_corrected}
       on.close={@inspected = none}
     >
-      <Particulars champion={wager.terms.champion}/>
+      <p class="deductions">{explanation(wager.terms.champion)}</p>
+      <IfMet champion={wager.terms.champion}/>
     </Dossier>
   }
 }
@@ -58,13 +59,14 @@ view Proposal(contest: Contest, wager: Wager, is_corrected: Bool, on.inspect) {
     court={court}
     sittings={wager.sittings()}
     deductions={terms.champion.deductions}
+    footnote={explanation(terms.champion)}
     label="Wager against {terms.champion.dog.name}"
     is_corrected={is_corrected}
     is_chosen={wager.is_taken}
     on.choose={reign.play(if wager.is_taken { :drop_wager(court) } else { :take_wager(court) })}
     on.inspect={on.inspect()}
   >
-    <Particulars champion={terms.champion}/>
+    <IfMet champion={terms.champion}/>
     <p class="letter">
       if reign.game.courts_that_know(contest.painter).has(court) {
         "{court.ruler} knows {painter}, "
@@ -83,9 +85,10 @@ view Proposal(contest: Contest, wager: Wager, is_corrected: Bool, on.inspect) {
   </Candidate>
 }
 
-// What the keeper knows of a champion for certain.
-view Particulars(champion: Exhibit) {
-  <p class="deductions">"Show points, {words.deductions(champion.deductions)}"</p>
+// What a champion's figures are.
+fn explanation(champion: Exhibit) -> Text { "Show points, {words.deductions(champion.deductions)}" }
+
+view IfMet(champion: Exhibit) {
   if reign.game.has_met(champion.dog) {
     <div class="met">
       <InTheFlesh dog={champion.dog}/>

@@ -60,7 +60,7 @@ test "a champion that only equals what its court expects is staked at 2" {
 test "a close-bred champion's portrait is read with its deduction" {
   tab = resume_after(close_bred_reign(7), [:enter(4, :van_tyke), :send_portrait])
   expect tab.texts(css(".choice h2"))[4] == "Florian II"
-  expect tab.texts(css(".deductions"))[4] == "Show points, less 6 for close breeding"
+  expect tab.texts(css(".footnote"))[4] == "Show points, less 6 for close breeding"
 
   // His portrait is 12 steps from the standard.
   expect as_painted(tab)[4] == "58"
@@ -69,6 +69,20 @@ test "a close-bred champion's portrait is read with its deduction" {
   for move in close_bred_reign(7).moves { game.play(move) }
   runner_up = game.rivals[4].cousins[0]
   expect (runner_up.name, game.points_for(runner_up.looks)) == ("Gaspard III", 76)
+}
+
+test "a card's line on show points stands under its figures, and above the gauges" {
+  tab = resume(trifles_wagers())
+  tab.resize(each(390, 1280), 800)
+  expect tab.texts(css(".appraisal .footnote"))[0] == "Show points, no deductions"
+  expect tab.count(css(".choice .deductions")) == 0
+  for card in 1..=5 {
+    [figure, line, gauges] = [".appraisal span:first-child", ".footnote", ".gauges"].map(part => {
+      tab.bounding_box(css(".choice:nth-child({card}) {part}"))
+    }) else panic("there are three parts")
+
+    expect 0.0 <= line.y - (figure.y + figure.height) < gauges.y - (line.y + line.height)
+  }
 }
 
 test "wagers can be taken and dropped until the judging, and outlast a reload" {
@@ -170,7 +184,10 @@ test "until the judging, a champion that we haven't met is shown by its portrait
     figures = readings(picture, deductions.sum(), game)
     expect draws(tab, card, long_ears.correct(picture, picture))
     expect numbers_in(tab, card)
-      == figures + deductions + [terms.expected, terms.stake, terms.stake, 2 * terms.stake]
+      == figures[..2]
+        + deductions
+        + figures[2..]
+        + [terms.expected, terms.stake, terms.stake, 2 * terms.stake]
 
     tab.click("Look closer at {dog.name}")
     journeys_and_marks: List<Int> = [3, 2, 2, 2, 2]
