@@ -11,7 +11,9 @@ pub const max_stray = 1
 pub type Coat = blenheim | ruby | tricolor | black_and_tan | liver | lemon
 pub data Parents { sire: Text, dam: Text }
 
-// No two dogs of a reign share a name. A dog from the provinces has no parents on record.
+// `name` is the one that it's born with, which no other dog of the reign has, and which the rules go
+// by. A dog of the keeper's line may be shown by another (see `Game.name_for`). A dog from the
+// provinces has no parents on record.
 pub data Dog { key name: Text, sex: Sex, coat: Coat, looks: Looks, parents: Parents? = none }
 
 pub fn are_littermates(a: Dog, b: Dog) -> Bool { a.parents is not none and a.parents == b.parents }

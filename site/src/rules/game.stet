@@ -35,6 +35,8 @@ pub type Move =
   | accept(Court)
   | see_litter
   | keep(puppy: Int)
+  // Keeping and naming are one move, so that neither can be saved without the other.
+  | keep_as(puppy: Int, name: Text)
   // Commissions a portrait of the dog at this place in the line, where the founder's is 0.
   | enter(place: Int, painter: Painter)
   | take_wager(Court)
@@ -60,6 +62,8 @@ pub type Game {
   pub readonly second_opinions_left: Int = second_opinions_in_reign,
   // How many times a wager has been taken or dropped, so that every move leaves its mark.
   changes_of_mind: Int = 0,
+  // The names that the keeper has given, by those that the dogs were born with.
+  given_names: Map<Text, Text> = Map(),
   nursery: Nursery,
 }
   claim 0 <= @second_opinions_left <= second_opinions_in_reign
@@ -130,6 +134,7 @@ spec fn Game.allows(self, move: Move) -> Bool {
     }
     (:offers(_, replies), :accept(court)) => replies[Int(court)].suitor is not none
     (:litter(_, _), :keep(puppy)) => 0 <= puppy < 4
+    (:litter(_, _), :keep_as(puppy, name)) => 0 <= puppy < 4 and names.can_be_given(name)
     (:entering, :enter(place, _)) => 0 <= place < @line().size
     (:wagers(contest), :ask_second_opinion(court, painter)) => {
       contest.wagers[Int(court)].second_painter is none
@@ -211,11 +216,13 @@ pub fn Game.play(edit self, move: Move) {
 
   // The heir changes only to the puppy that's kept.
   claim @heir
-    == if succeeds and move is :keep(puppy) and old @stage is :litter(_, entry) {
-      entry.puppies[puppy]
-    } else {
-      old @heir
-    }
+    == if succeeds
+        and move is :keep(puppy) | :keep_as(puppy, _)
+        and old @stage is :litter(_, entry) {
+          entry.puppies[puppy]
+        } else {
+          old @heir
+        }
 
   // A rival's heirs change only to real puppies of its own, as the stud book has them.
   claim every i, rival in @rivals {
@@ -257,6 +264,7 @@ pub fn Game.play(edit self, move: Move) {
     :accept(court) => @accept(court)
     :see_litter => @see_litter()
     :keep(puppy) => @keep(puppy)
+    :keep_as(puppy, name) => @keep_as(puppy, name)
     :enter(place, painter) => @enter(place, painter)
     :take_wager(court) => @answer_wager(court, true)
     :drop_wager(court) => @answer_wager(court, false)
@@ -402,6 +410,12 @@ fn Game.keep(edit self, puppy: Int) {
   @stage = if @year == jubilee_year { :entering } else { :commission }
 }
 
+fn Game.keep_as(edit self, puppy: Int, name: Text) {
+  if not names.can_be_given(name) { fail NotAllowed {} }
+  @keep(puppy)
+  @given_names[@heir.name] = name
+}
+
 fn Game.enter(edit self, place: Int, painter: Painter) {
   if @stage is not :entering { fail NotAllowed {} }
   ours = @entrants().get(place) else fail NotAllowed {}
@@ -438,6 +452,9 @@ pub fn Game.entrant(self) -> Exhibit? {
   }
 }
 
+// What the dog that was born with this name goes by. Several dogs may go by the same name.
+pub fn Game.name_for(self, birth_name: Str) -> Text { @given_names.get(birth_name) else birth_name }
+
 pub fn Game.points_for(self, looks: looks.Looks) -> Int { points(looks, @realm.standard) }
 
 pub fn Game.studies_of(self, painter: Painter) -> List<Sitting> {
@@ -468,7 +485,7 @@ pub fn Game.has_met(self, dog: Dog) -> Bool {
   })
 }
 
-// The dogs through whom this one is kin to the heir, if any.
+// The birth names of the dogs through whom this one is kin to the heir, if any.
 pub fn Game.shared_with_heir(self, dog: Dog) -> List<Text> {
   kinship.shared_by(@heir.name, dog.name, @book)
 }

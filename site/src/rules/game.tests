@@ -138,7 +138,9 @@ test "a second opinion is another painter's, one to a suitor, and three to a rei
 
 test "moves out of turn are refused" {
   var game = at_offers(1, :le_bark)
-  for move in [Move.commission(:van_tyke), :send_portrait, :see_litter, :keep(0)] {
+  for move in [
+    Move.commission(:van_tyke), :send_portrait, :see_litter, :keep(0), :keep_as(0, "Button"),
+  ] {
     expect game.play(move) fails NotAllowed {}
   }
 
@@ -146,6 +148,21 @@ test "moves out of turn are refused" {
   game.play(:see_litter)
   expect game.play(:keep(-1)) fails NotAllowed {}
   expect game.play(:keep(4)) fails NotAllowed {}
+}
+
+test "a puppy is kept under the name that's given, or not at all, and is named only once" {
+  var game = at_offers(4242, :van_tyke)
+  for move in [Move.accept(:barkendam), :see_litter] { game.play(move) }
+  for name in ["", " Button", "Wolfgang Wagglebottom"] {
+    expect game.play(:keep_as(1, name)) fails NotAllowed {}
+  }
+
+  expect game.play(:keep_as(4, "Button")) fails NotAllowed {}
+  expect game.year == 1660 and game.given_names.is_empty()
+
+  game.play(:keep_as(1, "Button"))
+  expect game.play(:keep_as(1, "Bobbin")) fails NotAllowed {}
+  expect game.line().map(dog => game.name_for(dog.name)) == ["Damson", "Button"]
 }
 
 test "knowing the painters breeds a better dog than believing them" {

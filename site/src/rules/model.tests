@@ -7,6 +7,7 @@ import ./houses { Court, House, Painter }
 import ./keepers { offers_in }
 import ./kinship
 import ./looks { Feature }
+import ./names
 import ./realm { Realm }
 import ./stud_book { Match, Party }
 
@@ -23,6 +24,7 @@ data Model {
   courts: List<ModelCourt>,
   past_heirs: List<Dog> = [],
   parents: Map<Text, List<Text>> = Map(),
+  named: List<(Dog, Text)> = [],
 }
 
 fn row(it: looks.Looks) -> Row { [it.ears, it.muzzle, it.jaw, it.eyes, it.brow, it.figure] }
@@ -200,8 +202,22 @@ fn model_of(game: Game) -> Model {
   model
 }
 
+// A puppy may be named after a dog that has been born or, for all the keeper knows, will be.
+type Naming = left | button | after_its_sire | after_a_puppy(u8) | from_the_list(names.Sex, u8)
+
+fn Naming.name(self, birth: Match, game: Game) -> Text? {
+  puppies = game.book.matches.flat_map(entry => entry.puppies)
+  match self {
+    :left => none
+    :button => "Button"
+    :after_its_sire => birth.sire.dog.name
+    :after_a_puppy(number) => puppies[Int(number) % puppies.size].name
+    :from_the_list(sex, count) => names.nth_name(sex, Int(count) % 90, 0)
+  }
+}
+
 // What the keeper does in a year. The numbers are taken round the offers and the puppies.
-data Choices { painter: Painter, offer: u8, second_painter: Painter?, puppy: u8 }
+data Choices { painter: Painter, offer: u8, second_painter: Painter?, puppy: u8, naming: Naming }
 
 fn Model.follow_year(edit self, edit game: Game, choices: Choices) {
   game.play(:commission(choices.painter))
@@ -235,7 +251,13 @@ fn Model.follow_year(edit self, edit game: Game, choices: Choices) {
 
   kept = Int(choices.puppy) % 4
   game.play(:see_litter)
-  game.play(:keep(kept))
+  if choices.naming.name(made[0], game) is some(name) {
+    game.play(:keep_as(kept, name))
+    @named.push((made[0].puppies[kept], name))
+  } else {
+    game.play(:keep(kept))
+  }
+
   @past_heirs.push(@heir)
   @heir = made[0].puppies[kept]
   @courts[Int(court)].heirs = made[0].puppies[..kept] + made[0].puppies[kept + 1..]
@@ -332,7 +354,13 @@ test "the courts do what a plain model does, all through a reign" (
   model.follow_contest(edit game, plan)
   dogs += game.rivals.flat_map(rival => rival.cousins)
 
-  // Littermates and kin are known by their forebears' names, so no two dogs may share one.
+  // Littermates and kin are known by their forebears' birth names, so no two dogs may share one.
   dogs += game.book.matches.flat_map(entry => entry.puppies)
   expect Set.of(dogs.map(dog => dog.name)).size == 1 + 10 + 8 * 10 + 21 * 4
+
+  // A dog that was named goes by that name, and every other by the one that it was born with.
+  for dog in dogs {
+    given = model.named.first_where(it => it.0 == dog).map(it => it.1)
+    expect game.name_for(dog.name) == (given else dog.name)
+  }
 }

@@ -1,4 +1,8 @@
-// Names for dogs. When a list runs out it starts again, with a numeral, as kings do.
+// Names for dogs. When a list runs out it starts again, with a numeral, as kings do. The keeper may
+// give a puppy another.
+import unicode
+
+pub const longest_name = 20
 
 pub type Sex = male | female
 
@@ -26,6 +30,42 @@ pub fn nth_name(sex: Sex, count: Int, start: Int) -> Text {
   names = if sex == :male { male_names } else { female_names }
   round = count / names.size
   names[(start + count).floor_mod(names.size)] + (numerals.get(round) else " {round + 1}")
+}
+
+fn tidied(typed: Str) -> Text { unicode.words(typed).join(" ") }
+
+// The name that a puppy would be kept under, when the keeper has typed this.
+pub fn name_from(typed: Str, present: Str) -> Text {
+  name = tidied(typed)
+  if name.is_empty() { present } else { name }
+}
+
+// A letter and its accents are one character, however they were typed.
+pub fn length_of(name: Str) -> Int { unicode.grapheme_count(name) }
+
+pub fn can_be_given(name: Str) -> Bool {
+  1 <= length_of(name) <= longest_name and name == tidied(name)
+}
+
+expect name_from("  Wolfgang   Waggletooth  ", "Figaro") == "Wolfgang Waggletooth"
+expect name_from("\u{3000}Sir\u{a0} \tWagsalot\n", "Figaro") == "Sir Wagsalot"
+expect name_from(each("", "   ", "\u{a0}"), "Flora II") == "Flora II"
+expect not can_be_given(each("", " ", " Button", "Button ", "Sir  Wagsalot"))
+
+test "a name has 20 characters at most, however many bytes they take" {
+  character = each("W", "ë", "e\u{308}", "犬", "🐶", "🐕\u{200d}🦺")
+  expect can_be_given(character) and can_be_given(character.repeat(20))
+  expect not can_be_given(character.repeat(21))
+}
+
+test "only its spaces are changed in what's typed, and only its length can rule it out" (
+  pieces: List<(Text, u8)>,
+) {
+  typed = "x" + pieces.map(((text, spaces)) => text + " ".repeat(Int(spaces) % 3)).join("")
+  name = name_from(typed, "Figaro")
+  expect unicode.words(name) == unicode.words(typed)
+  expect not name.contains("  ") and not name.ends_with(" ")
+  expect can_be_given(name) == (length_of(name) <= 20)
 }
 
 test "no name is given twice" (start: u16) {
