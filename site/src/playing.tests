@@ -90,3 +90,15 @@ pub fn draws(tab: BrowserTab, selector: Str, looks: Looks) -> Bool {
   tab.count(css("{selector} .spaniel {eye}")) > 0
     and shapes.all(shape => tab.count(css("{selector} .spaniel path[d='{shape}']")) > 0)
 }
+
+// The same reign, with these names for the puppies that are kept, in turn.
+pub fn with_names(chronicle: Chronicle, names: [Text]) -> Chronicle {
+  var named = copy chronicle, kept = 0
+  for edit move in named.moves {
+    :keep(puppy) = copy move else continue
+    move = :keep_as(puppy, names[kept])
+    kept += 1
+  }
+
+  named
+}

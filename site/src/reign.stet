@@ -2,6 +2,7 @@
 import json { Json }
 import storage
 import widgets/dialog
+import ./rules/breeding { Dog }
 import ./rules/chronicle { Chronicle, ReignNumber, current_edition, last_reign, replay }
 import ./rules/game { Game, Move }
 import ./rules/habits { Habits }
@@ -39,6 +40,10 @@ pub live unplayable = if @replayed is :played(_) { none } else { @saved.value.re
 
 // It's shown only while `has_begun`.
 pub live game = if @replayed is :played(played) { played } else { Game(@number) }
+
+// What the page calls a dog. Only a suitor, a champion or a puppy not yet kept is sure to have its
+// birth name.
+pub fn name_of(dog: Dog) -> Text { @game.name_for(dog.name) }
 
 pub fn notes_on(painter: Painter) -> Habits { @chronicle.notes_on(painter) }
 

@@ -24,12 +24,12 @@ pub view Painting(portrait: Portrait, name: Str, coat: Coat, children: view()) {
   </span>
 }
 
-pub view InTheFlesh(dog: Dog) {
+pub view InTheFlesh(dog: Dog, name: Str) {
   <span class="picture flesh">
     <svg
       viewBox="0 0 240 300"
       role="img"
-      aria-label="{dog.name}, in the flesh: {words.describe(dog.looks)}"
+      aria-label="{name}, in the flesh: {words.describe(dog.looks)}"
     >
       <Yard/>
       <Spaniel looks={dog.looks} coat={dog.coat} is_alive={true}>

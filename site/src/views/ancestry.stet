@@ -18,15 +18,16 @@ pub view Ancestry(entry: Match, generations: Int) {
 
 view Ancestor(entry: Match, party: Party) {
   live is_met = reign.game.has_met(party.dog)
+  live name = reign.name_of(party.dog)
 
   <div class="ancestor">
     if @is_met {
-      <InTheFlesh dog={party.dog}/>
+      <InTheFlesh dog={party.dog} name={@name}/>
     } else {
       <PortraitSent entry={entry} party={party}/>
     }
     <p>
-      <b>{party.dog.name}</b>
+      <b>{@name}</b>
       <small>"of {party.house.title()}"</small>
       <small>
         if @is_met { "as you saw" } else { "by {party.painter.surname}" }
@@ -39,5 +40,5 @@ view Ancestor(entry: Match, party: Party) {
 pub view PortraitSent(entry: Match, party: Party) {
   live sitting = entry.sitting_of(party)
 
-  <Painting portrait={reign.picture(@sitting, false)} name={party.dog.name} coat={party.dog.coat}/>
+  <Painting portrait={reign.picture(@sitting, false)} name={reign.name_of(party.dog)} coat={party.dog.coat}/>
 }

@@ -33,7 +33,7 @@ pub view CommissionEntry(ours: Exhibit, place: Int, on.back) {
     <div class="tastes parchment light">
       <p>
         <strong>"From our ambassadors. "</strong>
-        "A court stakes {bold_stake} if it expects its champion to beat {ours.dog.name}, and otherwise "
+        "A court stakes {bold_stake} if it expects its champion to beat {reign.name_of(ours.dog)}, and otherwise "
         "{wary_stake}. Where a painter is known, the court allows for the lies. Taste plays no part."
       </p>
     </div>
@@ -44,7 +44,7 @@ pub view CommissionEntry(ours: Exhibit, place: Int, on.back) {
 view Painters(sitter: Dog, lead: Str, prompt: Str, on.commission: Painter, children: view()) {
   var chosen: Painter? = none
 
-  <Scene title="Who shall paint {sitter.name}?" lead={lead}>
+  <Scene title="Who shall paint {reign.name_of(sitter)}?" lead={lead}>
     <Choices>
       for painter in Painter.all {
         <Choice
@@ -82,7 +82,7 @@ view Forecast(sitter: Dog, painter: Painter) {
   } else {
     <Painting
       portrait={Portrait { painter, looks: @looks }}
-      name="Your forecast of {sitter.name}"
+      name="Your forecast of {reign.name_of(sitter)}"
       coat={sitter.coat}
     >
       <text class="forecast" x="120" y="290" text-anchor="middle">"as your marks foretell"</text>

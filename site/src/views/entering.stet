@@ -26,8 +26,9 @@ pub view Entering(edit nominee: Int?) {
       <div class="entrants">
         <Choices>
           for place, it in @line key place {
-            <Choice title={it.dog.name} is_chosen={@chosen == place} on.choose={@chosen = place}>
-              view picture() { <InTheFlesh dog={it.dog}/> }
+            name = reign.name_of(it.dog)
+            <Choice title={name} is_chosen={@chosen == place} on.choose={@chosen = place}>
+              view picture() { <InTheFlesh dog={it.dog} name={name}/> }
               <ShowPoints exhibit={it}/>
             </Choice>
           }
@@ -35,7 +36,11 @@ pub view Entering(edit nominee: Int?) {
       </div>
       <Onward
         label={
-          if @chosen is some(place) { "Enter {@line[place].dog.name}" } else { "Choose a dog" }
+          if @chosen is some(place) {
+            "Enter {reign.name_of(@line[place].dog)}"
+          } else {
+            "Choose a dog"
+          }
         }
         prompt="You can change your mind until you commission its portrait."
         is_ready={@chosen is not none}

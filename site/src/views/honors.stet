@@ -8,7 +8,7 @@ pub view Reckoning(contest: Contest) {
   live taken = contest.wagers.filter(wager => wager.is_taken)
 
   <dl class="reckoning">
-    <div><dt>"{contest.ours.dog.name}'s show points"</dt><dd>"{@points}"</dd></div>
+    <div><dt>"{reign.name_of(contest.ours.dog)}'s show points"</dt><dd>"{@points}"</dd></div>
     for wager in @taken {
       (outcome, amount) = settlement(contest.winnings(wager, @standard))
       <div>

@@ -15,16 +15,17 @@ import ./sidebar { Standard }
 
 pub view Jubilee(contest: Contest) {
   live dog = contest.ours.dog
+  live name = reign.name_of(@dog)
   live honors = contest.honors(reign.game.realm.standard)
 
   <Scene
     title="The Jubilee of {jubilee_year}"
-    lead="{@dog.name} is presented to the Queen, and no portrait can help now."
+    lead="{@name} is presented to the Queen, and no portrait can help now."
   >
     <div class="judgment">
       <figure class="presented">
-        <InTheFlesh dog={@dog}/>
-        <figcaption>{@dog.name}</figcaption>
+        <InTheFlesh dog={@dog} name={@name}/>
+        <figcaption>{@name}</figcaption>
       </figure>
       <div class="verdict">
         <p class="total"><b>"{@honors}"</b> " honors"</p>
@@ -61,9 +62,10 @@ view Line() {
   <h2 class="part">"The royal line" <small>", with points before deductions"</small></h2>
   <ol class="line">
     for dog in reign.game.line() {
+      name = reign.name_of(dog)
       <li>
-        <InTheFlesh dog={dog}/>
-        <p>"{dog.name} " <b>"{reign.game.points_for(dog.looks)}"</b></p>
+        <InTheFlesh dog={dog} name={name}/>
+        <p>"{name} " <b>"{reign.game.points_for(dog.looks)}"</b></p>
       </li>
     }
   </ol>
@@ -80,7 +82,7 @@ view Unmasking() {
       portrait =
         reign.game.realm.portrait(Sitting { sitter: @heir, painter, year: jubilee_year - 1 })
       <li>
-        <Painting portrait={portrait} name={@heir.name} coat={@heir.coat}/>
+        <Painting portrait={portrait} name={reign.name_of(@heir)} coat={@heir.coat}/>
         <h3>{painter.surname}</h3>
         <Lies habits={truth} otherwise="Tells no lies"/>
         <p class="caught">{words.lies_caught(reign.notes_on(painter), truth)}</p>

@@ -17,12 +17,12 @@ pub view Litter(court: Court, entry: Match) {
 
   <Scene
     title="The litter of {entry.year}"
-    lead="{entry.sire.dog.name} and {entry.dam.dog.name} have four puppies, seen here full grown. One will be your heir."
+    lead="{reign.name_of(entry.sire.dog)} and {reign.name_of(entry.dam.dog)} have four puppies, seen here full grown. One will be your heir."
   >
     <Choices>
       for i, puppy in entry.puppies {
         <Choice title={puppy.name} is_chosen={@chosen == i} on.choose={@chosen = i}>
-          view picture() { <InTheFlesh dog={puppy}/> }
+          view picture() { <InTheFlesh dog={puppy} name={puppy.name}/> }
           <p class="score">
             if puppy.sex == :male { "A son, with " } else { "A daughter, with " }
             <b>"{reign.game.points_for(puppy.looks)}"</b>

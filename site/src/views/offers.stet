@@ -15,12 +15,13 @@ pub view Offers(ours: Sitting, replies: List<Reply>) {
   var chosen: Court? = none
   var inspected: Court? = none
   var is_corrected = true
+  live heir = reign.name_of(ours.sitter)
   live offers = replies.filter(reply => reply.suitor is not none)
   live suitor = replies.first_where(reply => reply.court == @chosen)?.suitor
 
   <Scene
-    title="{@offers.size} suitors for {ours.sitter.name}"
-    lead="Look for one who is strong where {ours.sitter.name} is weak, if the painter can be believed."
+    title="{@offers.size} suitors for {@heir}"
+    lead="Look for one who is strong where {@heir} is weak, if the painter can be believed."
   >
     <div class="spectacles"><Spectacles is_on={edit @is_corrected}/></div>
     <Choices>
@@ -77,7 +78,7 @@ view Offer(
     on.inspect={on.inspect()}
   >
     if not reign.game.shared_with_heir(suitor).is_empty() {
-      <p class="kin">"Kin to {reign.game.heir.name}"</p>
+      <p class="kin">"Kin to {reign.name_of(reign.game.heir)}"</p>
     }
     <p class="letter">
       "{reply.court.ruler} {opinion(reply.court, our_painter)}, and "
@@ -93,11 +94,11 @@ view Offer(
 }
 
 view Kinship(suitor: Dog) {
-  live shared = reign.game.shared_with_heir(suitor)
+  live shared = reign.game.shared_with_heir(suitor).map(name => reign.game.name_for(name))
 
   if not @shared.is_empty() {
     <p class="kinship">
-      "{suitor.name} is kin to {reign.game.heir.name} through {words.series(@shared)}. "
+      "{suitor.name} is kin to {reign.name_of(reign.game.heir)} through {words.series(@shared)}. "
       "Their puppies would be close-bred, and lose {close_breeding_cost} show points at the Jubilee."
     </p>
   }

@@ -56,9 +56,11 @@ view Entry(entry: Match, on.visit: House) {
     <Spouse entry={entry} party={entry.sire} on.visit={on.visit(value)}/>
     <div class="union">
       <h2>"{entry.year}"</h2>
-      <p>"had {words.series(entry.puppies.map(puppy => unbroken(puppy.name)))}"</p>
+      <p>"had {words.series(entry.puppies.map(puppy => listed(puppy.name)))}"</p>
       if not @shared.is_empty() {
-        <p class="kin"><b>"A match of kin,"</b> " through {words.series(@shared.map(unbroken))}"</p>
+        <p class="kin">
+          <b>"A match of kin,"</b> " through {words.series(@shared.map(name => listed(name)))}"
+        </p>
       }
     </div>
     <Spouse entry={entry} party={entry.dam} on.visit={on.visit(value)}/>
@@ -68,7 +70,7 @@ view Entry(entry: Match, on.visit: House) {
 view Spouse(entry: Match, party: Party, on.visit: House) {
   <div class="spouse">
     <PortraitSent entry={entry} party={party}/>
-    <b>{party.dog.name}</b>
+    <b>{reign.name_of(party.dog)}</b>
     <button
       class="link"
       aria-label="{party.house.title()}'s pedigree, from {entry.year}"
@@ -79,5 +81,8 @@ view Spouse(entry: Match, party: Party, on.visit: House) {
   </div>
 }
 
-// Keeps a numeral on the same line as its name.
-fn unbroken(name: Str) -> Text { name.replace(" ", "\u{a0}") }
+// Keeps a numeral on the same line as its name. A name of the keeper's may need to wrap.
+fn listed(birth_name: Str) -> Text {
+  name = reign.game.name_for(birth_name)
+  if name == birth_name { name.replace(" ", "\u{a0}") } else { name }
+}

@@ -18,6 +18,7 @@ pub view Ranking(contest: Contest) {
 
 view Placed(placing: Placing, is_shared: Bool) {
   (exhibit, dog) = (placing.exhibit, placing.exhibit.dog)
+  name = reign.name_of(dog)
   portrait = reign.picture(exhibit.sitting_for(placing.painter), false)
   promised = exhibit.deductions.show_points(portrait.looks, reign.game.realm.standard)
 
@@ -26,14 +27,14 @@ view Placed(placing: Placing, is_shared: Bool) {
       <span class="place">
         "{ordinals[placing.place - 1]}{if is_shared { " equal" } else { "" }}"
       </span>
-      " {dog.name} of {placing.house.title()}"
+      " {name} of {placing.house.title()}"
     </h3>
     <div>
-      <InTheFlesh dog={dog}/>
+      <InTheFlesh dog={dog} name={name}/>
       <ShowPoints exhibit={exhibit}/>
     </div>
     <div>
-      <Painting portrait={portrait} name={dog.name} coat={dog.coat}/>
+      <Painting portrait={portrait} name={name} coat={dog.coat}/>
       <p class="promised">
         <span><b>"{promised}"</b> " as painted"</span> " "
         <small>"by {placing.painter.surname}"</small>

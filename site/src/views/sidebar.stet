@@ -9,13 +9,14 @@ import ./show_points { ShowPoints }
 // The Jubilee's `entrant` takes the heir's place.
 pub view Sidebar(entrant: Exhibit?) {
   live dog = entrant?.dog else reign.game.heir
+  live name = reign.name_of(@dog)
   live fashion = reign.game.realm.fashion(reign.game.year)
 
   <aside aria-label="The royal kennel">
     <div class="heir">
-      <InTheFlesh dog={@dog}/>
+      <InTheFlesh dog={@dog} name={@name}/>
       <p>
-        <strong>{@dog.name}</strong> <small>
+        <strong>{@name}</strong> <small>
           if entrant is none {
             "Your heir: {reign.game.points_for(@dog.looks)} points"
           } else {

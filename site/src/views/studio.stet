@@ -12,6 +12,7 @@ pub view Studio(sittings: List<Sitting>, children: view()) {
   var position = 0
   var is_corrected = false
   live sitting = sittings.get(@position) else sittings[0]
+  live name = reign.name_of(@sitting.sitter)
 
   <div class="studio">
     <div class="easels">
@@ -20,9 +21,9 @@ pub view Studio(sittings: List<Sitting>, children: view()) {
         <figcaption><Spectacles is_on={edit @is_corrected}/></figcaption>
       </figure>
       <figure class="sitter">
-        <InTheFlesh dog={@sitting.sitter}/>
+        <InTheFlesh dog={@sitting.sitter} name={@name}/>
         if @position == 0 { children() }
-        <figcaption>"{@sitting.sitter.name}, in the flesh"</figcaption>
+        <figcaption>"{@name}, in the flesh"</figcaption>
       </figure>
       if sittings.size > 1 { <Shelf sittings={sittings} position={edit @position}/> }
     </div>
@@ -41,7 +42,7 @@ pub view Spectacles(edit is_on: Bool) {
 view Canvas(sitting: Sitting, is_corrected: Bool) {
   <Painting
     portrait={reign.picture(sitting, is_corrected)}
-    name={sitting.sitter.name}
+    name={reign.name_of(sitting.sitter)}
     coat={sitting.sitter.coat}
   >
     <Tracing looks={sitting.sitter.looks}/>
@@ -53,19 +54,23 @@ view Shelf(sittings: [Sitting], edit position: Int) {
   <div class="shelf" role="group" aria-label="Portraits to compare">
     for i, sitting in sittings key i {
       dog = sitting.sitter
-      has_sat_twice = sittings.count(it => it.sitter == dog and it.painter == sitting.painter) > 1
-      when = if has_sat_twice { ", {sitting.year}" } else { "" }
+      name = reign.name_of(dog)
+
+      // A dog may sit twice, and two dogs may go by one name.
+      alike =
+        sittings.count(it => reign.name_of(it.sitter) == name and it.painter == sitting.painter)
+      when = if alike > 1 { ", {sitting.year}" } else { "" }
       fits =
         study.unexplained(reign.notes_on(sitting.painter), sitting, reign.game.realm).is_empty()
       <button
         class="plain"
         aria-pressed={i == @position}
-        aria-label="{dog.name} by {sitting.painter.surname}{when}"
+        aria-label="{name} by {sitting.painter.surname}{when}"
         on.click={@position = i}
       >
-        <Painting portrait={reign.game.realm.portrait(sitting)} name={dog.name} coat={dog.coat}/>
+        <Painting portrait={reign.game.realm.portrait(sitting)} name={name} coat={dog.coat}/>
         <span>
-          "{dog.name}{when}"
+          "{name}{when}"
           <small class.fits={fits}>
             if fits { "explained" } else { "unexplained" }
           </small>

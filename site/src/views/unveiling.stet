@@ -9,7 +9,7 @@ pub view Unveiling(sitting: Sitting) {
 
   <Scene
     title="{@surname} unveils the portrait"
-    lead="You know {sitting.sitter.name} better than that. Mark what's wrong, for {@surname} does the same to every sitter."
+    lead="You know {reign.name_of(sitting.sitter)} better than that. Mark what's wrong, for {@surname} does the same to every sitter."
   >
     <Studio sittings={reign.game.studies_of(sitting.painter).reversed()}/>
     <Onward

@@ -18,7 +18,7 @@ pub view Wagers(contest: Contest) {
 
   <Scene
     title="The courts propose their wagers"
-    lead="Take any, or none. You win the stake if {contest.ours.dog.name}'s {@points} show points beat the champion in the flesh, and lose twice the stake if they fall short."
+    lead="Take any, or none. You win the stake if {reign.name_of(contest.ours.dog)}'s {@points} show points beat the champion in the flesh, and lose twice the stake if they fall short."
   >
     <div class="spectacles"><Spectacles is_on={edit @is_corrected}/></div>
     <Choices>
@@ -73,7 +73,7 @@ view Proposal(contest: Contest, wager: Wager, is_corrected: Bool, on.inspect) {
       } else {
         "{court.ruler} takes {painter} on trust, "
       }
-      "and expects " <b>"{terms.expected}"</b> " of {contest.ours.dog.name}."
+      "and expects " <b>"{terms.expected}"</b> " of {reign.name_of(contest.ours.dog)}."
     </p>
     <p class="stake" class.taken={wager.is_taken}>
       <span>"Stakes " <b>"{terms.stake}"</b></span> " "
@@ -91,7 +91,7 @@ fn explanation(champion: Exhibit) -> Text { "Show points, {words.deductions(cham
 view IfMet(champion: Exhibit) {
   if reign.game.has_met(champion.dog) {
     <div class="met">
-      <InTheFlesh dog={champion.dog}/>
+      <InTheFlesh dog={champion.dog} name={champion.dog.name}/>
       <p><b>"{champion.show_points(reign.game.realm.standard)}"</b> " in the flesh"</p>
     </div>
   }

@@ -32,7 +32,7 @@ pub view Welcome() {
         <figcaption>"What they sent"</figcaption>
       </figure>
       <figure>
-        <InTheFlesh dog={as_delivered}/>
+        <InTheFlesh dog={as_delivered} name={as_delivered.name}/>
         <figcaption>"What arrived"</figcaption>
       </figure>
     </div>

@@ -1,0 +1,117 @@
+// A dog that the keeper has named, wherever the page shows it. views/litter.tests has the naming.
+import test_tabs { BrowserTab, css }
+import ./playing { bijous_reign, close_bred_reign, resume, resume_after, with_names }
+import ./rules/chronicle { Chronicle }
+import ./rules/game { Game, Move }
+import ./rules/habits
+
+with test_tabs
+
+// A whole reign with matches of kin, and with marks, so that the painters' forecasts are drawn.
+fn whole_reign() -> Chronicle {
+  var chronicle = close_bred_reign(7)
+  chronicle.moves += [Move.enter(6, :van_tyke), :send_portrait, :go_to_judging]
+  chronicle.notes[:le_bark] = habits.honest.with_shift(:ears, 1)
+  chronicle
+}
+
+fn first_moves(chronicle: Chronicle, count: Int) -> Chronicle {
+  var part = copy chronicle
+  part.moves.truncate(count)
+  part
+}
+
+// Looks at the scene, and at all that can be seen from it with no move, in this room and the
+// others.
+fn tour(tab: BrowserTab, look: fn()) {
+  look()
+  for card in 1..=tab.count(css(".closer")) {
+    tab.click(css(".choice:nth-child({card}) .closer"))
+    look()
+    tab.click("Close")
+  }
+
+  if tab.count(css(".entrants")) > 0 {
+    for target in [css(".choice:last-child .choose"), css(".onward button")] {
+      tab.click(target)
+      look()
+    }
+  }
+
+  tab.click("Notebook")
+  look()
+  tab.click("Pedigrees")
+  for house in ["Whitepaw (yours)", "Barkendam", "Perragon"] {
+    tab.click(house)
+    look()
+  }
+}
+
+// All that's shown or described on a tour.
+fn screens(chronicle: Chronicle) -> List<Text> {
+  tab = resume(chronicle)
+  var seen = List<Text>()
+  tour(tab, () => seen.push(tab.screen().replace("\u{a0}", " ")))
+  tab.close()
+  seen
+}
+
+// Passes over a name that only starts the same, as Flora II does for Flora, and Flora III for both.
+fn renamed(screen: Str, from: Str, to: Str) -> Text {
+  longer = if from.has(' ') { "{from}I" } else { "{from} I" }
+  screen.replace(longer, "\u{0}").replace(from, to).replace("\u{0}", longer)
+}
+
+test "a named reign reads just as it would have, but for the names of the dogs that were kept" {
+  set_time_limit(120s)
+  moves = each(5, 6, 8, 9, 17, 32, 35, 36, 37, 38)
+  names: List<Text> = ["Button", "Queen's Own", "Sir Wagsalot", "Zoë", "<i>Pip</i>", "A", "B"]
+  plain = first_moves(whole_reign(), moves)
+  var game = Game(plain.number)
+  for move in plain.moves { game.play(move) }
+
+  var expected = screens(plain)
+  for i, dog in game.line()[1..] {
+    for edit screen in expected { screen = renamed(screen, dog.name, names[i]) }
+  }
+
+  expect expected[0].contains(names[moves / 5 - 1]) or moves > 35
+  expect screens(with_names(plain, names)) == expected
+}
+
+test "a named dog is among the forebears through whom a suitor is kin" {
+  var chronicle = close_bred_reign(3)
+  chronicle.moves[4] = :keep_as(1, "Button")
+  tab = resume_after(chronicle, [:commission(:van_tyke), :send_portrait])
+  tab.click("Look closer at Bonbon")
+  expect tab.has_text(css(".kinship"), "Bonbon is kin to Clotilde through Custard and Button.")
+  expect tab.has_text(css("dialog h2"), "Bonbon of Perragon")
+  expect tab.count(css(".family ul ul li:last-child .ancestor"), showing: "Button") == 1
+}
+
+test "an heir who has a suitor's name is no kin of his, and they can marry" {
+  chronicle = with_names(close_bred_reign(1), ["Custard"])
+  tab = resume_after(chronicle, [:commission(:van_tyke), :send_portrait])
+  expect tab.texts(css("h1")) == ["5 suitors for Custard"]
+  expect tab.count(css(".choice:first-child .kin")) == 0
+  for label in ["Custard", "Send for Custard", "Pedigrees"] { tab.click(label) }
+  expect tab.texts(css(".tree .ancestor b"))
+    == ["Custard", "Nutmeg", "Hortense", "Custard", "Orlando", "Damson"]
+  expect tab.count(css(".entry .kin")) == 0
+}
+
+test "heirs who share a name are told apart by the year in the notebook" {
+  tab = resume(with_names(close_bred_reign(3), ["Rex", "Rex", "Rex"]))
+  tab.click("Notebook")
+  expect tab.is_visible("Rex by Van Tyke, 1661") and tab.is_visible("Rex by Van Tyke, 1662")
+  expect tab.is_visible("Damson by Van Tyke")
+}
+
+test "a line whose dogs all have a champion's name is judged as it would have been" {
+  chronicle = with_names(bijous_reign(), List.filled(7, "Ottoline II"))
+  tab = resume_after(chronicle, [:enter(6, :van_tyke), :send_portrait, :go_to_judging])
+  expect tab.texts(css(".ranking h3"))[..2]
+    == ["First Ottoline II of Whitepaw", "Second equal Ottoline II of Barkendam"]
+  expect tab.texts(css(".line b")) == ["43", "58", "58", "40", "70", "82", "91", "88"]
+  expect tab.texts(css(".total")) == ["88 honors"]
+}
