@@ -34,6 +34,17 @@ test "a puppy that's chosen from last year's litter doesn't choose for this year
   expect saved_in(tab) == newer and tab.texts(css("h1")) == ["The litter of 1661"]
 }
 
+test "a tab that has missed the naming of a puppy doesn't name it again" {
+  played = trusting_moves_until(1661)[..4] + [Move.keep_as(0, "Button")]
+  tab = reign_7_after(played[..4])
+  tab.click(css(".choice:first-child .choose"))
+  tab.type("Name", "Rex")
+  newer = Saved { reign: Chronicle(7, moves: played) }
+  miss_save(tab, newer)
+  tab.click("Keep Rex")
+  expect saved_in(tab) == newer and tab.texts(css("h1")) == ["Who shall paint Button?"]
+}
+
 test "resigning doesn't erase a second try at the same reign, begun while the question was up" {
   first = reign_7_after(trusting_moves_until(1662))
   first.click("Resign")
@@ -145,6 +156,37 @@ test "a save of the edition that had no contest isn't played" {
   tab.reload()
   expect tab.texts(css(".alert")) == [other_rules] and tab.value("Reign number") == "7"
   expect tab.stored(:local, storage_key) == text
+}
+
+// These two are just as the page saved them before puppies could be named.
+const save_at_litter = `{"reign":{"number":4242,"edition":878425146,"moves":[{"commission":"van_tyke"},"send_portrait",{"accept":"barkendam"},"see_litter"],"notes":[]}}`
+const save_after_judging = `{"reign":{"number":7,"edition":878425146,"moves":[{"commission":"cagnoleschi"},"send_portrait",{"accept":"barkendam"},"see_litter",{"keep":0},{"commission":"cagnoleschi"},"send_portrait",{"accept":"barkendam"},"see_litter",{"keep":0},{"commission":"cagnoleschi"},"send_portrait",{"accept":"barkendam"},"see_litter",{"keep":0},{"commission":"cagnoleschi"},"send_portrait",{"accept":"barkendam"},"see_litter",{"keep":0},{"commission":"cagnoleschi"},"send_portrait",{"accept":"barkendam"},"see_litter",{"keep":0},{"commission":"cagnoleschi"},"send_portrait",{"accept":"barkendam"},"see_litter",{"keep":0},{"commission":"cagnoleschi"},"send_portrait",{"accept":"barkendam"},"see_litter",{"keep":0},{"enter":[6,"van_tyke"]},"send_portrait",{"take_wager":"schnauzburg"},{"take_wager":"barkendam"},{"take_wager":"perragon"},{"take_wager":"bellechien"},{"take_wager":"cucciola"},"go_to_judging"],"notes":[]}}`
+
+test "a save from before there was naming opens at its litter, where a puppy can be named" {
+  tab = open_tab("/")
+  tab.store(:local, storage_key, save_at_litter)
+  tab.reload()
+  tab.click("Celeste")
+  tab.type("Name", "Button")
+  tab.click("Keep Button")
+  expect tab.texts(css(".heir strong, .heir small")) == ["Button", "Your heir: 46 points"]
+}
+
+test "a save from before there was naming opens with the same dogs and honors" {
+  tab = open_tab("/")
+  tab.store(:local, storage_key, save_after_judging)
+  tab.reload()
+  expect tab.texts(css(".total, .presented figcaption")) == ["Bijou II", "114 honors"]
+  expect tab.texts(css(".line p")) == [
+    "Meringue 43", "Rollo 58", "Mungo 58", "Cosimo 40", "Dumpling II 70", "Lysander II 82",
+    "Bijou II 91", "Marzipan II 88",
+  ]
+}
+
+test "a save with a name that can't be given isn't played" {
+  name = each("", " Rex", "Wolfgang Wagglebottom")
+  tab = reign_7_after(trusting_moves_until(1661)[..4] + [Move.keep_as(0, name)])
+  expect tab.texts(css(".alert")) == [refused_move]
 }
 
 test "a save with a move that's refused isn't played" {

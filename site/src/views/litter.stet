@@ -1,7 +1,8 @@
-// The year's last step: choosing the next heir from the litter.
+// The year's last step: choosing the next heir from the litter, and naming it.
 import ../art/pictures { InTheFlesh }
 import ../reign
 import ../rules/houses { Court }
+import ../rules/names { can_be_given, length_of, longest_name, name_from }
 import ../rules/realm { jubilee_year }
 import ../rules/stud_book { Match }
 import ./gauges { Gauges }
@@ -9,10 +10,28 @@ import ./scene { Choice, Choices, Onward, Scene }
 
 pub view Litter(court: Court, entry: Match) {
   var chosen: Int? = none
+  var typed = ""
+
+  // The button shows this name, and the puppy is kept under it.
+  live name = @chosen.map(i => name_from(@typed, entry.puppies[i].name))
+  live is_too_long = @name is some(name) and not can_be_given(name)
   live prospect = if entry.year + 1 == jubilee_year {
     "one may be its champion"
   } else {
     "you may meet their descendants"
+  }
+
+  fn choose(puppy: Int) {
+    if @chosen != puppy { @typed = entry.puppies[puppy].name }
+    @chosen = puppy
+  }
+
+  fn keep() {
+    (some(puppy), some(new_name)) = (@chosen, @name) else return
+    if @is_too_long { return }
+    reign.play(
+      if new_name == entry.puppies[puppy].name { :keep(puppy) } else { :keep_as(puppy, new_name) }
+    )
   }
 
   <Scene
@@ -21,7 +40,7 @@ pub view Litter(court: Court, entry: Match) {
   >
     <Choices>
       for i, puppy in entry.puppies {
-        <Choice title={puppy.name} is_chosen={@chosen == i} on.choose={@chosen = i}>
+        <Choice title={puppy.name} is_chosen={@chosen == i} on.choose={choose(i)}>
           view picture() { <InTheFlesh dog={puppy} name={puppy.name}/> }
           <p class="score">
             if puppy.sex == :male { "A son, with " } else { "A daughter, with " }
@@ -33,10 +52,31 @@ pub view Litter(court: Court, entry: Match) {
       }
     </Choices>
     <Onward
-      label={if @chosen is some(i) { "Keep {entry.puppies[i].name}" } else { "Choose a puppy" }}
+      label={if @name is some(name) { "Keep {name}" } else { "Choose a puppy" }}
       prompt="The other three go to {court.title}, and {@prospect}."
-      is_ready={@chosen is not none}
-      on.go={if @chosen is some(i) { reign.play(:keep(i)) }}
-    />
+      is_ready={@chosen is not none and not @is_too_long}
+      on.go={keep()}
+    >
+      if @name is some(name) {
+        <div class="naming">
+          <span id="name-trouble" role="status">
+            if @is_too_long {
+              "A name may have {longest_name} characters at most, and this one has {length_of(name)}."
+            }
+          </span>
+          <label>
+            "Name"
+            <input
+              value={edit @typed}
+              autocomplete="off"
+              spellcheck="false"
+              aria-invalid={@is_too_long}
+              aria-describedby="name-trouble"
+              on.keydown.enter={keep()}
+            />
+          </label>
+        </div>
+      }
+    </Onward>
   </Scene>
 }

@@ -5,9 +5,11 @@ h1 { color: var(--gold); font-size: 1.8rem; font-style: italic; font-weight: nor
 .onward { position: sticky; z-index: 3; bottom: 0; display: flex; gap: 1rem; justify-content: space-between; align-items: center; margin-top: auto; padding: 0.6rem 0.6rem 0.6rem 1rem; border: 1px solid var(--rule); border-bottom: 0; border-radius: 6px 6px 0 0; background: #0d1f1a; }
 .onward p { color: var(--faint); font-style: italic; }
 .onward button { flex: none; }
+.onward:has(:global(input)) { flex-wrap: wrap; row-gap: 0.5rem; }
+.onward:has(:global(input)) p { flex: 1 1 0; }
 
 /* A control that takes the focus is scrolled clear of that bar. */
-.scene :global(:is(button, input):not(.onward *)) { scroll-margin-bottom: 5rem; }
+.scene :global(:is(button, input):not(.onward *)) { scroll-margin-bottom: var(--bar-room, 5rem); }
 
 .choices { display: grid; grid-template-columns: repeat(auto-fit, minmax(10.2rem, 1fr)); gap: 0.6rem; margin: 0; padding: 0; list-style: none; }
 .choice { position: relative; display: flex; flex-direction: column; gap: 0.4rem; margin: 0; padding: 0.6rem; border: 1px solid var(--rule); border-radius: 6px; background: var(--panel); transition: border-color 0.15s, background 0.15s; }

@@ -11,9 +11,10 @@ pub view Scene(title: Str, lead: Str, takes_focus: Bool = true, children: view()
   </section>
 }
 
-// The one button that moves the year on.
-pub view Onward(label: Str, prompt: Str, is_ready: Bool = true, on.go) {
+// The one button that moves the year on, under any field that goes with it.
+pub view Onward(label: Str, prompt: Str, is_ready: Bool = true, on.go, children: view()) {
   <footer class="onward">
+    children()
     <p>{prompt}</p>
     <button class="primary" disabled={not is_ready} on.click={on.go()}>{label}</button>
   </footer>
