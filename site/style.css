@@ -26,6 +26,8 @@ body {
 
 #top { color: #f5ecd7; background: none; }
 h1, h2, h3, p, figure { margin: 0; letter-spacing: normal; }
+/* A dog's name may be one word that's wider than its card. */
+h1, h2, h3, p, figcaption { overflow-wrap: anywhere; }
 [tabindex="-1"]:focus { outline: none; }
 
 button.primary { padding: 0.6rem 1.4rem; border-color: #8a6820; background: linear-gradient(#f0d384, #cfa548); color: #2b1d08; font-size: 1.05rem; font-weight: bold; }

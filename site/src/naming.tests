@@ -115,3 +115,37 @@ test "a line whose dogs all have a champion's name is judged as it would have be
   expect tab.texts(css(".line b")) == ["43", "58", "58", "40", "70", "82", "91", "88"]
   expect tab.texts(css(".total")) == ["88 honors"]
 }
+
+fn longest_names() -> List<Text> { List.filled_by(7, i => "W".repeat(19) + "{i + 1}") }
+
+// Each thing that holds a name, and each card that such a thing is in. A chosen card is left out,
+// since its seal hangs over the edge.
+const holders: List<Text> = [
+  "html", "dialog", "aside", "h1", "h2", "h3", "main p", "dt", "figure", "figcaption", ".heir",
+  ".onward", ".onward button", ".choice:not(.chosen)", ".tastes", ".easels", ".shelf button",
+  ".entry", ".spouse", ".union", ".ancestor", ".judgment", ".reckoning", ".ranking li", ".line li",
+]
+
+fn overflowing(tab: BrowserTab) -> List<Text> {
+  holders.filter(it => not tab.texts(css(it)).is_empty() and tab.overflows_horizontally(css(it)))
+}
+
+test "the longest names stay in their cards, in every room and scene" {
+  set_time_limit(120s)
+  moves = each(30, 31, 32, 33, 34, 35, 36, 37, 38)
+  tab = resume(with_names(first_moves(whole_reign(), moves), longest_names()))
+  (width, height) = each((390, 800), (320, 600), (1250, 800))
+  tab.resize(width, height)
+  tour(tab, () => { expect overflowing(tab) == [] })
+}
+
+test "the longest name is all on its button, and a far longer one doesn't swell the bar" {
+  tab = resume(first_moves(whole_reign(), 4))
+  tab.resize(each(320, 390, 660), 800)
+  tab.click("Celeste")
+  tab.type("Name", longest_names()[0])
+  expect overflowing(tab) == []
+  tab.paste("Name", "Wagsalot ".repeat(500))
+  expect not tab.overflows_horizontally(css("html"))
+  expect tab.bounding_box(css(".onward")).height < 180.0
+}

@@ -4,7 +4,9 @@ h1 { color: var(--gold); font-size: 1.8rem; font-style: italic; font-weight: nor
 
 .onward { position: sticky; z-index: 3; bottom: 0; display: flex; gap: 1rem; justify-content: space-between; align-items: center; margin-top: auto; padding: 0.6rem 0.6rem 0.6rem 1rem; border: 1px solid var(--rule); border-bottom: 0; border-radius: 6px 6px 0 0; background: #0d1f1a; }
 .onward p { color: var(--faint); font-style: italic; }
-.onward button { flex: none; }
+.onward button { flex: none; max-width: 100%; white-space: normal; overflow-wrap: anywhere; }
+/* A name that's too long to keep could be of any length. */
+.onward button:disabled { display: block; overflow: hidden; text-overflow: ellipsis; white-space: nowrap; }
 .onward:has(:global(input)) { flex-wrap: wrap; row-gap: 0.5rem; }
 .onward:has(:global(input)) p { flex: 1 1 0; }
 
@@ -18,7 +20,7 @@ h1 { color: var(--gold); font-size: 1.8rem; font-style: italic; font-weight: nor
 .chosen { border-color: var(--gold); background: #3b4428; box-shadow: 0 0 0 2px var(--gold); }
 .chosen::after { content: "✓"; position: absolute; top: -0.6rem; right: -0.4rem; display: grid; place-content: center; width: 1.9rem; height: 1.9rem; border: 2px solid var(--gold); border-radius: 50%; background: var(--ink); }
 h2 { font-size: 1.05rem; line-height: 1.2; }
-.choose { position: static; width: 100%; padding: 0; background: none; font: inherit; text-align: center; }
+.choose { position: static; width: 100%; padding: 0; background: none; font: inherit; text-align: center; white-space: normal; }
 .choose::after { content: ""; position: absolute; z-index: 1; inset: 0; cursor: pointer; }
 
 @media (max-width: 40rem) {
