@@ -11,8 +11,8 @@ pub const max_stray = 1
 pub type Coat = blenheim | ruby | tricolor | black_and_tan | liver | lemon
 pub data Parents { sire: Text, dam: Text }
 
-// `name` is the one that it's born with, which no other dog of the reign has, and which the rules go
-// by. A dog of the keeper's line may be shown by another (see `Game.name_for`). A dog from the
+// `name` is the one that it's born with, which no other dog of the reign has, and which the rules
+// go by. A dog of the keeper's line may be shown by another (see `Game.name_for`). A dog from the
 // provinces has no parents on record.
 pub data Dog { key name: Text, sex: Sex, coat: Coat, looks: Looks, parents: Parents? = none }
 

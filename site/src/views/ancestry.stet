@@ -40,5 +40,9 @@ view Ancestor(entry: Match, party: Party) {
 pub view PortraitSent(entry: Match, party: Party) {
   live sitting = entry.sitting_of(party)
 
-  <Painting portrait={reign.picture(@sitting, false)} name={reign.name_of(party.dog)} coat={party.dog.coat}/>
+  <Painting
+    portrait={reign.picture(@sitting, false)}
+    name={reign.name_of(party.dog)}
+    coat={party.dog.coat}
+  />
 }

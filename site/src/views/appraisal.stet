@@ -8,7 +8,12 @@ import ../rules/show { Deductions }
 import ./gauges { Gauges }
 
 // `footnote` explains the two figures, and is ruled off with them from the gauges.
-pub view Appraisal(sitting: Sitting, deductions: Deductions, footnote: Text? = none, is_corrected: Bool) {
+pub view Appraisal(
+  sitting: Sitting,
+  deductions: Deductions,
+  footnote: Text? = none,
+  is_corrected: Bool,
+) {
   live notes = reign.notes_on(sitting.painter)
   live standard = reign.game.realm.standard
   live painted = reign.picture(sitting, false).looks

@@ -28,7 +28,12 @@ pub view Candidate(
       <Painting portrait={reign.picture(sitting, is_corrected)} name={dog.name} coat={dog.coat}/>
     }
     <p class="origin">"of {court.title}, by {sitting.painter.surname}"</p>
-    <Appraisal sitting={sitting} deductions={deductions} footnote={footnote} is_corrected={is_corrected}/>
+    <Appraisal
+      sitting={sitting}
+      deductions={deductions}
+      footnote={footnote}
+      is_corrected={is_corrected}
+    />
     children()
     <button class="link closer" aria-label="Look closer at {dog.name}" on.click={on.inspect()}>
       if sittings.get(1) is some(second) {
