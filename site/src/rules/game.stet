@@ -106,9 +106,12 @@ pub type Game {
   }
   // A court has met no sitter but its own first dog, and the guests in its pedigree.
   claim memories_tally(@rivals, @book.matches)
+  // No dog is left with a blank name, or with one that's too long.
+  claim every _, name in @given_names { 1 <= names.length_of(name) <= 20 }
 
 pub fn Game.new(seed: Int) -> Game {
   claim result.moves_made() == 0
+  claim every dog: Text { result.name_for(dog) == dog }
 
   var rng = random.new(seed)
   realm = Realm(edit rng)
@@ -172,7 +175,8 @@ pub proof fn never_stuck(game: Game) {
     :commission => { prove game.allows(:commission(:le_bark)) }
     :unveiling(_) | :entry_unveiling(_, _) => { prove game.allows(:send_portrait) }
     :offers(_, replies) => {
-      prove every reply in replies { reply.suitor is none or game.allows(:accept(reply.court)) }
+      offer = replies.first_where(reply => reply.suitor is not none) else never
+      prove game.allows(:accept(offer.court))
     }
     :arrival(_, _) => { prove game.allows(:see_litter) }
     :litter(_, _) => { prove game.allows(:keep(0)) }
@@ -182,9 +186,24 @@ pub proof fn never_stuck(game: Game) {
   }
 }
 
+// Keeping a puppy under a name changes nothing but names, whichever other dog may have that one.
+pub proof fn a_name_is_only_a_name(game: Game, puppy: Int, name: Text) {
+  claim if game.after(:keep_as(puppy, name)) is some(named) {
+    game.after(:keep(puppy)) is some(plain)
+      and identical(named, Game { ..plain, given_names: named.given_names })
+  }
+}
+
+// It's for claims, which can't call `play` itself.
+fn Game.after(self, move: Move) -> Game? {
+  var next = copy self
+  next.play(move) catch _ { return none }
+  next
+}
+
 pub fn Game.play(edit self, move: Move) {
   // Of these, the last four could only overflow a count. That four courts can always pair off
-  // rests on no two dogs sharing a name, which is only tested.
+  // rests on no two dogs sharing a birth name, which is only tested.
   claim never panics except [
     matchmaking.best_pairing,
     breeding.Nursery.next_name,
@@ -223,6 +242,16 @@ pub fn Game.play(edit self, move: Move) {
         } else {
           old @heir
         }
+
+  // A puppy is kept under the name that's given, and no move changes what any other dog goes by.
+  claim every dog: Text {
+    @name_for(dog)
+      == if succeeds and move is :keep_as(_, name) and dog == @heir.name {
+        name
+      } else {
+        (old self).name_for(dog)
+      }
+  }
 
   // A rival's heirs change only to real puppies of its own, as the stud book has them.
   claim every i, rival in @rivals {
