@@ -154,13 +154,13 @@ table Keys     | text: Str {
 }
 
 test "whatever is typed, the puppy is kept under the name on the button or not at all" (
-  keys: List<Keys>,
+  keys: [Keys?; 8],
   puppy: u8,
 ) {
   set_time_limit(120s)
   tab = reign_7_after([:commission(:van_tyke), :send_portrait, :accept(:barkendam), :see_litter])
   tab.click(css(".choice:nth-child({puppy % 4 + 1}) .choose"))
-  typed = keys.map(it => it.text).join("")
+  typed = keys.filter_map(it => it?.text).join("")
   tab.type("Name", typed)
   button = css(".onward button")
   (label, is_refused) = (tab.texts(button)[0], tab.is_disabled(button))
