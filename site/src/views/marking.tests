@@ -1,5 +1,5 @@
 import json
-import test_tabs { BrowserTab, open_tab, wait }
+import test_tabs { BrowserTab, css, open_tab, wait }
 import ../playing { reign_7_after, resume }
 import ../rules/chronicle { Chronicle }
 import ../rules/game { Move }
@@ -149,4 +149,45 @@ test "a tab that has missed a save neither rubs out nor puts back over the newer
   tab.store(:local, storage_key, text, is_heard: false)
   tab.click(if is_putting_back { "Put back" } else { "Rub out" })
   expect saved_marks(tab) == newer and tab.is_visible("Rub out")
+}
+
+// Puts a finger on a slider, this share of the way along its track, and takes it through points
+// that are measured from there.
+fn touch(tab: BrowserTab, slider: Str, share: F64, path: [(F64, F64)]) {
+  track = tab.bounding_box(slider)
+  (x, y) = (track.width * share, track.height / 2.0)
+  tab.finger_down(slider, x, y)
+  for (right, down) in path { tab.finger_move(slider, x + right, y + down) }
+}
+
+fn scrolled_by(tab: BrowserTab) -> F64 { -tab.bounding_box(css("#top")).y }
+
+test "on a phone, a swipe from a slider only scrolls, and a drag or a tap sets its mark" {
+  tab = reign_7_after([:commission(:van_tyke)])
+  tab.resize(390, 664)
+  for (slider, steps) in [("Ears", "-5"), ("Eyes", "-4"), ("Brow", "-3")] {
+    tab.type(slider, steps)
+  }
+
+  tab.reload()
+  for (slider, share) in [("Ears", 0.8), ("Eyes", 0.5)] {
+    before = scrolled_by(tab)
+    touch(tab, slider, share, [(0.0, -120.0)])
+    tab.finger_up()
+    expect scrolled_by(tab) > before + 50.0
+  }
+
+  for _ in 0..2 {
+    expect tab.texts(css(".reading"))
+      == ["5 shorter", "as it is", "as it is", "4 smaller", "3 flatter", "as it is"]
+    expect ["Ears", "Eyes", "Brow"].map(slider => tab.value(slider)) == ["-5", "-4", "-3"]
+    tab.reload()
+  }
+
+  tab.focus("Muzzle")
+  touch(tab, "Muzzle", 0.5, [(110.0, 0.0)])
+  tab.finger_up()
+  expect tab.texts(css(".reading"))[1] == "6 longer"
+  tab.tap("Muzzle")
+  expect tab.texts(css(".reading"))[1] == "as it is"
 }
