@@ -1,6 +1,6 @@
 import json
 import test_tabs { BrowserTab, css, open_tab, wait }
-import ../playing { reign_7_after, resume }
+import ../playing { bijous_reign, reign_7_after, resume }
 import ../rules/chronicle { Chronicle }
 import ../rules/game { Move }
 
@@ -190,4 +190,69 @@ test "on a phone, a swipe from a slider only scrolls, and a drag or a tap sets i
   expect tab.texts(css(".reading"))[1] == "6 longer"
   tab.tap("Muzzle")
   expect tab.texts(css(".reading"))[1] == "as it is"
+}
+
+// Everywhere that has sliders.
+type Place = unveiling | arrival | notebook | entry_unveiling
+
+fn phone_at(place: Place, marks: Habits) -> BrowserTab {
+  var chronicle = match place {
+    :unveiling => Chronicle(7, moves: [:commission(:van_tyke)])
+    :arrival | :notebook => arrival_with_marks(marks)
+    :entry_unveiling => Chronicle(7, moves: bijous_reign().moves + [Move.enter(6, :van_tyke)])
+  }
+
+  chronicle.notes[:van_tyke] = marks
+  tab = resume(chronicle)
+  tab.resize(390, 664)
+  if place == :notebook {
+    for label in ["Notebook", "Van Tyke (2)"] { tab.click(label) }
+  }
+
+  tab
+}
+
+type Tenths = Int where 1 <= it <= 9
+
+// The touches that the browser takes over.
+type Swipe = up | down | slanting | diagonal | after_a_wobble | then_sideways | interrupted
+
+fn Swipe.path(self) -> List<(F64, F64)> {
+  match self {
+    :up => [(0.0, -80.0)]
+    :down => [(0.0, 60.0)]
+    :slanting => [(40.0, -80.0)]
+    :diagonal => [(-64.0, -64.0)]
+    :after_a_wobble => [(-12.0, 0.0), (-12.0, -160.0)]
+    :then_sideways => [(0.0, -40.0), (-90.0, -40.0)]
+    :interrupted => []
+  }
+}
+
+// The save, and all that shows of it, with the thumbs, the picture and any offer to put marks back.
+fn state_of(tab: BrowserTab) -> (Text?, Text) { (tab.stored(:local, storage_key), tab.screen()) }
+
+test "a touch that the browser takes over changes nothing, wherever there are sliders" (
+  marks: Habits,
+  is_rubbed_out: Bool,
+  place: Place,
+  feature: Feature,
+  tenths: Tenths,
+  swipe: Swipe,
+) {
+  set_time_limit(120s)
+  tab = phone_at(place, Habits { ..marks, hides_underbite: false })
+  if is_rubbed_out and tab.is_enabled("Rub out") { tab.click("Rub out") }
+  slider = words.label(feature)
+  tab.focus(slider)
+  before = state_of(tab)
+  touch(tab, slider, F64(tenths) / 10.0, swipe.path())
+  expect tab.stored(:local, storage_key) == before.0
+  if swipe == :interrupted { tab.cancel_touch() } else { tab.finger_up() }
+  expect state_of(tab) == before
+
+  // The keyboard goes on from the mark, and not from where the finger was.
+  shift = saved_marks(tab).shifts.at(feature)
+  tab.press_in(slider, if shift > 0 { "right" } else { "left" })
+  expect saved_marks(tab).shifts.at(feature) == if shift > 0 { shift - 1 } else { shift + 1 }
 }
