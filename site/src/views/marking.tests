@@ -1,8 +1,10 @@
 import json
+import random
 import test_tabs { BrowserTab, css, open_tab, wait }
 import ../playing { bijous_reign, reign_7_after, resume }
 import ../rules/chronicle { Chronicle }
 import ../rules/game { Move }
+import ../rules/looks { by_feature }
 
 with test_tabs
 
@@ -212,8 +214,6 @@ fn phone_at(place: Place, marks: Habits) -> BrowserTab {
   tab
 }
 
-type Tenths = Int where 1 <= it <= 9
-
 // The touches that the browser takes over.
 type Swipe = up | down | slanting | diagonal | after_a_wobble | then_sideways | interrupted
 
@@ -232,21 +232,17 @@ fn Swipe.path(self) -> List<(F64, F64)> {
 // The save, and all that shows of it, with the thumbs, the picture and any offer to put marks back.
 fn state_of(tab: BrowserTab) -> (Text?, Text) { (tab.stored(:local, storage_key), tab.screen()) }
 
-test "a touch that the browser takes over changes nothing, wherever there are sliders" (
-  marks: Habits,
-  is_rubbed_out: Bool,
-  place: Place,
-  feature: Feature,
-  tenths: Tenths,
-  swipe: Swipe,
-) {
+test "a touch that the browser takes over changes nothing, wherever there are sliders" {
   set_time_limit(120s)
-  tab = phone_at(place, Habits { ..marks, hides_underbite: false })
-  if is_rubbed_out and tab.is_enabled("Rub out") { tab.click("Rub out") }
+  (place, swipe) = (each(Place.all), each(Swipe.all))
+  var rng = random.new(Swipe.all.size * Int(place) + Int(swipe))
+  tab = phone_at(place, Habits { shifts: by_feature(_ => rng.between(-max_shift, max_shift)) })
+  if rng.below(2) == 0 { tab.click("Rub out") }
+  feature = Feature.all[rng.below(6)]
   slider = words.label(feature)
   tab.focus(slider)
   before = state_of(tab)
-  touch(tab, slider, F64(tenths) / 10.0, swipe.path())
+  touch(tab, slider, 0.1 + 0.8 * rng.float(), swipe.path())
   expect tab.stored(:local, storage_key) == before.0
   if swipe == :interrupted { tab.cancel_touch() } else { tab.finger_up() }
   expect state_of(tab) == before
@@ -255,4 +251,35 @@ test "a touch that the browser takes over changes nothing, wherever there are sl
   shift = saved_marks(tab).shifts.at(feature)
   tab.press_in(slider, if shift > 0 { "right" } else { "left" })
   expect saved_marks(tab).shifts.at(feature) == if shift > 0 { shift - 1 } else { shift + 1 }
+}
+
+test "a tap marks what a click there would, and a drag marks as it goes" {
+  (place, share) = (each(Place.unveiling, :notebook), each(0.1, 0.8))
+  tab = phone_at(place, honest)
+  tab.focus("Eyes")
+  track = tab.bounding_box("Eyes")
+  tab.point_at("Eyes", track.width * share, track.height / 2.0)
+  tab.pointer_down()
+  clicked = saved_marks(tab).shifts.eyes
+  expect clicked == if share < 0.5 { 5 } else { -4 }
+  tab.point_at("Eyes", track.width / 2.0, -40.0)
+  tab.pointer_up()
+  expect saved_marks(tab) == honest
+
+  touch(tab, "Eyes", share, [(3.0, -4.0)])
+  tab.finger_up()
+  expect saved_marks(tab).shifts.eyes == clicked
+
+  touch(tab, "Eyes", 0.5, [(110.0, 5.0)])
+  expect tab.texts(css(".reading"))[3] == "6 larger"
+  tab.finger_move("Eyes", -10.0, -60.0)
+  tab.finger_up()
+  expect saved_marks(tab) == honest.with_shift(:eyes, 6)
+}
+
+test "a drag that the browser takes over leaves the mark as it was" {
+  tab = phone_at(:unveiling, long_ears)
+  touch(tab, "Ears", 0.5, [(110.0, 0.0)])
+  tab.cancel_touch()
+  expect saved_marks(tab) == long_ears and tab.value("Ears") == "-5"
 }
