@@ -1,6 +1,8 @@
-import test_tabs { css, open_tab }
+import test_tabs { BrowserTab, css, open_tab }
 import ../art/anatomy
 import ../playing { begin_reign, draws, looks_of, reign_7_after }
+import ../rules/looks { Feature }
+import ../words
 
 with test_tabs
 
@@ -96,4 +98,52 @@ test "a mark that fits only because the scale ran out comes with a warning" {
   expect tab.is_visible("Your marks explain this portrait.")
   expect tab.texts(css(".doubt"))
     == ["But no painter could go further with the brow, so check against another sitter."]
+}
+
+const explained = "Your marks explain this portrait."
+const caution = "One portrait can mislead, so ask the kennel boy."
+const boxes_are_right = "Both boxes are right, as they are."
+
+// Moves each slider, from the ears down.
+fn slide(tab: BrowserTab, row: [Int; 6]) {
+  for i, feature in Feature.all { tab.type(words.label(feature), "{row[i]}") }
+}
+
+fn progress(tab: BrowserTab) -> List<Text> { tab.texts(css(".progress > *")) }
+
+test "sliders that fit a follower's first portrait get a warning, and the kennel boy's hint" {
+  tab = reign_7_after([:commission(:perrazquez)])
+  slide(tab, [-3, 2, 2, -2, -1, 2])
+  expect progress(tab) == [explained, caution]
+  tab.click("Ask the kennel boy")
+  expect tab.texts(css("q"))
+    == ["There's a fashion plate pinned to that easel. Rub out, and tick the first box."]
+
+  for label in ["Rub out", "Pulls everything toward the fashion"] { tab.click(label) }
+  expect progress(tab) == [explained, caution, boxes_are_right]
+  tab.click("Send it to the courts")
+  expect tab.texts(css(".choice:nth-child(3) :is(h2, .shown)")) == ["Nutmeg", "58 roughly"]
+
+  for label in ["Nutmeg", "Send for Nutmeg"] { tab.click(label) }
+  expect tab.texts(css(".shelf small")) == ["explained", "explained"]
+  expect progress(tab) == [explained]
+}
+
+test "sliders that fit a hidden underbite get the kennel boy's hint" {
+  tab = reign_7_after([:commission(:le_bark)])
+  slide(tab, [-4, -5, 4, 0, 0, 0])
+  expect progress(tab) == [explained, caution]
+  tab.click("Ask the kennel boy")
+  expect tab.texts(css("q")) == ["That one has never painted an underbite, and never will."]
+  tab.click("Never paints an underbite")
+  expect progress(tab) == [explained, caution, boxes_are_right]
+}
+
+test "true marks get the same warning, and nothing of the boxes until the kennel boy is asked" {
+  tab = reign_7_after([:commission(:cagnoleschi)])
+  expect progress(tab) == ["1 feature is still unexplained."]
+  tab.type("Figure", "4")
+  expect progress(tab) == [explained, caution]
+  tab.click("Ask the kennel boy")
+  expect progress(tab) == [explained, caution, boxes_are_right]
 }
