@@ -48,3 +48,22 @@ pub fn hint(notes: Habits, sitting: Sitting, realm: Realm) -> Hint? {
   if notes.hides(worst) != truth.hides(worst) { return :underbite(truth.hides_underbite) }
   :feature(worst, notes.shifts.at(worst) < truth.shifts.at(worst))
 }
+
+// Whatever the kennel boy says is true, and he lets marks pass only if both boxes are right.
+pub proof fn hints_are_true(notes: Habits, sitting: Sitting, realm: Realm) {
+  spec truth = realm.habits(sitting.painter)
+  claim match hint(notes, sitting, realm) {
+    some(:fashion(is_followed)) =>
+      is_followed == truth.follows_fashion and is_followed != notes.follows_fashion
+    some(:underbite(is_hidden)) =>
+      is_hidden == truth.hides_underbite and is_hidden != notes.hides_underbite
+    some(:feature(f, has_too_much)) => {
+      (marked, real) = (notes.shifts.at(f), truth.shifts.at(f))
+      not truth.hides(f) and if has_too_much { marked < real } else { marked > real }
+    }
+    none => notes.paint(sitting.sitter.looks, realm.fashion(sitting.year).looks)
+        == realm.portrait(sitting).looks
+      and notes.follows_fashion == truth.follows_fashion
+      and notes.hides_underbite == truth.hides_underbite
+  }
+}
