@@ -38,31 +38,38 @@ pub type Hint =
   | fashion(is_followed: Bool)
   | underbite(is_hidden: Bool)
   | feature(Feature, has_too_much: Bool)
+  | boxes_are_right
 
-// The kennel boy gossips with the apprentices, so he's never wrong. He has nothing to say once the
-// notes explain the portrait.
-pub fn hint(notes: Habits, sitting: Sitting, realm: Realm) -> Hint? {
-  worst = try unexplained(notes, sitting, realm).first()
+// The kennel boy gossips with the apprentices, so he's never wrong. Sliders alone can often fit a
+// portrait, so he goes on checking the boxes once it's explained.
+pub fn hint(notes: Habits, sitting: Sitting, realm: Realm) -> Hint {
   truth = realm.habits(sitting.painter)
   if notes.follows_fashion != truth.follows_fashion { return :fashion(truth.follows_fashion) }
+  worst = unexplained(notes, sitting, realm).first() else {
+    if notes.hides_underbite != truth.hides_underbite { return :underbite(truth.hides_underbite) }
+    return :boxes_are_right
+  }
+
   if notes.hides(worst) != truth.hides(worst) { return :underbite(truth.hides_underbite) }
   :feature(worst, notes.shifts.at(worst) < truth.shifts.at(worst))
 }
 
-// Whatever the kennel boy says is true, and he lets marks pass only if both boxes are right.
+// Whatever the kennel boy says is true. Of marks that fit, he speaks only of the boxes, and of the
+// fashion's first.
 pub proof fn hints_are_true(notes: Habits, sitting: Sitting, realm: Realm) {
   spec truth = realm.habits(sitting.painter)
+  spec fits = unexplained(notes, sitting, realm).is_empty()
+  claim (hint(notes, sitting, realm) is :fashion(_))
+    == (notes.follows_fashion != truth.follows_fashion)
   claim match hint(notes, sitting, realm) {
-    some(:fashion(is_followed)) =>
-      is_followed == truth.follows_fashion and is_followed != notes.follows_fashion
-    some(:underbite(is_hidden)) =>
+    :fashion(is_followed) => is_followed == truth.follows_fashion
+    :underbite(is_hidden) =>
       is_hidden == truth.hides_underbite and is_hidden != notes.hides_underbite
-    some(:feature(f, has_too_much)) => {
+    :feature(f, has_too_much) => {
       (marked, real) = (notes.shifts.at(f), truth.shifts.at(f))
-      not truth.hides(f) and if has_too_much { marked < real } else { marked > real }
+      not fits and not truth.hides(f) and if has_too_much { marked < real } else { marked > real }
     }
-    none => notes.paint(sitting.sitter.looks, realm.fashion(sitting.year).looks)
-        == realm.portrait(sitting).looks
+    :boxes_are_right => fits
       and notes.follows_fashion == truth.follows_fashion
       and notes.hides_underbite == truth.hides_underbite
   }

@@ -17,4 +17,4 @@ input { accent-color: var(--ink); }
 .done { color: #23602c; }
 button { border-color: #0003; background: #fff6; }
 button[aria-pressed="true"] { background: var(--ink); color: #fff; }
-q, .doubt { color: #33261a; font-size: 0.92rem; font-style: italic; }
+q, .doubt, .caution { color: #33261a; font-size: 0.92rem; font-style: italic; }

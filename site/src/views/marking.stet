@@ -141,7 +141,7 @@ view Progress(sitting: Sitting, notes: Habits, children: view()) {
   var wants_hints = false
   live left = study.unexplained(notes, sitting, reign.game.realm).size
   live doubts = study.in_doubt(sitting, reign.game.realm).map(feature => "the {feature.name}")
-  live hint = if @wants_hints { study.hint(notes, sitting, reign.game.realm) } else { none }
+  live is_only_portrait = reign.game.studies_of(sitting.painter).size == 1
 
   <div class="progress" class.done={@left == 0} role="status">
     <strong>
@@ -156,7 +156,10 @@ view Progress(sitting: Sitting, notes: Habits, children: view()) {
         "But no painter could go further with {words.series(@doubts)}, so check against another sitter."
       </span>
     }
-    if @hint is some(hint) { <q>{advice(hint)}</q> }
+    if @left == 0 and @is_only_portrait {
+      <span class="caution">"One portrait can mislead, so ask the kennel boy."</span>
+    }
+    if @wants_hints { <q>{advice(study.hint(notes, sitting, reign.game.realm))}</q> }
   </div>
   <div class="row">
     <button class="small" aria-pressed={@wants_hints} on.click={@wants_hints = not @wants_hints}>
@@ -218,5 +221,6 @@ fn advice(hint: Hint) -> Text {
       way = words.comparative(feature, not has_too_much)
       "I'd make the {words.label(feature).lower_ascii()} {way}, if I were you."
     }
+    :boxes_are_right => "Both boxes are right, as they are."
   }
 }

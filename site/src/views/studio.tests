@@ -7,6 +7,9 @@ import ../words
 with test_tabs
 
 const meringue = looks_of([5, 10, 6, 7, 13, 8])
+const explained = "Your marks explain this portrait."
+const caution = "One portrait can mislead, so ask the kennel boy."
+const boxes_are_right = "Both boxes are right, as they are."
 
 test "the portrait is the painter's, and marking it brings it back to the dog" {
   tab = begin_reign(7)
@@ -47,7 +50,7 @@ test "one tick explains a painter who follows the fashion" {
   tab.click("Ask the kennel boy")
   expect tab.has_text(css(".progress q"), "fashion plate")
   tab.click("Pulls everything toward the fashion")
-  expect tab.is_visible("Your marks explain this portrait.") and tab.count(css(".progress q")) == 0
+  expect tab.is_visible(explained) and tab.texts(css(".progress q")) == [boxes_are_right]
   expect tab.count(css(".doubt")) == 0
 }
 
@@ -100,10 +103,6 @@ test "a mark that fits only because the scale ran out comes with a warning" {
     == ["But no painter could go further with the brow, so check against another sitter."]
 }
 
-const explained = "Your marks explain this portrait."
-const caution = "One portrait can mislead, so ask the kennel boy."
-const boxes_are_right = "Both boxes are right, as they are."
-
 // Moves each slider, from the ears down.
 fn slide(tab: BrowserTab, row: [Int; 6]) {
   for i, feature in Feature.all { tab.type(words.label(feature), "{row[i]}") }
@@ -146,4 +145,20 @@ test "true marks get the same warning, and nothing of the boxes until the kennel
   expect progress(tab) == [explained, caution]
   tab.click("Ask the kennel boy")
   expect progress(tab) == [explained, caution, boxes_are_right]
+}
+
+test "the warning counts one painter's portraits, and not all that are on the shelf" {
+  tab = reign_7_after([
+    :commission(:van_tyke),
+    :send_portrait,
+    :ask_second_opinion(:barkendam, :cagnoleschi),
+    :accept(:barkendam),
+  ])
+  slide(tab, [-5, 0, 0, -4, -3, 0])
+  expect progress(tab) == [explained]
+  tab.click("Dumpling by Cagnoleschi")
+  tab.type("Figure", "4")
+  expect progress(tab) == [explained, caution]
+  for label in ["Notebook", "Cagnoleschi (1)"] { tab.click(label) }
+  expect progress(tab) == [explained, caution]
 }
