@@ -1,0 +1,75 @@
+// Runs in the page, and judges what can be seen from the pixels of a screenshot. The least
+// contrasts are WCAG's, for words and for the parts of a control.
+const forWords = 4.5, forShapes = 3;
+
+// What's behind a dialog is dimmed, and doesn't count.
+function shown(selector) {
+  const top = document.querySelector("dialog[open]") ?? document;
+  return [...top.querySelectorAll(selector)].filter(it => it.checkVisibility());
+}
+
+async function settle() {
+  for (const _ of [1, 2]) await new Promise(requestAnimationFrame);
+  for (const animation of document.getAnimations()) animation.finish();
+}
+
+async function faultsIn(png, checks) {
+  const bytes = Uint8Array.from(atob(png), it => it.charCodeAt(0));
+  const image = await createImageBitmap(new Blob([bytes]));
+  const canvas = new OffscreenCanvas(image.width, image.height).getContext("2d");
+  canvas.drawImage(image, 0, 0);
+  const { data } = canvas.getImageData(0, 0, image.width, image.height);
+
+  const linear = value => value <= 0.04045 ? value / 12.92 : ((value + 0.055) / 1.055) ** 2.4;
+  const light = (x, y) => [0.2126, 0.7152, 0.0722].reduce((sum, weight, channel) =>
+    sum + weight * linear(data[4 * (Math.floor(y) * image.width + Math.floor(x)) + channel] / 255), 0);
+  const lights = (left, top, right, bottom) => {
+    const all = [];
+    for (let y = top; y < bottom; y++) for (let x = left; x < right; x++) all.push(light(x, y));
+    return all.sort((a, b) => a - b);
+  };
+  const contrast = all => (Math.max(...all) + 0.05) / (Math.min(...all) + 0.05);
+  const ends = sorted => [sorted[0], sorted.at(-1)];
+
+  const faults = [];
+  const expect = (seen, least, what) => {
+    if (!(contrast(seen) >= least)) faults.push(`${what} has a contrast of ${contrast(seen).toFixed(1)}`);
+  };
+
+  const kinds = {
+    // Only the middle of a line is read, so that the edge of a box can't pass for its letters.
+    words(element) {
+      for (const text of element.childNodes) {
+        if (text.nodeType != Node.TEXT_NODE || !/\p{L}|\p{N}/u.test(text.data)) continue;
+        const range = new Range();
+        range.selectNode(text);
+        const line = [...range.getClientRects()].sort((a, b) => b.width - a.width)[0];
+        const margin = line.height / 4;
+        const seen = lights(line.left + 1, line.top + margin, line.right - 1, line.bottom - margin);
+        expect(ends(seen), forWords, `"${text.data}"`);
+      }
+    },
+    slider(input) {
+      const box = input.getBoundingClientRect(), middle = box.top + box.height / 2;
+      const share = (input.value - input.min) / (input.max - input.min);
+      const thumb = box.left + 8 + share * (box.width - 16);
+      const track = box.left + box.width * (share < 0.5 ? 0.8 : 0.2);
+      expect(ends(lights(track, box.top, track + 1, box.bottom)), forShapes, `${input.ariaLabel}: the track`);
+      expect([light(thumb + 3, middle - 4), light(track, middle - 4)], forShapes, `${input.ariaLabel}: the thumb`);
+    },
+    // A bar is set against the other half of its track, which is empty.
+    bar(bar) {
+      const box = bar.getBoundingClientRect(), track = bar.parentElement.getBoundingClientRect();
+      const x = box.left + box.width / 2, y = box.top + box.height / 2;
+      const seen = [light(x, y), light(track.left + track.right - x, y)];
+      if (box.width > 0) expect(seen, forShapes, `the bar for "${bar.closest("dd").textContent}"`);
+    },
+  };
+
+  for (const [kind, selector] of checks) {
+    if (shown(selector).length == 0) faults.push(`nothing matches ${selector}`);
+    shown(selector).forEach(kinds[kind]);
+  }
+
+  return faults;
+}
