@@ -13,7 +13,13 @@ async function settle() {
   for (const animation of document.getAnimations()) animation.finish();
 }
 
-async function faultsIn(png, checks) {
+// A window this tall has nothing to scroll to.
+function heightOfAll() {
+  const dialog = document.querySelector("dialog[open]");
+  return Math.max(document.documentElement.scrollHeight, 200 + (dialog?.scrollHeight ?? 0));
+}
+
+async function faultsIn(png, musts) {
   const bytes = Uint8Array.from(atob(png), it => it.charCodeAt(0));
   const image = await createImageBitmap(new Blob([bytes]));
   const canvas = new OffscreenCanvas(image.width, image.height).getContext("2d");
@@ -36,39 +42,50 @@ async function faultsIn(png, checks) {
     if (!(contrast(seen) >= least)) faults.push(`${what} has a contrast of ${contrast(seen).toFixed(1)}`);
   };
 
-  const kinds = {
-    // Only the middle of a line is read, so that the edge of a box can't pass for its letters.
-    words(element) {
-      for (const text of element.childNodes) {
-        if (text.nodeType != Node.TEXT_NODE || !/\p{L}|\p{N}/u.test(text.data)) continue;
-        const range = new Range();
-        range.selectNode(text);
-        const line = [...range.getClientRects()].sort((a, b) => b.width - a.width)[0];
-        const margin = line.height / 4;
-        const seen = lights(line.left + 1, line.top + margin, line.right - 1, line.bottom - margin);
-        expect(ends(seen), forWords, `"${text.data}"`);
-      }
-    },
-    slider(input) {
-      const box = input.getBoundingClientRect(), middle = box.top + box.height / 2;
-      const share = (input.value - input.min) / (input.max - input.min);
-      const thumb = box.left + 8 + share * (box.width - 16);
-      const track = box.left + box.width * (share < 0.5 ? 0.8 : 0.2);
-      expect(ends(lights(track, box.top, track + 1, box.bottom)), forShapes, `${input.ariaLabel}: the track`);
-      expect([light(thumb + 3, middle - 4), light(track, middle - 4)], forShapes, `${input.ariaLabel}: the thumb`);
-    },
-    // A bar is set against the other half of its track, which is empty.
-    bar(bar) {
-      const box = bar.getBoundingClientRect(), track = bar.parentElement.getBoundingClientRect();
-      const x = box.left + box.width / 2, y = box.top + box.height / 2;
-      const seen = [light(x, y), light(track.left + track.right - x, y)];
-      if (box.width > 0) expect(seen, forShapes, `the bar for "${bar.closest("dd").textContent}"`);
-    },
-  };
-
-  for (const [kind, selector] of checks) {
+  for (const selector of musts) {
     if (shown(selector).length == 0) faults.push(`nothing matches ${selector}`);
-    shown(selector).forEach(kinds[kind]);
+  }
+
+  // Only the middle of a line is read, so that the edge of a box can't pass for its letters.
+  for (const element of shown(":not(svg *, .sr-only)")) {
+    for (const text of element.childNodes) {
+      if (text.nodeType != Node.TEXT_NODE || !/\p{L}|\p{N}/u.test(text.data)) continue;
+      const range = new Range();
+      range.selectNode(text);
+      const line = [...range.getClientRects()].sort((a, b) => b.width - a.width)[0];
+      if (line.right > image.width) continue; // It's along a row that scrolls sideways.
+      const margin = line.height / 4;
+      const seen = lights(line.left + 1, line.top + margin, line.right - 1, line.bottom - margin);
+      expect(ends(seen), element.matches(":disabled") ? forShapes : forWords, `"${text.data}"`);
+    }
+  }
+
+  for (const input of shown("[type=range]")) {
+    const box = input.getBoundingClientRect(), middle = box.top + box.height / 2;
+    const share = (input.value - input.min) / (input.max - input.min);
+    const thumb = box.left + 8 + share * (box.width - 16);
+    const track = box.left + box.width * (share < 0.5 ? 0.8 : 0.2);
+    expect(ends(lights(track, box.top, track + 1, box.bottom)), forShapes, `${input.ariaLabel}: the track`);
+    expect([light(thumb + 3, middle - 4), light(track, middle - 4)], forShapes, `${input.ariaLabel}: the thumb`);
+  }
+
+  // A bar is set against the other half of its track, which is empty.
+  for (const bar of shown(".bar")) {
+    const box = bar.getBoundingClientRect(), track = bar.parentElement.getBoundingClientRect();
+    const x = box.left + box.width / 2, y = box.top + box.height / 2;
+    const seen = [light(x, y), light(track.left + track.right - x, y)];
+    if (box.width > 0) expect(seen, forShapes, `the bar for "${bar.closest("dd").textContent}"`);
+  }
+
+  // What's chosen or taken stands out from the page, by its filling or by a thick edge.
+  const page = light(0, 0);
+  for (const element of shown("[aria-pressed=true], [aria-selected=true], .chosen, .taken strong, .past")) {
+    const box = element.getBoundingClientRect();
+    const filling = lights(box.left + 2, box.top + 2, box.right - 2, box.bottom - 2);
+    const edge = lights(box.left - 4, box.top + box.height / 2, box.left + 4, box.top + box.height / 2 + 1);
+    const stands = it => contrast([it, page]) >= forShapes;
+    if (filling.filter(stands).length > filling.length / 2 || edge.filter(stands).length >= 3) continue;
+    faults.push(`"${element.textContent.slice(0, 20)}" (${element.className}) doesn't look chosen`);
   }
 
   return faults;
