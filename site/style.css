@@ -40,3 +40,11 @@ button.primary:enabled:hover { filter: brightness(1.08); }
 dialog { border: 1px solid var(--rule); background: #12271f; color: inherit; }
 
 .parchment { border-radius: 3px; background: radial-gradient(circle at 30% 20%, #fbf3dd, #ecdcb6); color: #33261a; box-shadow: 0 4px 14px #0006; }
+
+/* High contrast takes away backgrounds and shadows, so whatever relies on one is given the system's colors.
+   Stet's look exempts what's pressed or selected, where the page's own colors would otherwise show. */
+@media (forced-colors: active) {
+  #top :is([aria-pressed="true"], [role="tab"][aria-selected="true"]) { border-color: Highlight; outline-color: CanvasText; background: Highlight; color: HighlightText; }
+  #top [aria-pressed="true"] * { color: inherit; }
+  #top :disabled { opacity: 1; }
+}

@@ -27,3 +27,7 @@ main { max-width: 92rem; margin: auto; padding: 1.25rem 1.25rem 0; }
   .kennel:has(:global(.studio)) { display: block; }
   .kennel:has(:global(.studio)) > :global(aside) { display: none; }
 }
+
+@media (forced-colors: active) {
+  .years .past { background: CanvasText; }
+}

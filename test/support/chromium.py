@@ -74,7 +74,7 @@ def open_tab(chromium, site):
 
         # Chromium reads from descriptor 3 and writes to 4.
         command = ["sh", "-c", 'exec "$@" 3<&0 4>&1 </dev/null >/dev/null 2>&1', "sh", chromium]
-        command += ["--headless", "--remote-debugging-pipe", f"--user-data-dir={profile}"]
+        command += ["--headless", "--hide-scrollbars", "--remote-debugging-pipe", f"--user-data-dir={profile}"]
         command += ["--no-sandbox"] if os.environ.get("STET_NO_BROWSER_SANDBOX") == "1" else []
         with subprocess.Popen(command, stdin=subprocess.PIPE, stdout=subprocess.PIPE) as process:
             try:

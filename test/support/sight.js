@@ -9,6 +9,7 @@ function shown(selector) {
 }
 
 async function settle() {
+  for (const tab of shown("[aria-selected=true]")) tab.scrollIntoView({ block: "nearest", inline: "center" });
   for (const _ of [1, 2]) await new Promise(requestAnimationFrame);
   for (const animation of document.getAnimations()) animation.finish();
 }
@@ -53,7 +54,7 @@ async function faultsIn(png, musts) {
       const range = new Range();
       range.selectNode(text);
       const line = [...range.getClientRects()].sort((a, b) => b.width - a.width)[0];
-      if (line.right > image.width) continue; // It's along a row that scrolls sideways.
+      if (line.left < 0 || line.right > image.width) continue; // It's along a row that scrolls sideways.
       const margin = line.height / 4;
       const seen = lights(line.left + 1, line.top + margin, line.right - 1, line.bottom - margin);
       expect(ends(seen), element.matches(":disabled") ? forShapes : forWords, `"${text.data}"`);
@@ -69,11 +70,11 @@ async function faultsIn(png, musts) {
     expect([light(thumb + 3, middle - 4), light(track, middle - 4)], forShapes, `${input.ariaLabel}: the thumb`);
   }
 
-  // A bar is set against the other half of its track, which is empty.
+  // A bar's tip is set against the middle of its track's other half, which is empty.
   for (const bar of shown(".bar")) {
     const box = bar.getBoundingClientRect(), track = bar.parentElement.getBoundingClientRect();
-    const x = box.left + box.width / 2, y = box.top + box.height / 2;
-    const seen = [light(x, y), light(track.left + track.right - x, y)];
+    const [tip, share] = bar.style.left == "50%" ? [box.right - 1, 0.25] : [box.left + 1, 0.75];
+    const seen = [tip, track.left + track.width * share].map(x => light(x, box.top + box.height / 2));
     if (box.width > 0) expect(seen, forShapes, `the bar for "${bar.closest("dd").textContent}"`);
   }
 

@@ -10,3 +10,10 @@ dd { display: grid; grid-template-columns: 1fr 4.2em; gap: 0.3rem; align-items: 
 .bar { position: absolute; inset-block: 0; background: #e2b457; transition: left 0.35s, width 0.35s; }
 .slight { background: #9ccb8a; }
 .grave { background: #e9806e; }
+
+@media (forced-colors: active) {
+  .track { forced-color-adjust: none; outline: 1px solid CanvasText; background: none; }
+  .track::after { background: CanvasText; }
+  .unknown { background: repeating-linear-gradient(135deg, Canvas 0 3px, CanvasText 3px 5px); }
+  .bar { background: Highlight; }
+}

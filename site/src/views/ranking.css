@@ -7,3 +7,7 @@ h3 { grid-column: 1 / -1; font-size: 1.05rem; line-height: 1.2; text-align: cent
 .promised { display: grid; color: var(--faint); font-size: 0.9rem; line-height: 1.2; text-align: center; }
 .promised b { font-size: 1.45rem; font-weight: normal; }
 .promised small { font-size: 0.82rem; font-style: italic; }
+
+@media (forced-colors: active) {
+  .ours { border-color: Highlight; outline: 3px solid Highlight; }
+}

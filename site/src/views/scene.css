@@ -30,3 +30,7 @@ h2 { font-size: 1.05rem; line-height: 1.2; }
   .onward button { width: 100%; }
   .choices { grid-template-columns: repeat(2, minmax(0, 1fr)); }
 }
+
+@media (forced-colors: active) {
+  .chosen { border-color: Highlight; outline: 3px solid Highlight; }
+}

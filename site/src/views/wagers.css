@@ -15,3 +15,7 @@
 @media (min-width: 78rem) {
   .spectacles { position: absolute; top: 0; right: 0; }
 }
+
+@media (forced-colors: active) {
+  .taken strong { forced-color-adjust: none; border-color: Highlight; background: Highlight; color: HighlightText; }
+}
