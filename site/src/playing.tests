@@ -17,7 +17,7 @@
 //     Le Bark       ears +4, muzzle +5, and hides an underbite
 //     Cagnoleschi   figure -4
 import json
-import test_tabs { BrowserTab, css, open_tab }
+import test_tabs { BrowserTab, css, open_tab, wait }
 import ./art/anatomy
 import ./rules/chronicle { Chronicle }
 import ./rules/game { Game, Move }
@@ -79,6 +79,13 @@ pub fn trifles_wagers() -> Chronicle {
 
 pub fn resume_after(chronicle: Chronicle, more: List<Move>) -> BrowserTab {
   resume(Chronicle { ..chronicle, moves: chronicle.moves + more })
+}
+
+// Presses wherever the pointer is, too late to be dropped as half of a double click.
+pub fn press_again(tab: BrowserTab) {
+  wait(600ms)
+  tab.pointer_down()
+  tab.pointer_up()
 }
 
 pub fn looks_of(row: [Int; 6]) -> Looks { by_feature(feature => row[Int(feature)]) }

@@ -1,6 +1,7 @@
-import test_tabs { BrowserTab, css, open_tab }
+import test_tabs { BrowserTab, css, open_tab, wait }
 import ../playing {
-  bijous_reign, close_bred_reign, draws, looks_of, resume, resume_after, trifles_wagers,
+  bijous_reign, close_bred_reign, draws, looks_of, press_again, resume, resume_after,
+  trifles_wagers,
 }
 import ../rules/chronicle { Chronicle }
 import ../rules/game { Game }
@@ -205,4 +206,16 @@ test "two tabs take wagers on the same contest, and it's judged once" {
   second.click("Wager against Gaspard III")
   first.click("Go in to the judging with 2 wagers")
   expect second.texts(css(".total")) == ["99 honors"] and second.count(css(".choose")) == 0
+}
+
+test "more presses where the entry's portrait was sent don't throw away the wagers" {
+  tab = resume_after(bijous_reign(), [:enter(6, :van_tyke)])
+  (width, height) = each((1280, 900), (390, 664))
+  tab.resize(width, height)
+  tab.click("Send it to the courts")
+  for _ in 0..2 { press_again(tab) }
+  for _ in 0..2 {
+    expect tab.texts(css(".stake strong")) == List.filled(5, "Take it")
+    tab.reload()
+  }
 }
