@@ -1,6 +1,9 @@
+import json
 import random
 import test_tabs { BrowserTab, css, open_tab }
-import ./playing { begin_reign, bijous_reign, reign_7_after, resume, trusting_moves_until }
+import ./playing {
+  begin_reign, bijous_reign, press_again, reign_7_after, resume, trusting_moves_until,
+}
 import ./rules/chronicle { Chronicle }
 import ./rules/game { Move }
 import ./rules/habits { honest }
@@ -223,4 +226,34 @@ test "every control of the contest is in sight when Tab reaches it, going either
 test "nothing that's pressed at random breaks the contest" {
   set_time_limit(120s)
   contest_at(each(ContestScene.painter, :wagers)).run_random_steps(40)
+}
+
+fn moves_saved(tab: BrowserTab) -> List<Move> {
+  text = tab.stored(:local, "portrait-of-a-suitor") else panic("a reign has begun")
+  json.parse(text).at("reign").decode<Chronicle>().moves
+}
+
+// Sending a portrait and seeing a litter leave nothing to decide, so they're safe to do unseen.
+test "however often the way onward is pressed, it decides nothing that wasn't chosen" {
+  set_time_limit(120s)
+  moves = bijous_reign().moves + [Move.enter(6, :van_tyke), :send_portrait]
+  made = each(30..=37)
+  (width, height, is_by_keyboard) =
+    each((1280, 900, true), (1280, 900, false), (390, 664, false), (667, 375, false))
+  tab = reign_7_after(moves[..made])
+  tab.resize(width, height)
+  onward = css(".onward button")
+  if made == 35 {
+    for label in ["Bijou II", "Enter Bijou II"] { tab.click(label) }
+  }
+
+  has_chosen = tab.is_disabled(onward)
+  if has_chosen { tab.click(css(".choice:nth-child(2) .choose")) }
+  if is_by_keyboard { tab.press_in(onward, "enter") } else { tab.click(onward) }
+  for _ in 0..4 {
+    if is_by_keyboard { tab.press("enter") } else { press_again(tab) }
+  }
+
+  unchosen = moves_saved(tab)[made + Int(has_chosen)..]
+  expect unchosen.filter(move => move is not :send_portrait | :see_litter) == []
 }
