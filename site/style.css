@@ -39,6 +39,11 @@ button.primary:enabled:hover { filter: brightness(1.08); }
 
 dialog { border: 1px solid var(--rule); background: #12271f; color: inherit; }
 
+/* A question stays above the bar at the foot of a short window, so that a second press there can't answer it. */
+@media (max-height: 30rem) {
+  dialog:has(.confirm-buttons) { bottom: 6rem; max-height: calc(100dvh - 6.5rem); padding-block: 0.75rem; }
+}
+
 .parchment { border-radius: 3px; background: radial-gradient(circle at 30% 20%, #fbf3dd, #ecdcb6); color: #33261a; box-shadow: 0 4px 14px #0006; }
 
 /* High contrast takes away backgrounds and shadows, so whatever relies on one is given the system's colors.

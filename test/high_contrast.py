@@ -95,9 +95,7 @@ def play_the_rest(keeper):
     keeper.look("notebook", ".shelf", "[type=range]")
     keeper.press("Pedigrees")
     keeper.look("pedigrees", ".entry", ".ancestor")
-    keeper.press("Kennel", "Resign")
-    keeper.look("question", "button")
-    keeper.press("Cancel")
+    keeper.press("Kennel")
     keeper.choose(7)
     keeper.look("entering", ".chosen")
     keeper.go_on()
@@ -106,6 +104,9 @@ def play_the_rest(keeper):
     keeper.go_on()
     keeper.look("entry-unveiling", "[type=range]")
     keeper.go_on()
+    keeper.press("Go in to the judging with no wagers")
+    keeper.look("question", "button")
+    keeper.press("Cancel")
     keeper.choose(0)
     keeper.look("wagers", ".chosen .taken")
     keeper.go_on()

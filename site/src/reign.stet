@@ -81,11 +81,24 @@ pub action offer_to_end(question: Text, accept: Text) {
   }
 }
 
-pub fn play(move: Move) {
-  var next = copy @chronicle
+pub fn play(move: Move) { play_on(copy @chronicle, move) }
+
+fn play_on(seen: Chronicle, move: Move) {
+  var next = copy seen
   next.add(move)
-  save(@chronicle, next)
+  save(seen, next)
   if move.is_step() { Window.scroll_to("top") }
+}
+
+// A question that's marked destructive starts with the focus on its no, so a second Enter declines.
+pub action offer_to_skip_wagers() {
+  skip if running
+
+  seen = copy @chronicle
+  detail = "You have taken none of the wagers, and can't come back for them."
+  if await dialog.confirm("Go in with no wagers?", detail, accept: "Yes, go in", is_destructive: true) {
+    play_on(seen, :go_to_judging)
+  }
 }
 
 // Returns false if another tab has saved first.

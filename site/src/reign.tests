@@ -123,6 +123,7 @@ test "a tab that has missed a save changes no wager, and settles none that it di
   newer.add(missed)
   miss_save(tab, Saved { reign: newer })
   tab.click(press)
+  if missed != :go_to_judging { tab.click("Yes, go in") }
   expect saved_in(tab) == Saved { reign: newer }
   expect tab.is_visible(
     if missed == :go_to_judging { "91 honors" } else { "Go in to the judging with 1 wager" }

@@ -34,7 +34,7 @@ pub view Wagers(contest: Contest) {
     <Onward
       label="Go in to the judging with {if @taken == 0 { "no wagers" } else { @taken.with_noun("wager", "wagers") }}"
       prompt="You can change your mind until you go in. A tie costs nothing."
-      on.go={reign.play(:go_to_judging)}
+      on.go={if @taken == 0 { reign.offer_to_skip_wagers() } else { reign.play(:go_to_judging) }}
     />
   </Scene>
   for wager in contest.wagers if wager.court == @inspected {

@@ -1,4 +1,4 @@
-import test_tabs { BrowserTab, css, open_tab, wait }
+import test_tabs { BrowserTab, css, open_tab }
 import ../playing {
   bijous_reign, close_bred_reign, draws, looks_of, press_again, resume, resume_after,
   trifles_wagers,
@@ -218,4 +218,70 @@ test "more presses where the entry's portrait was sent don't throw away the wage
     expect tab.texts(css(".stake strong")) == List.filled(5, "Take it")
     tab.reload()
   }
+}
+
+const question = "Go in with no wagers?"
+
+fn bijous_wagers() -> BrowserTab {
+  resume_after(bijous_reign(), [:enter(6, :van_tyke), :send_portrait])
+}
+
+test "a keeper who says yes goes in with no wagers, and sees the Jubilee from its top" {
+  tab = bijous_wagers()
+  tab.resize(390, 664)
+  tab.focus("Look closer at Wilhelmina III")
+  for label in ["Go in to the judging with no wagers", "Yes, go in"] { tab.click(label) }
+  expect tab.texts(css(".total")) == ["88 honors"]
+  expect tab.is_focused(css("h1")) and tab.bounding_box(css("#top")).y == 0.0
+}
+
+test "declining changes nothing, and with wagers taken nobody is asked" {
+  tab = bijous_wagers()
+  before = (tab.stored(:local, "portrait-of-a-suitor"), tab.screen())
+  tab.press_in("Go in to the judging with no wagers", "enter")
+  expect tab.is_visible(question)
+  if each(true, false) { tab.click("Cancel") } else { tab.press(each("enter", "escape")) }
+  expect (tab.stored(:local, "portrait-of-a-suitor"), tab.screen()) == before
+  expect tab.is_focused("Go in to the judging with no wagers")
+
+  for name in tab.texts(css(".choice h2")) { tab.click("Wager against {name}") }
+  tab.click("Go in to the judging with 5 wagers")
+  expect tab.texts(css(".total")) == ["114 honors"] and not tab.is_visible(question)
+}
+
+test "the question never covers the button that asked it, however short the window" {
+  tab = bijous_wagers()
+  (width, height) = each((1000, 220), (667, 375), (568, 240), (320, 490), (320, 256))
+  tab.resize(width, height)
+  tab.focus("Look closer at Wilhelmina III")
+  pressed = tab.bounding_box(css(".onward button"))
+  tab.click("Go in to the judging with no wagers")
+  expect pressed.y < F64(height) and not tab.bounding_box(css("dialog")).overlaps(pressed)
+  tab.click("Yes, go in")
+  expect tab.texts(css(".total")) == ["88 honors"]
+}
+
+test "a yes only catches up, if another tab has taken a wager meanwhile" {
+  first = bijous_wagers()
+  first.click("Go in to the judging with no wagers")
+  open_tab("/").click("Wager against Ottoline II")
+  first.click("Yes, go in")
+  for _ in 0..2 {
+    expect first.texts(css(".stake strong"))
+      == ["Take it", "Taken", "Take it", "Take it", "Take it"]
+    expect first.count(css("dialog")) == 0
+    first.reload()
+  }
+}
+
+test "a yes changes nothing, if another tab has gone in meanwhile" {
+  first = bijous_wagers()
+  first.click("Go in to the judging with no wagers")
+  second = open_tab("/")
+  for label in ["Wager against Ottoline II", "Go in to the judging with 1 wager"] {
+    second.click(label)
+  }
+
+  first.click("Yes, go in")
+  for tab in [first, second] { expect tab.texts(css(".total")) == ["90 honors"] }
 }
