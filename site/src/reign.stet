@@ -96,7 +96,12 @@ pub action offer_to_skip_wagers() {
 
   seen = copy @chronicle
   detail = "You have taken none of the wagers, and can't come back for them."
-  if await dialog.confirm("Go in with no wagers?", detail, accept: "Yes, go in", is_destructive: true) {
+  if await dialog.confirm(
+    "Go in with no wagers?",
+    detail,
+    accept: "Yes, go in",
+    is_destructive: true,
+  ) {
     play_on(seen, :go_to_judging)
   }
 }

@@ -159,7 +159,9 @@ view Progress(sitting: Sitting, notes: Habits, children: view()) {
     if @left == 0 and @is_only_portrait {
       <span class="caution">"One portrait can mislead, so ask the kennel boy."</span>
     }
-    if @wants_hints { <q>{advice(study.hint(notes, sitting, reign.game.realm))}</q> }
+    if @wants_hints {
+      <q>{advice(study.hint(notes, sitting, reign.game.realm))}</q>
+    }
   </div>
   <div class="row">
     <button class="small" aria-pressed={@wants_hints} on.click={@wants_hints = not @wants_hints}>
