@@ -184,6 +184,17 @@ test "a save from before there was naming opens with the same dogs and honors" {
   ]
 }
 
+test "a save whose name has hidden characters opens, and shows the name without them" {
+  (saved_name, shown) = each(("\u{200b}", "Celeste"), ("\u{202e}Button", "Button"))
+  text =
+    save_at_litter.replace(`"see_litter"`, "\"see_litter\",\{\"keep_as\":[1,\"{saved_name}\"]}")
+  tab = open_tab("/")
+  tab.store(:local, storage_key, text)
+  tab.reload()
+  expect tab.is_visible("1661") and tab.texts(css("h1")) == ["Who shall paint {shown}?"]
+  expect tab.texts(css(".heir strong, .heir small")) == [shown, "Your heir: 46 points"]
+}
+
 test "a save with a name that can't be given isn't played" {
   name = each("", " Rex", "Wolfgang Wagglebottom")
   tab = reign_7_after(trusting_moves_until(1661)[..4] + [Move.keep_as(0, name)])

@@ -143,6 +143,41 @@ test "capitals, accents and punctuation are shown as they were typed" {
   }
 }
 
+fn celeste_named(pasted: Str) -> BrowserTab {
+  tab = orlandos_litter()
+  tab.click("Celeste")
+  tab.type("Name", "")
+  tab.paste("Name", pasted)
+  tab
+}
+
+test "a puppy keeps its name if nothing that's pasted can be seen" {
+  tab = celeste_named(
+    each("\u{200b}", "\u{ad}", "\u{200d}", "\u{2800}", "\u{3164}", "\u{200b} \u{200b}")
+  )
+  expect tab.texts(css(".onward button")) == ["Keep Celeste"]
+  tab.click("Keep Celeste")
+  expect tab.texts(css("h1")) == ["Who shall paint Celeste?"]
+}
+
+test "hidden characters are dropped from a name, and those that join or shape it stay" {
+  (service_dog, persian) =
+    ("\u{1f415}\u{200d}\u{1f9ba}", "\u{646}\u{6cc}\u{645}\u{200c}\u{631}\u{62e}")
+  (pasted, name) = each(
+    ("\u{202e}Button", "Button"),
+    ("Wolfgang Waggletooth\u{200b}", "Wolfgang Waggletooth"),
+    ("Zoë", "Zoë"),
+    ("שלום", "שלום"),
+    (service_dog, service_dog),
+    (persian, persian),
+  )
+  tab = celeste_named(pasted)
+  expect tab.texts(css(".onward button")) == ["Keep {name}"]
+  for label in ["Keep {name}", "Hans Houndbein", "Commission Houndbein"] { tab.click(label) }
+  expect tab.texts(css(".sitter figcaption")) == ["{name}, in the flesh"]
+  expect save_in(tab) is some(text) and text.contains("[1,\"{name}\"]")
+}
+
 table Keys     | text: Str {
   space        | " "
   hard_space   | "\u{a0}"
