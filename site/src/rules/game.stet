@@ -106,7 +106,7 @@ pub type Game {
   }
   // A court has met no sitter but its own first dog, and the guests in its pedigree.
   claim memories_tally(@rivals, @book.matches)
-  // No dog is left with a blank name, or with one that's too long.
+  // No name that's been given is empty or too long.
   claim every _, name in @given_names { 1 <= names.length_of(name) <= 20 }
 
 pub fn Game.new(seed: Int) -> Game {
@@ -243,11 +243,12 @@ pub fn Game.play(edit self, move: Move) {
           old @heir
         }
 
-  // A puppy is kept under the name that's given, and no move changes what any other dog goes by.
+  // A puppy goes by what can be seen of the name that's given, and no move changes what any other
+  // dog goes by.
   claim every dog: Text {
     @name_for(dog)
       == if succeeds and move is :keep_as(_, name) and dog == @heir.name {
-        name
+        names.name_from(name, dog)
       } else {
         (old self).name_for(dog)
       }
@@ -482,7 +483,13 @@ pub fn Game.entrant(self) -> Exhibit? {
 }
 
 // What the dog that was born with this name goes by. Several dogs may go by the same name.
-pub fn Game.name_for(self, birth_name: Str) -> Text { @given_names.get(birth_name) else birth_name }
+pub fn Game.name_for(self, birth_name: Str) -> Text {
+  // Whatever a save holds, no dog is left with a name that can't be seen.
+  claim result == birth_name or names.can_be_seen(result)
+
+  given = @given_names.get(birth_name) else return birth_name
+  names.name_from(given, birth_name)
+}
 
 pub fn Game.points_for(self, looks: looks.Looks) -> Int { points(looks, @realm.standard) }
 

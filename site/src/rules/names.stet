@@ -34,15 +34,44 @@ pub fn nth_name(sex: Sex, count: Int, start: Int) -> Text {
 
 fn tidied(typed: Str) -> Text { unicode.words(typed).join(" ") }
 
-// The name that a puppy would be kept under, when the keeper has typed this.
+// Unicode doesn't call these invisible, but they're drawn as nothing: Braille's blank, the marks of
+// an annotation or a missing object, and music's null notehead.
+fn is_drawn_blank(c: Char) -> Bool { c is '\u{2800}' | '\u{fff9}'..='\u{fffc}' | '\u{1d159}' }
+
+fn is_visible(c: Char) -> Bool {
+  not (c.is_space()
+    or unicode.is_default_ignorable(c)
+    or unicode.category(c) == :control
+    or is_drawn_blank(c))
+}
+
+pub fn can_be_seen(text: Str) -> Bool { text.chars.any(c => is_visible(c)) }
+
+// It goes by the characters that a reader would count. So a joiner or a variation selector stays
+// with the visible one that it follows, and a direction mark, which is never part of another, goes.
+fn without_hidden(typed: Str) -> Text {
+  var kept = ""
+  for character in unicode.graphemes(typed) {
+    if can_be_seen(character) {
+      kept.add(character)
+    } else if character.chars.any(c => c.is_space()) {
+      kept.add(" ")
+    }
+  }
+
+  kept
+}
+
+// The name that a puppy goes by, when the keeper has typed this.
 pub fn name_from(typed: Str, present: Str) -> Text {
-  name = tidied(typed)
-  if name.is_empty() { present } else { name }
+  name = tidied(without_hidden(typed))
+  if can_be_seen(name) { name } else { present }
 }
 
 // A letter and its accents are one character, however they were typed.
 pub fn length_of(name: Str) -> Int { unicode.grapheme_count(name) }
 
+// Hidden characters don't rule a name out, since saves may have them.
 pub fn can_be_given(name: Str) -> Bool {
   1 <= length_of(name) <= longest_name and name == tidied(name)
 }
@@ -58,12 +87,17 @@ test "a name has 20 characters at most, however many bytes they take" {
   expect not can_be_given(character.repeat(21))
 }
 
-test "only its spaces are changed in what's typed, and only its length can rule it out" (
+test "only spaces and hidden characters are changed in what's typed, and only its length can rule it out" (
   pieces: List<(Text, u8)>,
 ) {
   typed = "x" + pieces.map(((text, spaces)) => text + " ".repeat(Int(spaces) % 3)).join("")
   name = name_from(typed, "Figaro")
-  expect unicode.words(name) == unicode.words(typed)
+  expect name.chars.filter(c => is_visible(c)) == typed.chars.filter(c => is_visible(c))
+  if typed.chars.all(c => is_visible(c) or c.is_space()) {
+    expect unicode.words(name) == unicode.words(typed)
+  }
+
+  expect name_from(name, "Figaro") == name
   expect not name.contains("  ") and not name.ends_with(" ")
   expect can_be_given(name) == (length_of(name) <= 20)
 }

@@ -41,7 +41,7 @@ test "a name is what can be seen of it, whether it's typed or comes from a save"
   typed = pieces.map(piece => "{piece.typed}").join("")
   seen = pieces.map(piece => "{piece.left}").join("").words().list().join(" ")
   expected = if seen.is_empty() { "Celeste" } else { seen }
-  expect name_from(typed, "Celeste") == expected
+  expect name_from(typed, "Celeste") == expected and name_from(expected, "Celeste") == expected
 
   // Saves hold names in which only the spaces were tidied.
   saved = unicode.words(typed).join(" ")

@@ -186,6 +186,8 @@ table Keys     | text: Str {
   accent       | "\u{308}"
   emoji        | "🐶"
   markup       | "<\"&"
+  joiner       | "\u{200d}"
+  override     | "\u{202e}"
 }
 
 test "whatever is typed, the puppy is kept under the name on the button or not at all" (
