@@ -83,7 +83,7 @@ pub action offer_to_end(question: Text, accept: Text) {
 
 pub fn play(move: Move) { play_on(copy @chronicle, move) }
 
-fn play_on(seen: Chronicle, move: Move) {
+fn play_on(take seen: Chronicle, move: Move) {
   var next = copy seen
   next.add(move)
   save(seen, next)
