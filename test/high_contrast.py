@@ -7,52 +7,20 @@ tmp/screenshots.
 import base64
 import itertools
 import json
-import os
 import pathlib
 import sys
 
 sys.dont_write_bytecode = True
-from support.chromium import find_chromium, open_tab
+from support.chromium import open_tab
+from support.keeper import Keeper
 
-SIGHT = (pathlib.Path(__file__).parent / "support/sight.js").read_text()
 PICTURES = pathlib.Path("tmp/screenshots")
 
 
-class Keeper:
+class HighContrastKeeper(Keeper):
     def __init__(self, tab, theme, width):
-        self.tab, self.theme, self.width, self.faults = tab, theme, width, []
-        media = {"forced-colors": "active", "prefers-color-scheme": theme, "prefers-reduced-motion": "reduce"}
-        tab.call("Emulation.setEmulatedMedia", features=[{"name": k, "value": v} for k, v in media.items()])
-        tab.visit()
-        tab.wait_until("document.activeElement?.matches('h1')")
-        tab.run(SIGHT)
-
-    def find(self, label):
-        found = f"shown('button, input').find(it => (it.ariaLabel ?? (it.labels[0] ?? it).textContent).trim() == {json.dumps(label)})"
-        self.tab.wait_until(found)
-        return found
-
-    def press(self, *labels):
-        for label in labels:
-            self.tab.run(f"{self.find(label)}.click(); settle()")
-
-    def type(self, label, text):
-        self.tab.run(f"""{{
-            const field = {self.find(label)};
-            field.value = {json.dumps(text)};
-            field.dispatchEvent(new Event("input", {{ bubbles: true }}));
-            settle();
-        }}""")
-
-    def choose(self, card):
-        self.tab.run(f"shown('.choose')[{card}]?.click(); settle()")
-
-    def go_on(self):
-        self.tab.run("shown('.onward button')[0].click(); settle()")
-
-    def resize(self, height):
-        self.tab.call("Emulation.setDeviceMetricsOverride", width=self.width, height=height, deviceScaleFactor=1, mobile=False)
-        self.tab.run("settle()")
+        super().__init__(tab, width, {"forced-colors": "active", "prefers-color-scheme": theme})
+        self.theme, self.faults = theme, []
 
     def look(self, scene, *musts):
         """Checks all that the scene shows, which has to include a match for each of `musts`."""
@@ -114,16 +82,11 @@ def play_the_rest(keeper):
 
 
 def main():
-    chromium = find_chromium()
-    if chromium is None:
-        pathlib.Path(os.environ["SKIP_FILE"]).write_text("It needs Chromium.")
-        return
-
     PICTURES.mkdir(parents=True, exist_ok=True)
     faults = []
     for theme, width in itertools.product(["light", "dark"], [1280, 390]):
-        with open_tab(chromium, os.environ["SITE"]) as tab:
-            keeper = Keeper(tab, theme, width)
+        with open_tab() as tab:
+            keeper = HighContrastKeeper(tab, theme, width)
             play_first_year(keeper)
             play_the_rest(keeper)
             faults += keeper.faults

@@ -4,16 +4,23 @@ import functools
 import http.server
 import json
 import os
+import pathlib
 import shutil
 import subprocess
+import sys
 import tempfile
 import threading
 import time
 
 
 def find_chromium():
+    """Skips the script if there's none."""
     names = [os.environ.get("CHROME"), os.environ.get("CHROME_PATH"), "chromium", "google-chrome"]
-    return next((name for name in names if name and shutil.which(name)), None)
+    for name in names:
+        if name and shutil.which(name):
+            return name
+    pathlib.Path(os.environ["SKIP_FILE"]).write_text("It needs Chromium.")
+    sys.exit(0)
 
 
 class QuietHandler(http.server.SimpleHTTPRequestHandler):
@@ -66,8 +73,9 @@ class Tab:
 
 
 @contextlib.contextmanager
-def open_tab(chromium, site):
-    handler = functools.partial(QuietHandler, directory=site)
+def open_tab():
+    chromium = find_chromium()
+    handler = functools.partial(QuietHandler, directory=os.environ["SITE"])
     with http.server.ThreadingHTTPServer(("127.0.0.1", 0), handler) as server, \
             tempfile.TemporaryDirectory(ignore_cleanup_errors=True) as profile:
         threading.Thread(target=server.serve_forever, daemon=True).start()

@@ -1,5 +1,6 @@
-// Runs in the page, and judges what can be seen from the pixels of a screenshot. The least
-// contrasts are WCAG's, for words and for the parts of a control.
+// Runs in the page, and judges what can be seen.
+
+// WCAG's least contrasts, for words and for the parts of a control.
 const forWords = 4.5, forShapes = 3;
 
 // What's behind a dialog is dimmed, and doesn't count.
@@ -20,6 +21,7 @@ function heightOfAll() {
   return Math.max(document.documentElement.scrollHeight, 200 + (dialog?.scrollHeight ?? 0));
 }
 
+// What can't be made out in the pixels of a screenshot.
 async function faultsIn(png, musts) {
   const bytes = Uint8Array.from(atob(png), it => it.charCodeAt(0));
   const image = await createImageBitmap(new Blob([bytes]));
@@ -87,6 +89,29 @@ async function faultsIn(png, musts) {
     const stands = it => contrast([it, page]) >= forShapes;
     if (filling.filter(stands).length > filling.length / 2 || edge.filter(stands).length >= 3) continue;
     faults.push(`"${element.textContent.slice(0, 20)}" (${element.className}) doesn't look chosen`);
+  }
+
+  return faults;
+}
+
+// Each word or number that's drawn to the left of the one before it on its line.
+function wordsOutOfOrder() {
+  const faults = [];
+  const texts = document.createTreeWalker(document.querySelector("dialog[open]") ?? document.body, NodeFilter.SHOW_TEXT);
+  let last = null;
+  while (texts.nextNode()) {
+    let block = texts.currentNode.parentElement;
+    if (!block.checkVisibility() || block.closest("svg")) continue;
+    while (getComputedStyle(block).display == "inline") block = block.parentElement;
+    for (const { 0: word, index } of texts.currentNode.data.matchAll(/[\p{L}\p{N}]+/gu)) {
+      const range = new Range();
+      range.setStart(texts.currentNode, index);
+      range.setEnd(texts.currentNode, index + word.length);
+      const box = range.getBoundingClientRect();
+      const isOnSameLine = last?.block == block && box.top < last.box.top + last.box.height / 2;
+      if (isOnSameLine && box.left < last.box.left) faults.push(`"${word}" is misplaced in "${block.textContent}"`);
+      last = { block, box };
+    }
   }
 
   return faults;
