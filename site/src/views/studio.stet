@@ -70,7 +70,7 @@ view Shelf(sittings: [Sitting], edit position: Int) {
       >
         <Painting portrait={reign.game.realm.portrait(sitting)} name={name} coat={dog.coat}/>
         <span>
-          "{name}{when}"
+          <bdi>{name}</bdi> {when}
           <small class.fits={fits}>
             if fits { "explained" } else { "unexplained" }
           </small>
