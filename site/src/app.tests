@@ -34,6 +34,21 @@ test "a mistyped number doesn't begin a reign" {
   expect tab.is_disabled("Take up your post")
 }
 
+test "a number may have spaces round it or zeros before it, but no exponent" {
+  (typed, heir) = each((" 999999 ", "Nerissa"), ("007", "Meringue"))
+  tab = open_tab("/")
+  tab.type("Reign number", "1e3")
+  expect tab.is_disabled("Take up your post")
+  tab.type("Reign number", typed)
+  tab.click("Take up your post")
+  expect tab.texts(css("h1")) == ["Who shall paint {heir}?"]
+}
+
+test "the calendar counts down to the Jubilee" {
+  tab = reign_7_after(bijous_reign().moves[..30])
+  expect tab.texts(css(".calendar :is(strong, small)")) == ["1666", "Jubilee in 1 year"]
+}
+
 test "resigning asks first" {
   tab = begin_reign(7)
   tab.click("Resign")

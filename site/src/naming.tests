@@ -1,6 +1,6 @@
 // A dog that the keeper has named, wherever the page shows it. views/litter.tests has the naming.
 import test_tabs { BrowserTab, css }
-import ./playing { bijous_reign, close_bred_reign, resume, resume_after, with_names }
+import ./playing { bijous_reign, close_bred_reign, resume, resume_after, with_names, years_with }
 import ./rules/chronicle { Chronicle }
 import ./rules/game { Game, Move }
 import ./rules/habits
@@ -87,6 +87,18 @@ test "a named dog is among the forebears through whom a suitor is kin" {
   expect tab.has_text(css(".kinship"), "Bonbon is kin to Clotilde through Custard and Button.")
   expect tab.has_text(css("dialog h2"), "Bonbon of Perragon")
   expect tab.count(css(".family ul ul li:last-child .ancestor"), showing: "Button") == 1
+}
+
+test "both families' pedigrees name a match's shared forebears by the names that they go by" {
+  var moves = years_with(:van_tyke, [:barkendam, :schnauzburg, :barkendam, :perragon], 1)
+  moves[4] = :keep_as(1, "Sir Wagsalot")
+  tab = resume(Chronicle(4242, moves: moves))
+  tab.click("Pedigrees")
+  for house in ["Whitepaw (yours)", "Perragon"] {
+    tab.click(house)
+    expect tab.texts(css(".entry:first-child :is(.spouse b, h2, .kin)"))
+      == ["Bonbon", "1663", "A match of kin, through Custard and Sir Wagsalot", "Clotilde"]
+  }
 }
 
 test "an heir who has a suitor's name is no kin of his, and they can marry" {

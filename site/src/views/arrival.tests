@@ -1,6 +1,8 @@
 import test_tabs { css }
 import ../art/anatomy
-import ../playing { draws, looks_of, reign_7_after }
+import ../playing { draws, looks_of, reign_7_after, resume }
+import ../rules/chronicle { Chronicle }
+import ../rules/houses { Painter }
 
 with test_tabs
 
@@ -32,6 +34,18 @@ test "marks that suit one sitter are checked against the painter's others" {
   expect draws(tab, ".sitter", looks_of([5, 10, 6, 7, 13, 8]))
   tab.type("Brow", "-3")
   expect tab.texts(css(".shelf small")) == ["explained", "explained"]
+}
+
+test "the court's gossip goes by how far the dog falls short of its portrait" {
+  (painter, suitor, promised, earned, remark) = each(
+    (Painter.houndbein, "Crumpet", 76, 70, "The court is pleasantly surprised."),
+    (Painter.van_tyke, "Orlando", 70, 61, "There is some coughing among the ladies."),
+    (Painter.van_tyke, "Gaspard", 82, 58, "The Queen asks whether this is the luggage."),
+  )
+  tab = resume(Chronicle(4242, moves: [:commission(painter), :send_portrait]))
+  for label in ["{suitor}", "Send for {suitor}"] { tab.click(label) }
+  expect tab.texts(css(".lead"))
+    == ["The portrait promised {promised} points, and the dog earns {earned}. {remark}"]
 }
 
 expect gossip(-3) == "The painter was unkind."

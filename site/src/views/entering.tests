@@ -47,6 +47,16 @@ test "the entry can be changed until its portrait is commissioned" {
   expect draws(tab, ".canvas", looks_of([10, 7, 3, 15, 13, 8]))
 }
 
+test "a dog that's picked outlasts a look at the notebook, but not a reload" {
+  tab = resume(bijous_reign())
+  for label in ["Bijou II", "Enter Bijou II", "Notebook", "Kennel"] { tab.click(label) }
+  expect tab.texts(css("h1")) == ["Who shall paint Bijou II?"]
+  tab.reload()
+  expect tab.texts(css("h1")) == ["Which dog shall you enter?"]
+  expect tab.count(css(".chosen")) == 0 and tab.is_disabled("Choose a dog")
+  expect tab.texts(css(".heir strong, .heir small")) == ["Marzipan II", "Your heir: 88 points"]
+}
+
 test "the forecast is of the entry, and the fashion of 1666 lasts" {
   var chronicle = bijous_reign()
   chronicle.notes[:van_tyke] = honest.with_shift(:muzzle, -2)

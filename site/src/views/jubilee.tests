@@ -1,5 +1,5 @@
 import test_tabs { css }
-import ../playing { draws, looks_of, resume, trusting_moves_until }
+import ../playing { bijous_reign, draws, looks_of, resume, resume_after, trusting_moves_until }
 import ../rules/chronicle { Chronicle }
 import ../rules/habits { Habits, honest }
 
@@ -29,6 +29,16 @@ test "the ledger sets each portrait's promise beside the dog" {
   expect tab.count(css(".ledger tbody tr")) == 7
   expect tab.texts(css(".ledger tbody tr:first-child :is(th, td)"))
     == ["1660", "Casimir of Barkendam", "Van Tyke", "85", "55"]
+}
+
+test "the ledger sorts by what the dogs earned, either way, and equals stay in order of year" {
+  tab = resume_after(bijous_reign(), [:enter(6, :van_tyke), :send_portrait, :go_to_judging])
+  (years, points) = (css(".ledger tbody tr > :first-child"), css(".ledger tbody tr > :last-child"))
+  tab.click("In the flesh")
+  expect tab.texts(years) == ["1662", "1661", "1660", "1663", "1666", "1664", "1665"]
+  expect tab.texts(points) == ["40", "49", "55", "73", "73", "85", "94"]
+  tab.click("In the flesh")
+  expect tab.texts(years) == ["1665", "1664", "1663", "1666", "1660", "1661", "1662"]
 }
 
 test "the painters' true habits are set against the keeper's notes" {

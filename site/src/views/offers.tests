@@ -29,6 +29,24 @@ test "another painter brings other offers, and each court says why" {
   ]
 }
 
+test "when every court is cold, the two keenest still need the alliance" {
+  tab = reign_7_after([:commission(:houndbein), :send_portrait])
+  for label in [
+    "Figaro", "Send for Figaro", "On to the puppies", "Rollo", "Keep Rollo", "Hans Houndbein",
+    "Commission Houndbein", "Send it to the courts",
+  ] {
+    tab.click(label)
+  }
+
+  expect tab.texts(css("h1, .choice h2")) == ["2 suitors for Rollo", "Sabine", "Maud"]
+  expect tab.texts(css(".letter")) == [
+    "The Dauphine knows Houndbein's tricks, and is unmoved, but needs the alliance.",
+    "The Doge takes Houndbein on trust, and is unmoved, but needs the alliance.",
+  ]
+  expect tab.texts(css(".refusal strong"))
+    == ["Schnauzburg declines.", "Barkendam declines.", "Perragon declines."]
+}
+
 test "marks made on our own dog correct that painter's suitor, and no other" {
   tab = reign_7_after([:commission(:van_tyke)])
   for (feature, steps) in [("Ears", "-5"), ("Eyes", "-4"), ("Brow", "-3")] {

@@ -138,6 +138,17 @@ test "sliders that fit a hidden underbite get the kennel boy's hint" {
   expect progress(tab) == [explained, caution, boxes_are_right]
 }
 
+test "the kennel boy speaks against a box that's wrongly ticked, the fashion's first" {
+  tab = reign_7_after([:commission(:van_tyke)])
+  slide(tab, [-5, 0, 0, -4, -3, 0])
+  for label in ["Ask the kennel boy", "Never paints an underbite"] { tab.click(label) }
+  expect progress(tab)
+    == ["1 feature is still unexplained.", "That one will paint an underbite readily enough."]
+  tab.click("Pulls everything toward the fashion")
+  expect progress(tab)
+    == ["5 features are still unexplained.", "That painter doesn't give a fig for fashion."]
+}
+
 test "true marks get the same warning, and nothing of the boxes until the kennel boy is asked" {
   tab = reign_7_after([:commission(:cagnoleschi)])
   expect progress(tab) == ["1 feature is still unexplained."]

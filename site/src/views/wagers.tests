@@ -143,6 +143,29 @@ test "marks and a second opinion correct a champion, and change no stake" {
   expect tab.has_text(css(".errand"), "pay for 2 more journeys")
 }
 
+test "champions get the journeys that suitors have left, and stay out of the notebook" {
+  var chronicle = bijous_reign()
+  for at in [7, 2] {
+    chronicle.moves.insert(at, :ask_second_opinion(:barkendam, :le_bark))
+  }
+
+  tab = resume_after(chronicle, [:enter(6, :van_tyke), :send_portrait])
+  tab.click("Look closer at Ottoline II")
+  expect tab.has_text(css(".errand"), "pay for 1 more journey in")
+  tab.click("Send Houndbein")
+  expect tab.texts(css(".opinion :is(h3, .appraisal span:first-child)"))
+    == ["By Van Tyke", "49 as painted", "By Houndbein", "76 as painted"]
+  tab.click("Close")
+  expect tab.texts(css(".choice:nth-child(2) :is(h2, .closer)"))
+    == ["Ottoline II", "See Houndbein's picture"]
+
+  tab.click("Look closer at Gaspard III")
+  expect tab.is_visible("The treasury will pay for no more journeys.")
+  for label in ["Close", "Notebook"] { tab.click(label) }
+  expect tab.texts(css("#painters [role=tab]"))
+    == ["Houndbein (0)", "Van Tyke (8)", "Perrázquez (0)", "Le Bark (2)", "Cagnoleschi (7)"]
+}
+
 fn numbers_in(tab: BrowserTab, selector: Str) -> List<Int> {
   words = tab.texts(css(selector)).join(" ").replace(",", " ").replace(".", " ")
   words.words().list().filter_map(word => word.to_int())
