@@ -72,7 +72,7 @@ test "a named reign reads just as it would have, but for the names of the dogs t
 
   var expected = screens(plain)
   for i, dog in game.line()[1..] {
-    for edit screen in expected { screen = renamed(screen, dog.name, names[i]) }
+    for edit screen in expected { screen = renamed(screen, dog.birth_name, names[i]) }
   }
 
   expect expected[0].contains(names[moves / 5 - 1]) or moves > 35

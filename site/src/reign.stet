@@ -41,9 +41,8 @@ pub live unplayable = if @replayed is :played(_) { none } else { @saved.value.re
 // It's shown only while `has_begun`.
 pub live game = if @replayed is :played(played) { played } else { Game(@number) }
 
-// What the page calls a dog. Only a suitor, a champion or a puppy not yet kept is sure to have its
-// birth name.
-pub fn name_of(dog: Dog) -> Text { @game.name_for(dog.name) }
+// What the page calls a dog.
+pub fn name_of(dog: Dog) -> Text { @game.names.name_of(dog) }
 
 pub fn notes_on(painter: Painter) -> Habits { @chronicle.notes_on(painter) }
 

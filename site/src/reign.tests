@@ -241,7 +241,7 @@ test "a save opens as the reign that its moves make, or not at all" (
   }
 
   expect tab.texts(css(".calendar strong")) == ["{played.year}"]
-  expect tab.texts(css(".heir strong, .presented figcaption")) == [played.heir.name]
+  expect tab.texts(css(".heir strong, .presented figcaption")) == [played.heir.birth_name]
 }
 
 // Reign 12, with a move that this edition has never heard of.

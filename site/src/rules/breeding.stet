@@ -1,7 +1,7 @@
 // Real dogs, and what they hand down. Nothing in this file knows that portraits exist.
 import random
+import ./birth_names { Sex, nth_name }
 import ./looks { Feature, Looks, Measure, by_feature, on_scale }
-import ./names { Sex, nth_name }
 
 pub const litter_size = 4
 
@@ -11,10 +11,9 @@ pub const max_stray = 1
 pub type Coat = blenheim | ruby | tricolor | black_and_tan | liver | lemon
 pub data Parents { sire: Text, dam: Text }
 
-// `name` is the one that it's born with, which no other dog of the reign has, and which the rules
-// go by. A dog of the keeper's line may be shown by another (see `Game.name_for`). A dog from the
-// provinces has no parents on record.
-pub data Dog { key name: Text, sex: Sex, coat: Coat, looks: Looks, parents: Parents? = none }
+// No other dog of the reign has its `birth_name`, so the rules know it by that. The page calls it
+// by `reign.name_of`. A dog from the provinces has no parents on record.
+pub data Dog { key birth_name: Text, sex: Sex, coat: Coat, looks: Looks, parents: Parents? = none }
 
 pub fn are_littermates(a: Dog, b: Dog) -> Bool { a.parents is not none and a.parents == b.parents }
 
@@ -26,7 +25,7 @@ pub fn can_marry(a: Dog, b: Dog) -> Bool {
 
 // The one step is written out, so that the claims don't follow a change to `max_stray`.
 pub fn takes_after(puppy: Dog, sire: Dog, dam: Dog) -> Bool {
-  puppy.parents == Parents { sire: sire.name, dam: dam.name }
+  puppy.parents == Parents { sire: sire.birth_name, dam: dam.birth_name }
     and (puppy.coat == sire.coat or puppy.coat == dam.coat)
     and Feature.all.all(feature => {
       (his, hers) = (sire.looks.at(feature), dam.looks.at(feature))
@@ -48,7 +47,7 @@ pub fn Nursery.foundling(edit self, sex: Sex, coat: Coat, stock: Looks, spread: 
   claim result.sex == sex and result.parents is none
 
   looks = by_feature(feature => on_scale(stock.at(feature) + @rng.between(-spread, spread)))
-  Dog { name: @next_name(sex), sex, coat, looks }
+  Dog { birth_name: @next_name(sex), sex, coat, looks }
 }
 
 // A stock in which each feature has had this chance of being bred true to the standard.
@@ -80,8 +79,8 @@ fn Nursery.puppy(edit self, sex: Sex, sire: Dog, dam: Dog) -> Dog {
 
   looks = by_feature(feature => @inherit(sire.looks.at(feature), dam.looks.at(feature)))
   coat = if @rng.below(2) == 0 { sire.coat } else { dam.coat }
-  parents = Parents { sire: sire.name, dam: dam.name }
-  Dog { name: @next_name(sex), sex, coat, looks, parents }
+  parents = Parents { sire: sire.birth_name, dam: dam.birth_name }
+  Dog { birth_name: @next_name(sex), sex, coat, looks, parents }
 }
 
 // A feature usually comes whole from one parent. Were it always a blend, all dogs would soon look

@@ -75,7 +75,7 @@ fn Fingerprint.add_looks(edit self, looks: Looks) {
 
 fn Fingerprint.add_dog(edit self, dog: Dog) {
   @add_looks(dog.looks)
-  for byte in dog.name.bytes { @add(byte) }
+  for byte in dog.birth_name.bytes { @add(byte) }
   @add(Int(dog.coat))
   @add(Int(dog.sex))
 }

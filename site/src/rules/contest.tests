@@ -5,7 +5,7 @@ const standard: Looks = by_feature(_ => 8)
 
 // A perfect dog, which has lost 3 points for each of these steps.
 fn down_by(steps: Size) -> Exhibit {
-  dog = Dog { name: "Pip", sex: :male, coat: :ruby, looks: standard }
+  dog = Dog { birth_name: "Pip", sex: :male, coat: :ruby, looks: standard }
   Exhibit { dog, deductions: Deductions { heirs_after: steps } }
 }
 

@@ -1,13 +1,14 @@
 // A reign, and the moves that the keeper can make in it.
 import random
+import ./birth_names
 import ./breeding { Dog, Nursery, can_marry }
 import ./contest { Contest }
+import ./given_names { GivenNames, fits_in_a_move, name_from }
 import ./houses { Court, Painter }
 import ./judging
 import ./kinship
 import ./looks { points }
 import ./matchmaking { are_chosen_by_portrait, marry_the_rest }
-import ./names
 import ./realm { Realm, Sitting, first_year, jubilee_year }
 import ./rivals { Reply, Rival, are_all_courts, are_replies_to, replies_to }
 import ./show { Exhibit, exhibits_of }
@@ -55,6 +56,7 @@ pub type Game {
   pub readonly heir: Dog,
   pub readonly rivals: List<Rival>,
   pub readonly book: StudBook,
+  pub readonly names: GivenNames = GivenNames(),
   pub readonly year: Int = first_year,
   pub readonly stage: Stage = :commission,
   // The portraits whose sitters the keeper has seen in the flesh, oldest first.
@@ -62,8 +64,6 @@ pub type Game {
   pub readonly second_opinions_left: Int = second_opinions_in_reign,
   // How many times a wager has been taken or dropped, so that every move leaves its mark.
   changes_of_mind: Int = 0,
-  // The names that the keeper has given, by those that the dogs were born with.
-  given_names: Map<Text, Text> = Map(),
   nursery: Nursery,
 }
   claim 0 <= @second_opinions_left <= second_opinions_in_reign
@@ -106,12 +106,10 @@ pub type Game {
   }
   // A court has met no sitter but its own first dog, and the guests in its pedigree.
   claim memories_tally(@rivals, @book.matches)
-  // No name that's been given is empty or too long.
-  claim every _, name in @given_names { 1 <= names.length_of(name) <= 20 }
 
 pub fn Game.new(seed: Int) -> Game {
   claim result.moves_made() == 0
-  claim every dog: Text { result.name_for(dog) == dog }
+  claim every dog: Dog { result.names.name_of(dog) == dog.birth_name }
 
   var rng = random.new(seed)
   realm = Realm(edit rng)
@@ -137,7 +135,7 @@ spec fn Game.allows(self, move: Move) -> Bool {
     }
     (:offers(_, replies), :accept(court)) => replies[Int(court)].suitor is not none
     (:litter(_, _), :keep(puppy)) => 0 <= puppy < 4
-    (:litter(_, _), :keep_as(puppy, name)) => 0 <= puppy < 4 and names.can_be_given(name)
+    (:litter(_, _), :keep_as(puppy, name)) => 0 <= puppy < 4 and fits_in_a_move(name)
     (:entering, :enter(place, _)) => 0 <= place < @line().size
     (:wagers(contest), :ask_second_opinion(court, painter)) => {
       contest.wagers[Int(court)].second_painter is none
@@ -190,7 +188,7 @@ pub proof fn never_stuck(game: Game) {
 pub proof fn a_name_is_only_a_name(game: Game, puppy: Int, name: Text) {
   claim if game.after(:keep_as(puppy, name)) is some(named) {
     game.after(:keep(puppy)) is some(plain)
-      and identical(named, Game { ..plain, given_names: named.given_names })
+      and identical(named, Game { ..plain, names: named.names })
   }
 }
 
@@ -207,7 +205,7 @@ pub fn Game.play(edit self, move: Move) {
   claim never panics except [
     matchmaking.best_pairing,
     breeding.Nursery.next_name,
-    names.nth_name,
+    birth_names.nth_name,
     judging.Experience.after_meeting,
     Game.count_change_of_mind,
   ]
@@ -245,12 +243,12 @@ pub fn Game.play(edit self, move: Move) {
 
   // A puppy goes by what can be seen of the name that's given, and no move changes what any other
   // dog goes by.
-  claim every dog: Text {
-    @name_for(dog)
-      == if succeeds and move is :keep_as(_, name) and dog == @heir.name {
-        names.name_from(name, dog)
+  claim every dog: Dog {
+    @names.name_of(dog)
+      == if succeeds and move is :keep_as(_, name) and dog.birth_name == @heir.birth_name {
+        name_from(name, dog) else dog.birth_name
       } else {
-        (old self).name_for(dog)
+        (old @names).name_of(dog)
       }
   }
 
@@ -441,9 +439,9 @@ fn Game.keep(edit self, puppy: Int) {
 }
 
 fn Game.keep_as(edit self, puppy: Int, name: Text) {
-  if not names.can_be_given(name) { fail NotAllowed {} }
+  if not fits_in_a_move(name) { fail NotAllowed {} }
   @keep(puppy)
-  @given_names[@heir.name] = name
+  @names.give(@heir, name)
 }
 
 fn Game.enter(edit self, place: Int, painter: Painter) {
@@ -482,15 +480,6 @@ pub fn Game.entrant(self) -> Exhibit? {
   }
 }
 
-// What the dog that was born with this name goes by. Several dogs may go by the same name.
-pub fn Game.name_for(self, birth_name: Str) -> Text {
-  // Whatever a save holds, no dog is left with a name that can't be seen.
-  claim result == birth_name or names.can_be_seen(result)
-
-  given = @given_names.get(birth_name) else return birth_name
-  names.name_from(given, birth_name)
-}
-
 pub fn Game.points_for(self, looks: looks.Looks) -> Int { points(looks, @realm.standard) }
 
 pub fn Game.studies_of(self, painter: Painter) -> List<Sitting> {
@@ -521,10 +510,8 @@ pub fn Game.has_met(self, dog: Dog) -> Bool {
   })
 }
 
-// The birth names of the dogs through whom this one is kin to the heir, if any.
-pub fn Game.shared_with_heir(self, dog: Dog) -> List<Text> {
-  kinship.shared_by(@heir.name, dog.name, @book)
-}
+// The dogs through whom this one is kin to the heir, if any.
+pub fn Game.shared_with_heir(self, dog: Dog) -> List<Dog> { kinship.shared_by(@heir, dog, @book) }
 
 // The courts that have met a sitter of this painter's.
 pub fn Game.courts_that_know(self, painter: Painter) -> List<Court> {

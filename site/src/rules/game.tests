@@ -26,7 +26,8 @@ test "a whole reign gives every house a match a year" (seed: u32, keeper: Keeper
     expect takes_after(line[i + 1], entry.sire.dog, entry.dam.dog)
   }
 
-  parents = game.book.matches.flat_map(entry => [entry.sire.dog.name, entry.dam.dog.name])
+  parents =
+    game.book.matches.flat_map(entry => [entry.sire.dog.birth_name, entry.dam.dog.birth_name])
   expect Set.of(parents).size == parents.size
 }
 
@@ -158,11 +159,11 @@ test "a puppy is kept under the name that's given, or not at all, and is named o
   }
 
   expect game.play(:keep_as(4, "Button")) fails NotAllowed {}
-  expect game.year == 1660 and game.given_names.is_empty()
+  expect game.year == 1660 and game.names == GivenNames()
 
   game.play(:keep_as(1, "Button"))
   expect game.play(:keep_as(1, "Bobbin")) fails NotAllowed {}
-  expect game.line().map(dog => game.name_for(dog.name)) == ["Damson", "Button"]
+  expect game.line().map(dog => game.names.name_of(dog)) == ["Damson", "Button"]
 }
 
 test "knowing the painters breeds a better dog than believing them" {

@@ -1,7 +1,7 @@
 import random
 import ./breeding { Dog, Nursery }
 import ./looks { by_feature }
-import ./names { Sex }
+import ./birth_names { Sex }
 import ./stud_book { Party }
 
 data Kennel { nursery: Nursery = Nursery(random.new(1)), book: StudBook = StudBook() }
@@ -23,7 +23,7 @@ fn Kennel.outcross(edit self, dog: Dog) -> List<Dog> {
   @breed(dog, @stranger(if dog.sex == :male { :female } else { :male }))
 }
 
-fn Kennel.shared(self, a: Dog, b: Dog) -> List<Text> { shared_by(a.name, b.name, @book) }
+fn Kennel.shared(self, a: Dog, b: Dog) -> List<Dog> { shared_by(a, b, @book) }
 
 test "kinship reaches back to grandparents on either side, and no further" {
   var kennel = Kennel {}
@@ -33,9 +33,9 @@ test "kinship reaches back to grandparents on either side, and no further" {
   further = kennel.outcross(other_cousin)[1]
 
   expect kennel.shared(sire, dam).is_empty()
-  expect kennel.shared(cousin, other_cousin) == [sire.name, dam.name]
-  expect kennel.shared(cousin, litter[3]) == [sire.name, dam.name]
-  expect kennel.shared(cousin, dam) == [dam.name] and kennel.shared(dam, cousin) == [dam.name]
+  expect kennel.shared(cousin, other_cousin) == [sire, dam]
+  expect kennel.shared(cousin, litter[3]) == [sire, dam]
+  expect kennel.shared(cousin, dam) == [dam] and kennel.shared(dam, cousin) == [dam]
   expect kennel.shared(cousin, further).is_empty() and kennel.shared(further, dam).is_empty()
 }
 
@@ -47,13 +47,13 @@ test "the puppies of kin are close-bred, and their own puppies needn't be" {
   inbred = kennel.breed(groom, bride)
   next = kennel.outcross(inbred[0])[0]
 
-  expect inbred.all(puppy => is_close_bred(puppy.name, kennel.book))
-  expect [founder, groom, next].all(dog => not is_close_bred(dog.name, kennel.book))
+  expect inbred.all(puppy => is_close_bred(puppy, kennel.book))
+  expect [founder, groom, next].all(dog => not is_close_bred(dog, kennel.book))
 }
 
-test "a forebear who is in a family twice is named once" {
+test "a forebear who is in a family twice is listed once" {
   var kennel = Kennel {}
   sire = kennel.stranger(:male)
   (son, daughter) = (kennel.outcross(sire)[0], kennel.outcross(sire)[1])
-  expect kennel.shared(kennel.breed(son, daughter)[0], sire) == [sire.name]
+  expect kennel.shared(kennel.breed(son, daughter)[0], sire) == [sire]
 }

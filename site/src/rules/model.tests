@@ -1,13 +1,13 @@
 // A slow, plain model of the courts, which follows whole reigns beside the game. It calls none of
 // the code that paints, judges or remembers, and holds no figures from any one reign. From the game
 // it takes only what is left to luck: the realm, the cousins and the puppies.
+import ./birth_names
 import ./breeding { Dog }
 import ./game { Game }
 import ./houses { Court, House, Painter }
 import ./keepers { offers_in }
 import ./kinship
 import ./looks { Feature }
-import ./names
 import ./realm { Realm }
 import ./stud_book { Match, Party }
 
@@ -36,6 +36,8 @@ fn may_wed(a: Dog, b: Dog) -> Bool {
 }
 
 fn Model.fashion(self) -> Row { row(@realm.fashion(min(@year, 1666)).looks) }
+
+fn birth_names_of(dogs: [Dog]) -> Set<Text> { Set.of(dogs.map(dog => dog.birth_name)) }
 
 fn Model.parents_of(self, name: Text) -> List<Text> { @parents.get(name) else [] }
 
@@ -142,10 +144,11 @@ fn Model.check_replies(self, game: Game, painter: Painter) {
   for i, reply in replies {
     expect (reply.suitor is not none) == (esteems[i] >= 38 or esteems[i] >= second_best)
     suitor = reply.suitor else continue
-    expect Set.of(game.shared_with_heir(suitor)) == @in_both_groups(@heir.name, suitor.name)
+    expect birth_names_of(game.shared_with_heir(suitor))
+      == @in_both_groups(@heir.birth_name, suitor.birth_name)
     eligible = (@courts[i].heirs + game.rivals[i].cousins).filter(dog => may_wed(@heir, dog))
     faults = eligible.map(dog => steps_between(row(dog.looks), row(@realm.standard)))
-    place = eligible.find(suitor) else panic("{suitor.name} isn't this court's to offer")
+    place = eligible.find(suitor) else panic("{suitor.birth_name} isn't this court's to offer")
     expect faults[place] == if esteems[i] >= 62 { faults.min() } else { faults.max() }
   }
 }
@@ -203,16 +206,21 @@ fn model_of(game: Game) -> Model {
 }
 
 // A puppy may be named after a dog that has been born or, for all the keeper knows, will be.
-type Naming = left | button | after_its_sire | after_a_puppy(u8) | from_the_list(names.Sex, u8)
+type Naming =
+  | left
+  | button
+  | after_its_sire
+  | after_a_puppy(u8)
+  | from_the_list(birth_names.Sex, u8)
 
 fn Naming.name(self, birth: Match, game: Game) -> Text? {
   puppies = game.book.matches.flat_map(entry => entry.puppies)
   match self {
     :left => none
     :button => "Button"
-    :after_its_sire => birth.sire.dog.name
-    :after_a_puppy(number) => puppies[Int(number) % puppies.size].name
-    :from_the_list(sex, count) => names.nth_name(sex, Int(count) % 90, 0)
+    :after_its_sire => birth.sire.dog.birth_name
+    :after_a_puppy(number) => puppies[Int(number) % puppies.size].birth_name
+    :from_the_list(sex, count) => birth_names.nth_name(sex, Int(count) % 90, 0)
   }
 }
 
@@ -243,7 +251,7 @@ fn Model.follow_year(edit self, edit game: Game, choices: Choices) {
   @follow_rivals(made[1..], court)
   for entry in made {
     for puppy in entry.puppies {
-      @parents[puppy.name] = [entry.sire.dog.name, entry.dam.dog.name]
+      @parents[puppy.birth_name] = [entry.sire.dog.birth_name, entry.dam.dog.birth_name]
     }
   }
 
@@ -268,7 +276,7 @@ fn Model.follow_year(edit self, edit game: Game, choices: Choices) {
 }
 
 fn Model.deductions(self, dog: Dog) -> Int {
-  is_close_bred = @parents_of(dog.name) is [sire, dam] and @in_both_groups(sire, dam).size > 0
+  is_close_bred = @parents_of(dog.birth_name) is [sire, dam] and @in_both_groups(sire, dam).size > 0
   heirs_after = 7 - (@past_heirs.find(dog) else 7)
   (if is_close_bred { 6 } else { 0 }) + 3 * heirs_after
 }
@@ -297,8 +305,8 @@ fn Model.follow_contest(self, edit game: Game, plan: Plan) {
   expect game.entrants().map(it => (it.dog, it.show_points(standard)))
     == line.map(dog => (dog, @in_the_flesh(dog)))
   for entry in game.book.matches {
-    expect Set.of(kinship.shared_in(entry, game.book))
-      == @in_both_groups(entry.sire.dog.name, entry.dam.dog.name)
+    expect birth_names_of(kinship.shared_in(entry, game.book))
+      == @in_both_groups(entry.sire.dog.birth_name, entry.dam.dog.birth_name)
   }
 
   ours = line[Int(plan.place) % 8]
@@ -356,11 +364,11 @@ test "the courts do what a plain model does, all through a reign" (
 
   // Littermates and kin are known by their forebears' birth names, so no two dogs may share one.
   dogs += game.book.matches.flat_map(entry => entry.puppies)
-  expect Set.of(dogs.map(dog => dog.name)).size == 1 + 10 + 8 * 10 + 21 * 4
+  expect Set.of(dogs.map(dog => dog.birth_name)).size == 1 + 10 + 8 * 10 + 21 * 4
 
   // A dog that was named goes by that name, and every other by the one that it was born with.
   for dog in dogs {
     given = model.named.first_where(it => it.0 == dog).map(it => it.1)
-    expect game.name_for(dog.name) == (given else dog.name)
+    expect game.names.name_of(dog) == (given else dog.birth_name)
   }
 }

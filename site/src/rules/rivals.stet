@@ -3,7 +3,7 @@ import ./breeding { Dog, Nursery, can_marry }
 import ./houses { Court, Painter }
 import ./judging { Memory, Verdict, verdict_for }
 import ./looks { distance }
-import ./names { Sex }
+import ./birth_names { Sex }
 import ./realm { Realm, Sitting, Year, first_year }
 import ./stud_book { Match }
 

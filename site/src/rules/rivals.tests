@@ -13,7 +13,11 @@ fn world_of(seed: Int) -> World {
 }
 
 fn sitting_of(looks: looks.Looks, painter: Painter) -> Sitting {
-  Sitting { sitter: Dog { name: "Ours", sex: :female, coat: :ruby, looks }, painter, year: 1660 }
+  Sitting {
+    sitter: Dog { birth_name: "Ours", sex: :female, coat: :ruby, looks },
+    painter,
+    year: 1660,
+  }
 }
 
 test "the two keenest courts make an offer for even the ugliest dog" (seed: u32, painter: Painter) {
@@ -64,7 +68,7 @@ fn couples_with_hidden_jaws(seed: Int, jaws: [Measure; 2]) -> List<(Text, Text)>
 
   taken = Court.all[seed % 5]
   matches = marry_the_rest(edit world.rivals, taken, 1660, world.realm, edit world.nursery)
-  matches.map(entry => (entry.sire.dog.name, entry.dam.dog.name))
+  matches.map(entry => (entry.sire.dog.birth_name, entry.dam.dog.birth_name))
 }
 
 // The claims don't say how a tie is broken. Ties are rare, so this takes many reigns.

@@ -36,7 +36,7 @@ pub fn Exhibit.sitting_for(self, painter: Painter) -> Sitting {
 }
 
 fn exhibit(dog: Dog, heirs_after: Size, book: StudBook) -> Exhibit {
-  deductions = Deductions { heirs_after, is_close_bred: is_close_bred(dog.name, book) }
+  deductions = Deductions { heirs_after, is_close_bred: is_close_bred(dog, book) }
   Exhibit { dog, deductions }
 }
 
@@ -46,7 +46,7 @@ pub fn exhibits_of(line: [Dog], book: StudBook) -> List<Exhibit> {
   claim every i, it in result {
     it.dog == line[i]
       and it.deductions.heirs_after == line[i + 1..].size
-      and it.deductions.is_close_bred == is_close_bred(it.dog.name, book)
+      and it.deductions.is_close_bred == is_close_bred(it.dog, book)
   }
 
   List.filled_by(line.size, i => exhibit(line[i], line.size - 1 - i, book))

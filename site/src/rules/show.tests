@@ -3,7 +3,7 @@ import ./looks { by_feature }
 const standard: Looks = by_feature(_ => 8)
 
 fn stranger(name: Text, ears: looks.Measure) -> Dog {
-  Dog { name, sex: :male, coat: :ruby, looks: Looks { ..standard, ears } }
+  Dog { birth_name: name, sex: :male, coat: :ruby, looks: Looks { ..standard, ears } }
 }
 
 test "both deductions come off, but show points never go below 0" {
@@ -20,5 +20,5 @@ test "a dog of the line loses 3 for each heir after it" {
 
 test "the champion is the first of the best" {
   kennel = [stranger("Pip", 5), stranger("Dash", 9), stranger("Toby", 7)]
-  expect champion_of(kennel, StudBook(), standard).dog.name == "Dash"
+  expect champion_of(kennel, StudBook(), standard).dog.birth_name == "Dash"
 }

@@ -66,8 +66,8 @@ pub fn StudBook.pedigree(self, house: House) -> List<Match> {
   @matches.filter(entry => entry.involves(house))
 }
 
-pub fn StudBook.birth_of(self, name: Str) -> Match? {
-  @matches.first_where(entry => entry.puppies.any(puppy => puppy.name == name))
+pub fn StudBook.birth_of(self, dog: Dog) -> Match? {
+  @matches.first_where(entry => entry.puppies.any(puppy => puppy.birth_name == dog.birth_name))
 }
 
 // Every match is in both families' pedigrees, the same in every detail.

@@ -1,6 +1,6 @@
 import random
 import ./looks { by_feature }
-import ./names { Sex }
+import ./birth_names { Sex }
 
 fn party(edit nursery: Nursery, house: House, sex: Sex) -> Party {
   Party { house, dog: nursery.foundling(sex, :ruby, by_feature(_ => 8), 3), painter: :le_bark }
@@ -16,6 +16,6 @@ test "a match is in its two families' pedigrees, and in no other" {
   expect entry.sire == groom and entry.sides(:ours) == (bride, groom)
   expect book.pedigree(:ours) == [entry] and book.pedigree(:rival(:perragon)) == [entry]
   expect book.pedigree(:rival(:cucciola)).is_empty()
-  expect book.birth_of(entry.puppies[2].name) == entry
-  expect book.birth_of(bride.dog.name) is none
+  expect book.birth_of(entry.puppies[2]) == entry
+  expect book.birth_of(bride.dog) is none
 }

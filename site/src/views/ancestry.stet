@@ -5,10 +5,10 @@ import ../rules/stud_book { Match, Party }
 
 pub view Ancestry(entry: Match, generations: Int) {
   <ul class="ancestry">
-    for party in [entry.sire, entry.dam] key party.dog.name {
+    for party in [entry.sire, entry.dam] key party.dog.birth_name {
       <li>
         <Ancestor entry={entry} party={party}/>
-        if generations > 1 and reign.game.book.birth_of(party.dog.name) is some(birth) {
+        if generations > 1 and reign.game.book.birth_of(party.dog) is some(birth) {
           <Ancestry entry={birth} generations={generations - 1}/>
         }
       </li>

@@ -10,7 +10,7 @@ pub view Arrival(suitor: Dog) {
   live delivered = reign.game.points_for(suitor.looks)
 
   <Scene
-    title="{suitor.name} arrives"
+    title="{suitor.birth_name} arrives"
     lead="The portrait promised {@promised} points, and the dog earns {@delivered}. {gossip(@promised - @delivered)}"
   >
     <Studio sittings={@sittings}><span class="curtain" aria-hidden="true"></span></Studio>

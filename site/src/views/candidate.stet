@@ -23,9 +23,13 @@ pub view Candidate(
   sitting = sittings.first() else return
   dog = sitting.sitter
 
-  <Choice title={dog.name} label={label} is_chosen={is_chosen} on.choose={on.choose()}>
+  <Choice title={dog.birth_name} label={label} is_chosen={is_chosen} on.choose={on.choose()}>
     view picture() {
-      <Painting portrait={reign.picture(sitting, is_corrected)} name={dog.name} coat={dog.coat}/>
+      <Painting
+        portrait={reign.picture(sitting, is_corrected)}
+        name={dog.birth_name}
+        coat={dog.coat}
+      />
     }
     <p class="origin">"of {court.title}, by {sitting.painter.surname}"</p>
     <Appraisal
@@ -35,7 +39,11 @@ pub view Candidate(
       is_corrected={is_corrected}
     />
     children()
-    <button class="link closer" aria-label="Look closer at {dog.name}" on.click={on.inspect()}>
+    <button
+      class="link closer"
+      aria-label="Look closer at {dog.birth_name}"
+      on.click={on.inspect()}
+    >
       if sittings.get(1) is some(second) {
         "See {second.painter.surname}'s picture"
       } else {

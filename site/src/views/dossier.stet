@@ -23,11 +23,11 @@ pub view Dossier(
   // A picture that comes while this is open takes the focus from the button that sent for it.
   var pictures_at_first = sittings.size
   live dog = sittings[0].sitter
-  live birth = reign.game.book.birth_of(@dog.name)
+  live birth = reign.game.book.birth_of(@dog)
 
-  <dialog.Dialog class="dossier" aria-label="About {@dog.name}" on.close={on.close()}>
+  <dialog.Dialog class="dossier" aria-label="About {@dog.birth_name}" on.close={on.close()}>
     <header>
-      <h2>"{@dog.name} of {court.title}"</h2>
+      <h2>"{@dog.birth_name} of {court.title}"</h2>
       <Spectacles is_on={edit @is_corrected}/>
       <button class="small" autofocus on.click={on.close()}>"Close"</button>
     </header>
@@ -37,7 +37,7 @@ pub view Dossier(
         <div class="opinion">
           <Painting
             portrait={reign.picture(sitting, @is_corrected)}
-            name={@dog.name}
+            name={@dog.birth_name}
             coat={@dog.coat}
           />
           <h3 tabindex="-1" autofocus={i >= @pictures_at_first}>"By {sitting.painter.surname}"</h3>
@@ -50,7 +50,7 @@ pub view Dossier(
       }
     </div>
     if @birth is none {
-      <p class="aside">"{@dog.name} is from the provinces, and has no parents on record."</p>
+      <p class="aside">"{@dog.birth_name} is from the provinces, and has no parents on record."</p>
     }
   </dialog.Dialog>
 }

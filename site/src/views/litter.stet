@@ -1,8 +1,8 @@
 // The year's last step: choosing the next heir from the litter, and naming it.
 import ../art/pictures { InTheFlesh }
 import ../reign
+import ../rules/given_names { length_of, longest_name, name_from }
 import ../rules/houses { Court }
-import ../rules/names { can_be_given, length_of, longest_name, name_from }
 import ../rules/realm { jubilee_year }
 import ../rules/stud_book { Match }
 import ./gauges { Gauges }
@@ -11,10 +11,11 @@ import ./scene { Choice, Choices, Onward, Scene }
 pub view Litter(court: Court, entry: Match) {
   var chosen: Int? = none
   var typed = ""
+  live given = if @chosen is some(i) { name_from(@typed, entry.puppies[i]) } else { none }
 
   // The button shows this name, and the puppy is kept under it.
-  live name = @chosen.map(i => name_from(@typed, entry.puppies[i].name))
-  live is_too_long = @name is some(name) and not can_be_given(name)
+  live name = @chosen.map(i => @given else reign.name_of(entry.puppies[i]))
+  live is_too_long = @given is some(name) and length_of(name) > longest_name
   live prospect = if entry.year + 1 == jubilee_year {
     "one may be its champion"
   } else {
@@ -22,16 +23,14 @@ pub view Litter(court: Court, entry: Match) {
   }
 
   fn choose(puppy: Int) {
-    if @chosen != puppy { @typed = entry.puppies[puppy].name }
+    if @chosen != puppy { @typed = entry.puppies[puppy].birth_name }
     @chosen = puppy
   }
 
   fn keep() {
-    (some(puppy), some(new_name)) = (@chosen, @name) else return
+    puppy = @chosen else return
     if @is_too_long { return }
-    reign.play(
-      if new_name == entry.puppies[puppy].name { :keep(puppy) } else { :keep_as(puppy, new_name) }
-    )
+    reign.play(if @given is some(name) { :keep_as(puppy, name) } else { :keep(puppy) })
   }
 
   <Scene
@@ -40,8 +39,8 @@ pub view Litter(court: Court, entry: Match) {
   >
     <Choices>
       for i, puppy in entry.puppies {
-        <Choice title={puppy.name} is_chosen={@chosen == i} on.choose={choose(i)}>
-          view picture() { <InTheFlesh dog={puppy} name={puppy.name}/> }
+        <Choice title={puppy.birth_name} is_chosen={@chosen == i} on.choose={choose(i)}>
+          view picture() { <InTheFlesh dog={puppy} name={puppy.birth_name}/> }
           <p class="score">
             if puppy.sex == :male { "A son, with " } else { "A daughter, with " }
             <b>"{reign.game.points_for(puppy.looks)}"</b>

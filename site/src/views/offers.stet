@@ -40,7 +40,9 @@ pub view Offers(ours: Sitting, replies: List<Reply>) {
       }
     </Choices>
     <Onward
-      label={if @suitor is some(suitor) { "Send for {suitor.name}" } else { "Choose a suitor" }}
+      label={
+        if @suitor is some(suitor) { "Send for {suitor.birth_name}" } else { "Choose a suitor" }
+      }
       prompt="Once a suitor has set out, the match can't be called off."
       is_ready={@suitor is not none}
       on.go={if @chosen is some(court) { reign.play(:accept(court)) }}
@@ -94,11 +96,11 @@ view Offer(
 }
 
 view Kinship(suitor: Dog) {
-  live shared = reign.game.shared_with_heir(suitor).map(name => reign.game.name_for(name))
+  live shared = reign.game.shared_with_heir(suitor).map(dog => reign.name_of(dog))
 
   if not @shared.is_empty() {
     <p class="kinship">
-      "{suitor.name} is kin to {reign.name_of(reign.game.heir)} through {words.series(@shared)}. "
+      "{suitor.birth_name} is kin to {reign.name_of(reign.game.heir)} through {words.series(@shared)}. "
       "Their puppies would be close-bred, and lose {close_breeding_cost} show points at the Jubilee."
     </p>
   }

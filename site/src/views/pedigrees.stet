@@ -1,6 +1,7 @@
 // Each house's pedigree: its matches, and the family tree of its latest litter.
 import widgets/tabs
 import ../reign
+import ../rules/breeding { Dog }
 import ../rules/houses { House, all_houses }
 import ../rules/kinship
 import ../rules/stud_book { Match, Party }
@@ -56,10 +57,10 @@ view Entry(entry: Match, on.visit: House) {
     <Spouse entry={entry} party={entry.sire} on.visit={on.visit(value)}/>
     <div class="union">
       <h2>"{entry.year}"</h2>
-      <p>"had {words.series(entry.puppies.map(puppy => listed(puppy.name)))}"</p>
+      <p>"had {words.series(entry.puppies.map(puppy => listed(puppy)))}"</p>
       if not @shared.is_empty() {
         <p class="kin">
-          <b>"A match of kin,"</b> " through {words.series(@shared.map(name => listed(name)))}"
+          <b>"A match of kin,"</b> " through {words.series(@shared.map(dog => listed(dog)))}"
         </p>
       }
     </div>
@@ -81,8 +82,8 @@ view Spouse(entry: Match, party: Party, on.visit: House) {
   </div>
 }
 
-// Keeps a numeral on the same line as its name. A name of the keeper's may need to wrap.
-fn listed(birth_name: Str) -> Text {
-  name = reign.game.name_for(birth_name)
-  if name == birth_name { name.replace(" ", "\u{a0}") } else { name }
+// A birth name keeps its numeral on the same line. A name of the keeper's may need to wrap.
+fn listed(dog: Dog) -> Text {
+  name = reign.name_of(dog)
+  if reign.game.names.given_to(dog) is none { name.replace(" ", "\u{a0}") } else { name }
 }

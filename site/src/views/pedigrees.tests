@@ -92,11 +92,11 @@ fn gallery_of(number: ReignNumber) -> Gallery {
   var game = Game(number), chronicle = Chronicle(number), pictures = Map<Text, Looks>()
   while Keeper.trusting.next_move(game) is some(move) {
     if game.stage is :offers(ours, _) {
-      pictures[ours.sitter.name] = game.realm.portrait(ours).looks
+      pictures[ours.sitter.birth_name] = game.realm.portrait(ours).looks
       for rival in game.rivals {
         for sitter in rival.heirs + rival.cousins {
           sitting = Sitting { sitter, painter: rival.court.painter, year: game.year }
-          pictures[sitter.name] = game.realm.portrait(sitting).looks
+          pictures[sitter.birth_name] = game.realm.portrait(sitting).looks
         }
       }
 
@@ -129,8 +129,12 @@ test "every pedigree draws each of its matches with the two portraits that were 
     for i, entry in gallery.game.book.pedigree(house) {
       for (side, party) in [("first", entry.sire), ("last", entry.dam)] {
         spouse = ".entry:nth-child({7 - i}) .spouse:{side}-child"
-        expect tab.texts(css("{spouse} b")) == [party.dog.name]
-        expect draws(tab, "{spouse} .frame-{party.painter.name}", gallery.pictures[party.dog.name])
+        expect tab.texts(css("{spouse} b")) == [party.dog.birth_name]
+        expect draws(
+          tab,
+          "{spouse} .frame-{party.painter.name}",
+          gallery.pictures[party.dog.birth_name],
+        )
       }
     }
   }

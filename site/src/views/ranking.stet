@@ -10,7 +10,7 @@ pub view Ranking(contest: Contest) {
   live placings = contest.ranking(reign.game.realm.standard)
 
   <ul class="ranking">
-    for placing in @placings key placing.exhibit.dog.name {
+    for placing in @placings key placing.exhibit.dog.birth_name {
       <Placed placing={placing} is_shared={@placings.count(it => it.place == placing.place) > 1}/>
     }
   </ul>

@@ -60,7 +60,7 @@ view Proposal(contest: Contest, wager: Wager, is_corrected: Bool, on.inspect) {
     sittings={wager.sittings()}
     deductions={terms.champion.deductions}
     footnote={explanation(terms.champion)}
-    label="Wager against {terms.champion.dog.name}"
+    label="Wager against {terms.champion.dog.birth_name}"
     is_corrected={is_corrected}
     is_chosen={wager.is_taken}
     on.choose={reign.play(if wager.is_taken { :drop_wager(court) } else { :take_wager(court) })}
@@ -91,7 +91,7 @@ fn explanation(champion: Exhibit) -> Text { "Show points, {words.deductions(cham
 view IfMet(champion: Exhibit) {
   if reign.game.has_met(champion.dog) {
     <div class="met">
-      <InTheFlesh dog={champion.dog} name={champion.dog.name}/>
+      <InTheFlesh dog={champion.dog} name={champion.dog.birth_name}/>
       <p><b>"{champion.show_points(reign.game.realm.standard)}"</b> " in the flesh"</p>
     </div>
   }

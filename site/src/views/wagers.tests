@@ -69,7 +69,7 @@ test "a close-bred champion's portrait is read with its deduction" {
   var game = Game(4242)
   for move in close_bred_reign(7).moves { game.play(move) }
   runner_up = game.rivals[4].cousins[0]
-  expect (runner_up.name, game.points_for(runner_up.looks)) == ("Gaspard III", 76)
+  expect (runner_up.birth_name, game.points_for(runner_up.looks)) == ("Gaspard III", 76)
 }
 
 test "a card's line on show points stands under its figures, and above the gauges" {
@@ -213,7 +213,7 @@ test "until the judging, a champion that we haven't met is shown by its portrait
         + figures[2..]
         + [terms.expected, terms.stake, terms.stake, 2 * terms.stake]
 
-    tab.click("Look closer at {dog.name}")
+    tab.click("Look closer at {dog.birth_name}")
     journeys_and_marks: List<Int> = [3, 2, 2, 2, 2]
     expect numbers_in(tab, "dialog") == deductions + figures + journeys_and_marks
     expect tab.count(css("dialog .spaniel")) == 1 + tab.count(css(".ancestor"))

@@ -12,7 +12,7 @@ const as_painted = Portrait {
 }
 
 const as_delivered = Dog {
-  name: "Pompey",
+  birth_name: "Pompey",
   sex: :male,
   coat: :blenheim,
   looks: Looks { ears: 4, muzzle: 5, jaw: 12, eyes: 4, brow: 6, figure: 14 },
@@ -28,11 +28,11 @@ pub view Welcome() {
     </hgroup>
     <div class="pair">
       <figure>
-        <Painting portrait={as_painted} name={as_delivered.name} coat={as_delivered.coat}/>
+        <Painting portrait={as_painted} name={as_delivered.birth_name} coat={as_delivered.coat}/>
         <figcaption>"What they sent"</figcaption>
       </figure>
       <figure>
-        <InTheFlesh dog={as_delivered} name={as_delivered.name}/>
+        <InTheFlesh dog={as_delivered} name={as_delivered.birth_name}/>
         <figcaption>"What arrived"</figcaption>
       </figure>
     </div>

@@ -1,4 +1,40 @@
 import ./game { Game, Move }
+import ./looks { by_feature }
+
+fn puppy_called(birth_name: Text) -> Dog {
+  Dog { birth_name, sex: :female, coat: :ruby, looks: by_feature(_ => 8) }
+}
+
+const celeste = puppy_called("Celeste")
+
+expect name_from("  Wolfgang   Waggletooth  ", celeste) == "Wolfgang Waggletooth"
+expect name_from("\u{3000}Sir\u{a0} \tWagsalot\n", celeste) == "Sir Wagsalot"
+
+expect name_from(each("", "   ", "\u{a0}", "Flora II", " Flora  II"), puppy_called("Flora II"))
+  is none
+
+expect not fits_in_a_move(each("", " ", " Button", "Button ", "Sir  Wagsalot"))
+
+test "a name has 20 characters at most, however many bytes they take" {
+  character = each("W", "ë", "e\u{308}", "犬", "🐶", "🐕\u{200d}🦺")
+  expect fits_in_a_move(character) and fits_in_a_move(character.repeat(20))
+  expect not fits_in_a_move(character.repeat(21))
+}
+
+test "only spaces and hidden characters are changed in what's typed, and only its length can rule it out" (
+  pieces: List<(Text, u8)>,
+) {
+  typed = "x" + pieces.map(((text, spaces)) => text + " ".repeat(Int(spaces) % 3)).join("")
+  name = name_from(typed, celeste) else panic("an x can be seen")
+  expect name.chars.filter(c => is_visible(c)) == typed.chars.filter(c => is_visible(c))
+  if typed.chars.all(c => is_visible(c) or c.is_space()) {
+    expect unicode.words(name) == unicode.words(typed)
+  }
+
+  expect name_from(name, celeste) == name
+  expect not name.contains("  ") and not name.ends_with(" ")
+  expect fits_in_a_move(name) == (length_of(name) <= 20)
+}
 
 // What Celeste of reign 4242 goes by, if a save has her kept under this name.
 fn shown_from_save(name: Str) -> Text {
@@ -8,7 +44,7 @@ fn shown_from_save(name: Str) -> Text {
   }
 
   game.play(:keep_as(1, name))
-  game.name_for("Celeste")
+  game.names.name_of(game.heir)
 }
 
 // Each piece of a name, and what should be left of it.
@@ -40,8 +76,9 @@ test "a name is what can be seen of it, whether it's typed or comes from a save"
 ) {
   typed = pieces.map(piece => "{piece.typed}").join("")
   seen = pieces.map(piece => "{piece.left}").join("").words().list().join(" ")
-  expected = if seen.is_empty() { "Celeste" } else { seen }
-  expect name_from(typed, "Celeste") == expected and name_from(expected, "Celeste") == expected
+  given: Text? = if seen.is_empty() { none } else { seen }
+  expected = given else "Celeste"
+  expect name_from(typed, celeste) == given and name_from(expected, celeste) == given
 
   // Saves hold names in which only the spaces were tidied.
   saved = unicode.words(typed).join(" ")
@@ -59,7 +96,7 @@ fn chars_with(property: Str) -> List<Char> {
 
 test "no character that Unicode calls invisible is a name by itself" {
   for hidden in chars_with("Default_Ignorable_Code_Point") + chars_with("Cc") {
-    expect name_from("{hidden}{hidden} {hidden}", "Celeste") == "Celeste"
+    expect name_from("{hidden}{hidden} {hidden}", celeste) is none
   }
 }
 
