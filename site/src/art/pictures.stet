@@ -1,5 +1,5 @@
 // Whole pictures: a painting in its frame, and a dog as it really is.
-import ../rules/breeding { Coat, Dog }
+import ../rules/breeding { Coat }
 import ../rules/houses { Painter }
 import ../rules/judging { Portrait }
 import ../rules/looks { Looks }
@@ -24,17 +24,17 @@ pub view Painting(portrait: Portrait, name: Str, coat: Coat, children: view()) {
   </span>
 }
 
-pub view InTheFlesh(dog: Dog, name: Str) {
+pub view InTheYard(looks: Looks, name: Str, coat: Coat) {
   <span class="picture flesh">
     <svg
       viewBox="0 0 240 300"
       role="img"
-      aria-label="{name}, in the flesh: {words.describe(dog.looks)}"
+      aria-label="{name}, in the flesh: {words.describe(looks)}"
     >
       <Yard/>
-      <Spaniel looks={dog.looks} coat={dog.coat} is_alive={true}>
+      <Spaniel looks={looks} coat={coat} is_alive={true}>
         <path
-          d={anatomy.neckline(dog.looks)}
+          d={anatomy.neckline(looks)}
           fill="none"
           stroke="#7a4a26"
           stroke-width="6"

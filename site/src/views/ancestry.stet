@@ -1,7 +1,7 @@
 // A family tree that branches to the right, from a pair of parents.
-import ../art/pictures { InTheFlesh, Painting }
 import ../reign
 import ../rules/stud_book { Match, Party }
+import ./dogs { InTheFlesh, PortraitOf }
 
 pub view Ancestry(entry: Match, generations: Int) {
   <ul class="ancestry">
@@ -18,31 +18,19 @@ pub view Ancestry(entry: Match, generations: Int) {
 
 view Ancestor(entry: Match, party: Party) {
   live is_met = reign.game.has_met(party.dog)
-  live name = reign.name_of(party.dog)
 
   <div class="ancestor">
     if @is_met {
-      <InTheFlesh dog={party.dog} name={@name}/>
+      <InTheFlesh dog={party.dog}/>
     } else {
-      <PortraitSent entry={entry} party={party}/>
+      <PortraitOf sitting={entry.sitting_of(party)}/>
     }
     <p>
-      <b>{@name}</b>
+      <b>{reign.name_of(party.dog)}</b>
       <small>"of {party.house.title()}"</small>
       <small>
         if @is_met { "as you saw" } else { "by {party.painter.surname}" }
       </small>
     </p>
   </div>
-}
-
-// The portrait on which a match was agreed.
-pub view PortraitSent(entry: Match, party: Party) {
-  live sitting = entry.sitting_of(party)
-
-  <Painting
-    portrait={reign.picture(@sitting, false)}
-    name={reign.name_of(party.dog)}
-    coat={party.dog.coat}
-  />
 }

@@ -10,7 +10,7 @@ pub view Arrival(suitor: Dog) {
   live delivered = reign.game.points_for(suitor.looks)
 
   <Scene
-    title="{suitor.birth_name} arrives"
+    title="{reign.name_of(suitor)} arrives"
     lead="The portrait promised {@promised} points, and the dog earns {@delivered}. {gossip(@promised - @delivered)}"
   >
     <Studio sittings={@sittings}><span class="curtain" aria-hidden="true"></span></Studio>

@@ -1,10 +1,10 @@
 // The card of a court's dog that is judged by its portrait: a suitor, or a champion.
-import ../art/pictures { Painting }
 import ../reign
 import ../rules/houses { Court }
 import ../rules/realm { Sitting }
 import ../rules/show { Deductions }
 import ./appraisal { Appraisal }
+import ./dogs { PortraitOf }
 import ./scene { Choice }
 
 // `sittings` has the court's own portrait, and then any second opinion.
@@ -21,15 +21,11 @@ pub view Candidate(
   children: view(),
 ) {
   sitting = sittings.first() else return
-  dog = sitting.sitter
+  name = reign.name_of(sitting.sitter)
 
-  <Choice title={dog.birth_name} label={label} is_chosen={is_chosen} on.choose={on.choose()}>
+  <Choice title={name} label={label} is_chosen={is_chosen} on.choose={on.choose()}>
     view picture() {
-      <Painting
-        portrait={reign.picture(sitting, is_corrected)}
-        name={dog.birth_name}
-        coat={dog.coat}
-      />
+      <PortraitOf sitting={sitting} is_corrected={is_corrected}/>
     }
     <p class="origin">"of {court.title}, by {sitting.painter.surname}"</p>
     <Appraisal
@@ -39,11 +35,7 @@ pub view Candidate(
       is_corrected={is_corrected}
     />
     children()
-    <button
-      class="link closer"
-      aria-label="Look closer at {dog.birth_name}"
-      on.click={on.inspect()}
-    >
+    <button class="link closer" aria-label="Look closer at {name}" on.click={on.inspect()}>
       if sittings.get(1) is some(second) {
         "See {second.painter.surname}'s picture"
       } else {

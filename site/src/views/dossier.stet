@@ -1,13 +1,13 @@
 // A closer look at a suitor or a champion: each portrait, the family tree, and the chance of a
 // second opinion.
 import widgets/dialog
-import ../art/pictures { Painting }
 import ../reign
 import ../rules/houses { Court, Painter }
 import ../rules/realm { Sitting }
 import ../rules/show { Deductions }
 import ./ancestry { Ancestry }
 import ./appraisal { Appraisal }
+import ./dogs { PortraitOf }
 import ./lies { Lies }
 import ./studio { Spectacles }
 
@@ -23,11 +23,12 @@ pub view Dossier(
   // A picture that comes while this is open takes the focus from the button that sent for it.
   var pictures_at_first = sittings.size
   live dog = sittings[0].sitter
+  live name = reign.name_of(@dog)
   live birth = reign.game.book.birth_of(@dog)
 
-  <dialog.Dialog class="dossier" aria-label="About {@dog.birth_name}" on.close={on.close()}>
+  <dialog.Dialog class="dossier" aria-label="About {@name}" on.close={on.close()}>
     <header>
-      <h2>"{@dog.birth_name} of {court.title}"</h2>
+      <h2>"{@name} of {court.title}"</h2>
       <Spectacles is_on={edit @is_corrected}/>
       <button class="small" autofocus on.click={on.close()}>"Close"</button>
     </header>
@@ -35,11 +36,7 @@ pub view Dossier(
     <div class="opinions">
       for i, sitting in sittings key sitting.painter.name {
         <div class="opinion">
-          <Painting
-            portrait={reign.picture(sitting, @is_corrected)}
-            name={@dog.birth_name}
-            coat={@dog.coat}
-          />
+          <PortraitOf sitting={sitting} is_corrected={@is_corrected}/>
           <h3 tabindex="-1" autofocus={i >= @pictures_at_first}>"By {sitting.painter.surname}"</h3>
           <Appraisal sitting={sitting} deductions={deductions} is_corrected={@is_corrected}/>
         </div>
@@ -50,7 +47,7 @@ pub view Dossier(
       }
     </div>
     if @birth is none {
-      <p class="aside">"{@dog.birth_name} is from the provinces, and has no parents on record."</p>
+      <p class="aside">"{@name} is from the provinces, and has no parents on record."</p>
     }
   </dialog.Dialog>
 }

@@ -1,7 +1,7 @@
 // The contest's first step: choosing which dog of the line to enter, and then its painter.
-import ../art/pictures { InTheFlesh }
 import ../reign
 import ./commission { CommissionEntry }
+import ./dogs { InTheFlesh }
 import ./scene { Choice, Choices, Onward, Scene }
 import ./show_points { ShowPoints }
 
@@ -26,9 +26,12 @@ pub view Entering(edit nominee: Int?) {
       <div class="entrants">
         <Choices>
           for place, it in @line key place {
-            name = reign.name_of(it.dog)
-            <Choice title={name} is_chosen={@chosen == place} on.choose={@chosen = place}>
-              view picture() { <InTheFlesh dog={it.dog} name={name}/> }
+            <Choice
+              title={reign.name_of(it.dog)}
+              is_chosen={@chosen == place}
+              on.choose={@chosen = place}
+            >
+              view picture() { <InTheFlesh dog={it.dog}/> }
               <ShowPoints exhibit={it}/>
             </Choice>
           }

@@ -1,10 +1,10 @@
 // The end of the reign: the entry is judged in the flesh, and the painters are unmasked.
-import ../art/pictures { InTheFlesh, Painting }
 import ../reign
 import ../rules/contest { Contest, title_for }
 import ../rules/houses { Painter }
 import ../rules/realm { Sitting, jubilee_year }
 import ../words
+import ./dogs { InTheFlesh, PortraitOf }
 import ./gauges { Gauges }
 import ./honors { Reception, Reckoning }
 import ./ledger { Ledger }
@@ -24,7 +24,7 @@ pub view Jubilee(contest: Contest) {
   >
     <div class="judgment">
       <figure class="presented">
-        <InTheFlesh dog={@dog} name={@name}/>
+        <InTheFlesh dog={@dog}/>
         <figcaption>{@name}</figcaption>
       </figure>
       <div class="verdict">
@@ -62,10 +62,9 @@ view Line() {
   <h2 class="part">"The royal line" <small>", with points before deductions"</small></h2>
   <ol class="line">
     for dog in reign.game.line() {
-      name = reign.name_of(dog)
       <li>
-        <InTheFlesh dog={dog} name={name}/>
-        <p>"{name} " <b>"{reign.game.points_for(dog.looks)}"</b></p>
+        <InTheFlesh dog={dog}/>
+        <p>"{reign.name_of(dog)} " <b>"{reign.game.points_for(dog.looks)}"</b></p>
       </li>
     }
   </ol>
@@ -79,10 +78,8 @@ view Unmasking() {
   <ul class="unmasked">
     for painter in Painter.all {
       truth = reign.game.realm.habits(painter)
-      portrait =
-        reign.game.realm.portrait(Sitting { sitter: @heir, painter, year: jubilee_year - 1 })
       <li>
-        <Painting portrait={portrait} name={reign.name_of(@heir)} coat={@heir.coat}/>
+        <PortraitOf sitting={Sitting { sitter: @heir, painter, year: jubilee_year - 1 }}/>
         <h3>{painter.surname}</h3>
         <Lies habits={truth} otherwise="Tells no lies"/>
         <p class="caught">{words.lies_caught(reign.notes_on(painter), truth)}</p>

@@ -12,7 +12,7 @@ fn row_for(entry: Match) -> Row {
   sitting = entry.sitting_of(theirs)
   Row {
     year: "{entry.year}",
-    suitor: "{theirs.dog.birth_name} of {theirs.house.title()}",
+    suitor: "{reign.name_of(theirs.dog)} of {theirs.house.title()}",
     painter: theirs.painter.surname,
     promised: reign.game.points_for(reign.picture(sitting, false).looks),
     delivered: reign.game.points_for(theirs.dog.looks),

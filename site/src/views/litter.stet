@@ -1,10 +1,10 @@
 // The year's last step: choosing the next heir from the litter, and naming it.
-import ../art/pictures { InTheFlesh }
 import ../reign
 import ../rules/given_names { length_of, longest_name, name_from }
 import ../rules/houses { Court }
 import ../rules/realm { jubilee_year }
 import ../rules/stud_book { Match }
+import ./dogs { InTheFlesh }
 import ./gauges { Gauges }
 import ./scene { Choice, Choices, Onward, Scene }
 
@@ -23,7 +23,7 @@ pub view Litter(court: Court, entry: Match) {
   }
 
   fn choose(puppy: Int) {
-    if @chosen != puppy { @typed = entry.puppies[puppy].birth_name }
+    if @chosen != puppy { @typed = reign.name_of(entry.puppies[puppy]) }
     @chosen = puppy
   }
 
@@ -39,8 +39,8 @@ pub view Litter(court: Court, entry: Match) {
   >
     <Choices>
       for i, puppy in entry.puppies {
-        <Choice title={puppy.birth_name} is_chosen={@chosen == i} on.choose={choose(i)}>
-          view picture() { <InTheFlesh dog={puppy} name={puppy.birth_name}/> }
+        <Choice title={reign.name_of(puppy)} is_chosen={@chosen == i} on.choose={choose(i)}>
+          view picture() { <InTheFlesh dog={puppy}/> }
           <p class="score">
             if puppy.sex == :male { "A son, with " } else { "A daughter, with " }
             <b>"{reign.game.points_for(puppy.looks)}"</b>

@@ -41,7 +41,7 @@ pub view Offers(ours: Sitting, replies: List<Reply>) {
     </Choices>
     <Onward
       label={
-        if @suitor is some(suitor) { "Send for {suitor.birth_name}" } else { "Choose a suitor" }
+        if @suitor is some(suitor) { "Send for {reign.name_of(suitor)}" } else { "Choose a suitor" }
       }
       prompt="Once a suitor has set out, the match can't be called off."
       is_ready={@suitor is not none}
@@ -100,7 +100,7 @@ view Kinship(suitor: Dog) {
 
   if not @shared.is_empty() {
     <p class="kinship">
-      "{suitor.birth_name} is kin to {reign.name_of(reign.game.heir)} through {words.series(@shared)}. "
+      "{reign.name_of(suitor)} is kin to {reign.name_of(reign.game.heir)} through {words.series(@shared)}. "
       "Their puppies would be close-bred, and lose {close_breeding_cost} show points at the Jubilee."
     </p>
   }

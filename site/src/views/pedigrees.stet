@@ -6,7 +6,8 @@ import ../rules/houses { House, all_houses }
 import ../rules/kinship
 import ../rules/stud_book { Match, Party }
 import ../words
-import ./ancestry { Ancestry, PortraitSent }
+import ./ancestry { Ancestry }
+import ./dogs { PortraitOf }
 import ./scene { Scene }
 
 pub view Pedigrees() {
@@ -70,7 +71,7 @@ view Entry(entry: Match, on.visit: House) {
 
 view Spouse(entry: Match, party: Party, on.visit: House) {
   <div class="spouse">
-    <PortraitSent entry={entry} party={party}/>
+    <PortraitOf sitting={entry.sitting_of(party)}/>
     <b>{reign.name_of(party.dog)}</b>
     <button
       class="link"

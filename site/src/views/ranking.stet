@@ -1,7 +1,7 @@
 // The six dogs in their places, each beside the portrait that was sent ahead.
-import ../art/pictures { InTheFlesh, Painting }
 import ../reign
 import ../rules/contest { Contest, Placing }
+import ./dogs { InTheFlesh, PortraitOf }
 import ./show_points { ShowPoints }
 
 const ordinals: List<Text> = ["First", "Second", "Third", "Fourth", "Fifth", "Sixth"]
@@ -17,9 +17,9 @@ pub view Ranking(contest: Contest) {
 }
 
 view Placed(placing: Placing, is_shared: Bool) {
-  (exhibit, dog) = (placing.exhibit, placing.exhibit.dog)
-  name = reign.name_of(dog)
-  portrait = reign.picture(exhibit.sitting_for(placing.painter), false)
+  exhibit = placing.exhibit
+  sitting = exhibit.sitting_for(placing.painter)
+  portrait = reign.picture(sitting, false)
   promised = exhibit.deductions.show_points(portrait.looks, reign.game.realm.standard)
 
   <li class.ours={placing.house == :ours}>
@@ -27,14 +27,14 @@ view Placed(placing: Placing, is_shared: Bool) {
       <span class="place">
         "{ordinals[placing.place - 1]}{if is_shared { " equal" } else { "" }}"
       </span>
-      " {name} of {placing.house.title()}"
+      " {reign.name_of(exhibit.dog)} of {placing.house.title()}"
     </h3>
     <div>
-      <InTheFlesh dog={dog} name={name}/>
+      <InTheFlesh dog={exhibit.dog}/>
       <ShowPoints exhibit={exhibit}/>
     </div>
     <div>
-      <Painting portrait={portrait} name={name} coat={dog.coat}/>
+      <PortraitOf sitting={sitting}/>
       <p class="promised">
         <span><b>"{promised}"</b> " as painted"</span> " "
         <small>"by {placing.painter.surname}"</small>

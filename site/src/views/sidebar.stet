@@ -1,22 +1,22 @@
 // What the keeper always has in view: the heir, the standard to breed toward, and the fashion.
-import ../art/pictures { Ideal, InTheFlesh }
+import ../art/pictures { Ideal }
 import ../reign
 import ../rules/show { Exhibit }
 import ../words
+import ./dogs { InTheFlesh }
 import ./gauges { Gauges }
 import ./show_points { ShowPoints }
 
 // The Jubilee's `entrant` takes the heir's place.
 pub view Sidebar(entrant: Exhibit?) {
   live dog = entrant?.dog else reign.game.heir
-  live name = reign.name_of(@dog)
   live fashion = reign.game.realm.fashion(reign.game.year)
 
   <aside aria-label="The royal kennel">
     <div class="heir">
-      <InTheFlesh dog={@dog} name={@name}/>
+      <InTheFlesh dog={@dog}/>
       <p>
-        <strong>{@name}</strong> <small>
+        <strong>{reign.name_of(@dog)}</strong> <small>
           if entrant is none {
             "Your heir: {reign.game.points_for(@dog.looks)} points"
           } else {

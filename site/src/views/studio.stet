@@ -1,10 +1,9 @@
 // A portrait beside its sitter, with the keeper's marks on the painter.
-import ../art/pictures { InTheFlesh, Painting }
 import ../art/spaniel { Tracing }
 import ../reign
-import ../rules/judging { Portrait }
 import ../rules/realm { Sitting }
 import ../rules/study
+import ./dogs { InTheFlesh, PortraitOf }
 import ./marking { Marking }
 
 // It opens at the first of the sittings, of which there has to be one.
@@ -12,18 +11,19 @@ pub view Studio(sittings: List<Sitting>, children: view()) {
   var position = 0
   var is_corrected = false
   live sitting = sittings.get(@position) else sittings[0]
-  live name = reign.name_of(@sitting.sitter)
 
   <div class="studio">
     <div class="easels">
       <figure class="canvas">
-        <Canvas sitting={@sitting} is_corrected={@is_corrected}/>
+        <PortraitOf sitting={@sitting} is_corrected={@is_corrected}>
+          <Tracing looks={@sitting.sitter.looks}/>
+        </PortraitOf>
         <figcaption><Spectacles is_on={edit @is_corrected}/></figcaption>
       </figure>
       <figure class="sitter">
-        <InTheFlesh dog={@sitting.sitter} name={@name}/>
+        <InTheFlesh dog={@sitting.sitter}/>
         if @position == 0 { children() }
-        <figcaption>"{@name}, in the flesh"</figcaption>
+        <figcaption>"{reign.name_of(@sitting.sitter)}, in the flesh"</figcaption>
       </figure>
       if sittings.size > 1 { <Shelf sittings={sittings} position={edit @position}/> }
     </div>
@@ -39,22 +39,11 @@ pub view Spectacles(edit is_on: Bool) {
   </div>
 }
 
-view Canvas(sitting: Sitting, is_corrected: Bool) {
-  <Painting
-    portrait={reign.picture(sitting, is_corrected)}
-    name={reign.name_of(sitting.sitter)}
-    coat={sitting.sitter.coat}
-  >
-    <Tracing looks={sitting.sitter.looks}/>
-  </Painting>
-}
-
 // One set of marks has to explain all of a painter's portraits, so each shows whether it does.
 view Shelf(sittings: [Sitting], edit position: Int) {
   <div class="shelf" role="group" aria-label="Portraits to compare">
     for i, sitting in sittings key i {
-      dog = sitting.sitter
-      name = reign.name_of(dog)
+      name = reign.name_of(sitting.sitter)
 
       // A dog may sit twice, and two dogs may go by one name.
       alike =
@@ -68,7 +57,7 @@ view Shelf(sittings: [Sitting], edit position: Int) {
         aria-label="{name} by {sitting.painter.surname}{when}"
         on.click={@position = i}
       >
-        <Painting portrait={reign.game.realm.portrait(sitting)} name={name} coat={dog.coat}/>
+        <PortraitOf sitting={sitting}/>
         <span>
           <bdi>{name}</bdi> {when}
           <small class.fits={fits}>

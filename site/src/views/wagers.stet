@@ -1,11 +1,11 @@
 // The courts' wagers on the Jubilee. A champion is shown only by portrait, unless it has been met.
-import ../art/pictures { InTheFlesh }
 import ../reign
 import ../rules/contest { Contest, Wager }
 import ../rules/houses { Court }
 import ../rules/show { Exhibit }
 import ../words
 import ./candidate { Candidate }
+import ./dogs { InTheFlesh }
 import ./dossier { Dossier }
 import ./scene { Choices, Onward, Scene }
 import ./studio { Spectacles }
@@ -60,7 +60,7 @@ view Proposal(contest: Contest, wager: Wager, is_corrected: Bool, on.inspect) {
     sittings={wager.sittings()}
     deductions={terms.champion.deductions}
     footnote={explanation(terms.champion)}
-    label="Wager against {terms.champion.dog.birth_name}"
+    label="Wager against {reign.name_of(terms.champion.dog)}"
     is_corrected={is_corrected}
     is_chosen={wager.is_taken}
     on.choose={reign.play(if wager.is_taken { :drop_wager(court) } else { :take_wager(court) })}
@@ -91,7 +91,7 @@ fn explanation(champion: Exhibit) -> Text { "Show points, {words.deductions(cham
 view IfMet(champion: Exhibit) {
   if reign.game.has_met(champion.dog) {
     <div class="met">
-      <InTheFlesh dog={champion.dog} name={champion.dog.birth_name}/>
+      <InTheFlesh dog={champion.dog}/>
       <p><b>"{champion.show_points(reign.game.realm.standard)}"</b> " in the flesh"</p>
     </div>
   }

@@ -1,7 +1,6 @@
 // The first screen, which shows the joke and explains the job.
-import ../art/pictures { InTheFlesh, Painting }
+import ../art/pictures { InTheYard, Painting }
 import ../reign
-import ../rules/breeding { Dog }
 import ../rules/chronicle { ReignNumber }
 import ../rules/judging { Portrait }
 import ../rules/looks { Looks }
@@ -11,12 +10,7 @@ const as_painted = Portrait {
   looks: Looks { ears: 12, muzzle: 7, jaw: 2, eyes: 11, brow: 8, figure: 6 },
 }
 
-const as_delivered = Dog {
-  birth_name: "Pompey",
-  sex: :male,
-  coat: :blenheim,
-  looks: Looks { ears: 4, muzzle: 5, jaw: 12, eyes: 4, brow: 6, figure: 14 },
-}
+const as_delivered = Looks { ears: 4, muzzle: 5, jaw: 12, eyes: 4, brow: 6, figure: 14 }
 
 pub view Welcome() {
   live suggested = if reign.unplayable is some(save) { "{save.number}" } else { "" }
@@ -28,11 +22,11 @@ pub view Welcome() {
     </hgroup>
     <div class="pair">
       <figure>
-        <Painting portrait={as_painted} name={as_delivered.birth_name} coat={as_delivered.coat}/>
+        <Painting portrait={as_painted} name="Pompey" coat={:blenheim}/>
         <figcaption>"What they sent"</figcaption>
       </figure>
       <figure>
-        <InTheFlesh dog={as_delivered} name={as_delivered.birth_name}/>
+        <InTheYard looks={as_delivered} name="Pompey" coat={:blenheim}/>
         <figcaption>"What arrived"</figcaption>
       </figure>
     </div>
