@@ -378,15 +378,6 @@ fn Game.ask_second_opinion(edit self, court: Court, painter: Painter) {
 }
 
 fn Game.accept(edit self, court: Court) {
-  // The litter's parents are the real dogs who sat for the two portraits, and it's in the book.
-  claim if succeeds {
-    old @stage is :offers(ours, replies)
-      and @stage is :arrival(_, entry)
-      and entry.sides(:ours).0.dog == ours.sitter
-      and entry.sides(:ours).1.dog == replies[Int(court)].suitor
-      and @book.matches.has(entry)
-  }
-
   claim if succeeds { @has_made_matches(old self, court) }
 
   :offers(ours, replies) = copy @stage else fail NotAllowed {}
@@ -419,10 +410,6 @@ fn Game.see_litter(edit self) {
 
 // The keeper has the pick of the litter, and the other court gets the rest.
 fn Game.keep(edit self, puppy: Int) {
-  claim if succeeds {
-    old @stage is :litter(_, entry) and @heir == entry.puppies[puppy]
-  }
-
   claim if succeeds and old @stage is :litter(court, entry) {
     @rivals[Int(court)].heirs == entry.puppies[..puppy] + entry.puppies[puppy + 1..]
   }

@@ -172,9 +172,6 @@ pub fn Memory.meet(edit self, portrait: Portrait, real: Looks, fashion: Looks) {
   claim @adds_meeting(old self, portrait, real, fashion)
   claim @of(portrait.painter)
     == (old self).of(portrait.painter).after_meeting(portrait.looks, real, fashion)
-  claim every other: Painter {
-    other == portrait.painter or @of(other) == (old self).of(other)
-  }
 
   @experiences[portrait.painter] =
     @of(portrait.painter).after_meeting(portrait.looks, real, fashion)

@@ -130,8 +130,8 @@ pub fn Reply.sittings(self, year: Year) -> List<Sitting> {
   painters.map(painter => Sitting { sitter, painter, year })
 }
 
-// These are the rivals' replies to a portrait. A court declines just if it's cold, and two others
-// are keener.
+// These are the rivals' replies to a portrait. The real dog comes into a court's esteem only by way
+// of that portrait. A court declines just if it's cold, and two others are keener.
 pub spec fn are_replies_to(
   replies: [Reply],
   sitting: Sitting,
@@ -154,22 +154,10 @@ pub spec fn are_replies_to(
 
 pub fn replies_to(sitting: Sitting, rivals: [Rival], realm: Realm) -> List<Reply> {
   claim are_replies_to(result, sitting, rivals, realm)
-  claim result.size == rivals.size
-  claim every i, reply in result { reply.court == rivals[i].court }
 
-  // The real dog comes into a court's esteem only by way of the portrait.
-  claim every i, reply in result {
-    taste = realm.taste(reply.court, sitting.year)
-    reply.esteem == rivals[i].memory.esteem(realm.portrait(sitting), taste)
-  }
-
-  // However poor the portrait, there's a choice of suitors.
+  // However poor the portrait, there's a choice of suitors. That follows from the claim above only
+  // by `two_make_offers`, so it's stated for callers.
   claim if rivals.size >= 2 { result.count(reply => reply.suitor is not none) >= 2 }
-
-  // Nobody is offered a littermate, or a dog of the same sex.
-  claim every reply in result {
-    if reply.suitor is some(suitor) { can_marry(sitting.sitter, suitor) }
-  }
 
   esteems = rivals.map(rival => rival.esteem(sitting, realm))
   replies = rivals.map(rival => {

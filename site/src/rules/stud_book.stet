@@ -20,7 +20,6 @@ pub type Match {
   claim every puppy in @puppies { takes_after(puppy, @sire.dog, @dam.dog) }
 
 pub fn Match.new(year: Year, a: Party, b: Party, edit nursery: Nursery) -> Match {
-  require a.house != b.house and can_marry(a.dog, b.dog)
   proved require a.house != b.house and can_marry(a.dog, b.dog)
   claim result.year == year
   claim (result.sire, result.dam) == (a, b) or (result.sire, result.dam) == (b, a)
