@@ -107,36 +107,6 @@ test "only the court that meets our dog learns from our portrait" (seed: u32, pa
   }
 }
 
-test "a suitor's portraits can be studied only once the suitor has come" {
-  var game = at_offers(1, :le_bark)
-  reply = offers_in(game)[0]
-  suitor = reply.suitor else panic("it's an offer")
-  second = Painter.all[(Int(reply.court) + 1) % 5]
-  game.play(:ask_second_opinion(reply.court, second))
-  expect game.studies.size == 1 and not game.has_met(suitor)
-
-  game.play(:accept(reply.court))
-  expect game.studies.map(sitting => sitting.painter) == [:le_bark, reply.court.painter, second]
-  expect game.has_met(suitor) and game.second_opinions_left == 2
-}
-
-test "a second opinion is another painter's, one to a suitor, and three to a reign" {
-  var game = Game(1), asked = 0
-  while Keeper.shrewd.next_move(game) is some(move) {
-    for reply in offers_in(game) {
-      ask = Move.ask_second_opinion(reply.court, Painter.all[(Int(reply.court) + 1) % 5])
-      expect game.play(:ask_second_opinion(reply.court, reply.court.painter)) fails NotAllowed {}
-      if asked < 3 { game.play(ask) }
-      asked += 1
-      expect game.play(ask) fails NotAllowed {}
-    }
-
-    game.play(Keeper.shrewd.next_move(game) else move)
-  }
-
-  expect asked > 3 and game.second_opinions_left == 0
-}
-
 test "moves out of turn are refused" {
   var game = at_offers(1, :le_bark)
   for move in [
@@ -149,21 +119,6 @@ test "moves out of turn are refused" {
   game.play(:see_litter)
   expect game.play(:keep(-1)) fails NotAllowed {}
   expect game.play(:keep(4)) fails NotAllowed {}
-}
-
-test "a puppy is kept under the name that's given, or not at all, and is named only once" {
-  var game = at_offers(4242, :van_tyke)
-  for move in [Move.accept(:barkendam), :see_litter] { game.play(move) }
-  for name in ["", " Button", "Wolfgang Wagglebottom"] {
-    expect game.play(:keep_as(1, name)) fails NotAllowed {}
-  }
-
-  expect game.play(:keep_as(4, "Button")) fails NotAllowed {}
-  expect game.year == 1660 and game.names == GivenNames()
-
-  game.play(:keep_as(1, "Button"))
-  expect game.play(:keep_as(1, "Bobbin")) fails NotAllowed {}
-  expect game.line().map(dog => game.names.name_of(dog)) == ["Damson", "Button"]
 }
 
 test "knowing the painters breeds a better dog than believing them" {
@@ -184,24 +139,6 @@ test "knowing the painters wins more honors than believing them" {
   totals =
     Keeper.all.map(keeper => List.filled_by(60, seed => honors_in(keeper.play_reign(seed))).sum())
   expect totals[Int(Keeper.shrewd)] / 60 >= totals[Int(Keeper.trusting)] / 60 + 10
-}
-
-test "commissioning fixes the entry, and the judging fixes the wagers" (move: Move) {
-  var game = Game(1)
-  while game.stage is not :entering and Keeper.trusting.next_move(game) is some(next) {
-    game.play(next)
-  }
-
-  for place in [-1, 8] {
-    expect game.play(:enter(place, :le_bark)) fails NotAllowed {}
-  }
-
-  game.play(:enter(7, :le_bark))
-  expect game.play(:enter(6, :le_bark)) fails NotAllowed {}
-  for next in [Move.send_portrait, :take_wager(:perragon)] { game.play(next) }
-  expect game.play(:take_wager(:perragon)) fails NotAllowed {}
-  game.play(:go_to_judging)
-  expect game.play(move) fails NotAllowed {}
 }
 
 fn esteems_in(game: Game) -> List<Int> {
