@@ -102,7 +102,8 @@ fn Fingerprint.add_choices(edit self, game: Game, moves: [Move]) {
   for reply in replies {
     @add(reply.esteem)
     @add(Int(reply.verdict()))
-    for sitting in reply.sittings(game.year) { @add_sitting(sitting, game) }
+    suitor = game.candidate(reply.court) else continue
+    for sitting in suitor.sittings() { @add_sitting(sitting, game) }
   }
 }
 
@@ -131,7 +132,7 @@ fn Fingerprint.add_contest(edit self, game: Game) {
   @add_sitting(contest.ours.sitting_for(contest.painter), game)
   for wager in contest.wagers {
     @add_exhibit(wager.terms.champion, game)
-    for sitting in wager.sittings() { @add_sitting(sitting, game) }
+    @add_sitting(wager.terms.champion.sitting_for(wager.court.painter), game)
     for fact in [wager.terms.expected, wager.terms.stake, contest.winnings(wager, standard)] {
       @add(fact)
     }
@@ -185,5 +186,6 @@ test "a reign that's saved move by move opens just as it was left" (
     saved = json.decode<Chronicle>(json.encode(chronicle))
     expect replay(saved.edition, saved.number, saved.moves) is :played(opened)
       and (opened.heir, opened.stage, opened.book) == (game.heir, game.stage, game.book)
+      and opened.candidates() == game.candidates()
   }
 }

@@ -2,7 +2,7 @@
 import ./houses { Court, House, Painter }
 import ./judging { Portrait }
 import ./looks { Looks }
-import ./realm { Realm, Sitting, jubilee_year }
+import ./realm { Realm, jubilee_year }
 import ./rivals { Rival }
 import ./show { Deductions, Exhibit, champion_of, is_champion_of }
 import ./stud_book { StudBook }
@@ -15,13 +15,7 @@ pub type Stake = Int where it == bold_stake or it == wary_stake
 // What a court proposes. `expected` is the show points that it expects of the keeper's entry.
 pub data Terms { champion: Exhibit, expected: Int, stake: Stake }
 
-// `second_painter` is whoever the keeper has sent to take another likeness of the champion.
-pub data Wager {
-  key court: Court,
-  terms: Terms,
-  second_painter: Painter? = none,
-  is_taken: Bool = false,
-}
+pub data Wager { key court: Court, terms: Terms, is_taken: Bool = false }
 
 // The keeper's entry, who painted it, and a wager from each court, in the order of `Court.all`.
 pub data Contest { ours: Exhibit, painter: Painter, wagers: List<Wager> }
@@ -65,7 +59,7 @@ pub fn Contest.new(
 ) -> Contest {
   claim result.ours == ours and result.painter == painter
   claim result.is_proposed_by(rivals, book, realm)
-  claim every wager in result.wagers { not wager.is_taken and wager.second_painter is none }
+  claim every wager in result.wagers { not wager.is_taken }
 
   portrait = realm.portrait(ours.sitting_for(painter))
   wagers = rivals.map(rival => {
@@ -89,13 +83,6 @@ pub proof fn courts_see_only_the_portrait(
     Contest(a, painter, rivals, book, realm).wagers
       == Contest(b, painter, rivals, book, realm).wagers
   }
-}
-
-// The portraits that there are of the champion, with the court's own first.
-pub fn Wager.sittings(self) -> List<Sitting> {
-  var painters: List<Painter> = [@court.painter]
-  if @second_painter is some(painter) { painters.push(painter) }
-  painters.map(painter => @terms.champion.sitting_for(painter))
 }
 
 // What the keeper wins on a wager, which is less than 0 for a loss.

@@ -10,13 +10,13 @@ import ./judging
 import ./kinship
 import ./looks { points }
 import ./matchmaking { are_chosen_by_portrait, marry_the_rest }
-import ./realm { Realm, Sitting, first_year, jubilee_year }
+import ./realm { Realm, Sitting, Year, first_year, jubilee_year }
 import ./rivals { Reply, Rival, are_all_courts, are_replies_to, replies_to }
-import ./show { Exhibit, exhibits_of }
+import ./show { Deductions, Exhibit, exhibits_of }
 import ./stud_book { Match, Party, StudBook }
 import ./tally { memories_tally, tally_is_kept }
 
-part game/year, game/naming, game/second_opinions, game/jubilee, game/progress, game/queries
+part game/year, game/naming, game/candidates, game/jubilee, game/progress, game/queries
 
 pub const second_opinions_in_reign = 3
 
@@ -65,6 +65,8 @@ pub type Game {
   // The portraits whose sitters the keeper has seen in the flesh, oldest first.
   pub readonly studies: List<Sitting> = [],
   pub readonly second_opinions_left: Int = second_opinions_in_reign,
+  // Who has been sent to each court for a second opinion of its latest candidate.
+  second_painters: Map<Court, Painter> = Map(),
   // How many times a wager has been taken or dropped, so that every move leaves its mark.
   changes_of_mind: Int = 0,
   nursery: Nursery,
@@ -130,9 +132,8 @@ spec fn Game.allows(self, move: Move) -> Bool {
       | (:arrival(_, _), :see_litter)
       | (:wagers(_), :go_to_judging) => true
     (:offers(_, replies), :ask_second_opinion(court, painter)) => {
-      reply = replies[Int(court)]
-      reply.suitor is not none
-        and reply.second_painter is none
+      replies[Int(court)].suitor is not none
+        and not @second_painters.has(court)
         and painter != court.painter
         and @second_opinions_left > 0
     }
@@ -140,10 +141,8 @@ spec fn Game.allows(self, move: Move) -> Bool {
     (:litter(_, _), :keep(puppy)) => 0 <= puppy < 4
     (:litter(_, _), :keep_as(puppy, name)) => 0 <= puppy < 4 and fits_in_a_move(name)
     (:entering, :enter(place, _)) => 0 <= place < @line().size
-    (:wagers(contest), :ask_second_opinion(court, painter)) => {
-      contest.wagers[Int(court)].second_painter is none
-        and painter != court.painter
-        and @second_opinions_left > 0
+    (:wagers(_), :ask_second_opinion(court, painter)) => {
+      not @second_painters.has(court) and painter != court.painter and @second_opinions_left > 0
     }
     (:wagers(contest), :take_wager(court)) => not contest.wagers[Int(court)].is_taken
     (:wagers(contest), :drop_wager(court)) => contest.wagers[Int(court)].is_taken

@@ -1,5 +1,5 @@
 // Keepers who play by themselves, for the tests of whole reigns.
-import ./game { Game, Move }
+import ./game { Candidate, Game, Move }
 import ./houses { Painter }
 import ./looks { Feature, Looks, distance, gap }
 import ./realm { Sitting }
@@ -19,8 +19,7 @@ pub fn Keeper.next_move(self, game: Game) -> Move? {
     :commission => some(:commission(@choose_painter(game)))
     :unveiling(_) | :entry_unveiling(_, _) => some(:send_portrait)
     :offers(_, _) => {
-      best = try offers_in(game)
-        .min_by(reply => faults(game, @expects(game, reply.sittings(game.year)[0])))
+      best = try game.candidates().min_by(suitor => faults(game, @expects(game, suitor)))
       some(:accept(best.court))
     }
     :arrival(_, _) => some(:see_litter)
@@ -35,13 +34,12 @@ pub fn Keeper.next_move(self, game: Game) -> Move? {
     }
     :wagers(contest) => {
       ours = contest.ours.show_points(game.realm.standard)
-      tempting = contest.wagers.first_where(wager => {
-        looks = @expects(game, wager.sittings()[0])
-        theirs = wager.terms.champion.deductions.show_points(looks, game.realm.standard)
-        not wager.is_taken and theirs < ours
+      tempting = game.candidates().first_where(champion => {
+        theirs = champion.deductions.show_points(@expects(game, champion), game.realm.standard)
+        not contest.wagers[Int(champion.court)].is_taken and theirs < ours
       })
 
-      some(if tempting is some(wager) { :take_wager(wager.court) } else { :go_to_judging })
+      some(if tempting is some(it) { :take_wager(it.court) } else { :go_to_judging })
     }
     :jubilee(_) => none
   }
@@ -70,7 +68,8 @@ fn Keeper.choose_painter(self, game: Game) -> Painter {
   best else panic("there are painters")
 }
 
-fn Keeper.expects(self, game: Game, sitting: Sitting) -> Looks {
+fn Keeper.expects(self, game: Game, candidate: Candidate) -> Looks {
+  sitting = candidate.sittings()[0]
   picture = game.realm.portrait(sitting).looks
   if self == :trusting { return picture }
   game.realm.habits(sitting.painter).correct(picture, game.realm.fashion(game.year).looks)

@@ -322,6 +322,7 @@ fn Model.follow_contest(self, edit game: Game, plan: Plan) {
     }
   }
 
+  shown = game.candidates()
   game.play(:go_to_judging)
   :jubilee(contest) = game.stage else panic("the judging is over")
   var honors = @in_the_flesh(ours), ring: List<Dog> = [ours]
@@ -332,7 +333,7 @@ fn Model.follow_contest(self, edit game: Game, plan: Plan) {
     stake = if @in_the_flesh(champion) > expected { 6 } else { 2 }
     expect (wager.terms.champion.dog, wager.terms.expected) == (champion, expected)
     expect wager.terms.stake == stake
-    expect row(@realm.portrait(wager.sittings()[0]).looks)
+    expect row(@realm.portrait(shown[i].sittings()[0]).looks)
       == @picture(champion, wager.court.painter)
     if is_taken[i] and @in_the_flesh(ours) > @in_the_flesh(champion) { honors += stake }
     if is_taken[i] and @in_the_flesh(ours) < @in_the_flesh(champion) { honors -= 2 * stake }

@@ -4,7 +4,7 @@ import ./houses { Court, Painter }
 import ./judging { Memory, Verdict, verdict_for }
 import ./looks { distance }
 import ./birth_names { Sex }
-import ./realm { Realm, Sitting, Year, first_year }
+import ./realm { Realm, Sitting, first_year }
 import ./stud_book { Match }
 
 // However poor the portrait, this many courts need the alliance, so the line never dies out.
@@ -117,18 +117,9 @@ fn Rival.suitor_for(self, dog: Dog, verdict: Verdict, realm: Realm) -> Dog? {
   eligible.min_by(suitor => sign * distance(suitor.looks, realm.standard))
 }
 
-// `second_painter` is whoever the keeper has sent to take another likeness of the suitor.
-pub data Reply { key court: Court, esteem: Int, suitor: Dog?, second_painter: Painter? = none }
+pub data Reply { key court: Court, esteem: Int, suitor: Dog? }
 
 pub fn Reply.verdict(self) -> Verdict { verdict_for(@esteem) }
-
-// The portraits that there are of the suitor, with the court's own first.
-pub fn Reply.sittings(self, year: Year) -> List<Sitting> {
-  sitter = @suitor else return []
-  var painters: List<Painter> = [@court.painter]
-  if @second_painter is some(painter) { painters.push(painter) }
-  painters.map(painter => Sitting { sitter, painter, year })
-}
 
 // These are the rivals' replies to a portrait. The real dog comes into a court's esteem only by way
 // of that portrait. A court declines just if it's cold, and two others are keener.

@@ -2,46 +2,40 @@
 // second opinion.
 import widgets/dialog
 import ../reign
+import ../rules/game { Candidate }
 import ../rules/houses { Court, Painter }
-import ../rules/realm { Sitting }
-import ../rules/show { Deductions }
 import ./ancestry { Ancestry }
 import ./appraisal { Appraisal }
 import ./dogs { PortraitOf }
 import ./lies { Lies }
-import ./studio { Spectacles }
+import ./spectacles { Spectacles }
 
-// `sittings` has the court's own portrait, and then any second opinion.
-pub view Dossier(
-  court: Court,
-  sittings: List<Sitting>,
-  deductions: Deductions = Deductions {},
-  edit is_corrected: Bool,
-  on.close,
-  children: view(),
-) {
+pub view Dossier(candidate: Candidate, edit is_corrected: Bool, on.close, children: view()) {
   // A picture that comes while this is open takes the focus from the button that sent for it.
-  var pictures_at_first = sittings.size
-  live dog = sittings[0].sitter
-  live name = reign.name_of(@dog)
-  live birth = reign.game.book.birth_of(@dog)
+  var pictures_at_first = candidate.sittings().size
+  live name = reign.name_of(candidate.dog)
+  live birth = reign.game.book.birth_of(candidate.dog)
 
   <dialog.Dialog class="dossier" aria-label="About {@name}" on.close={on.close()}>
     <header>
-      <h2>"{@name} of {court.title}"</h2>
+      <h2>"{@name} of {candidate.court.title}"</h2>
       <Spectacles is_on={edit @is_corrected}/>
       <button class="small" autofocus on.click={on.close()}>"Close"</button>
     </header>
     children()
     <div class="opinions">
-      for i, sitting in sittings key sitting.painter.name {
+      for i, sitting in candidate.sittings() key sitting.painter.name {
         <div class="opinion">
           <PortraitOf sitting={sitting} is_corrected={@is_corrected}/>
           <h3 tabindex="-1" autofocus={i >= @pictures_at_first}>"By {sitting.painter.surname}"</h3>
-          <Appraisal sitting={sitting} deductions={deductions} is_corrected={@is_corrected}/>
+          <Appraisal
+            sitting={sitting}
+            deductions={candidate.deductions}
+            is_corrected={@is_corrected}
+          />
         </div>
       }
-      if sittings.size == 1 { <SecondOpinion court={court}/> }
+      if candidate.second_painter is none { <SecondOpinion court={candidate.court}/> }
       if @birth is some(birth) {
         <div class="family"><h3>"Family"</h3><Ancestry entry={birth} generations={2}/></div>
       }

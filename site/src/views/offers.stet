@@ -6,39 +6,34 @@ import ../rules/realm { Sitting }
 import ../rules/rivals { Reply }
 import ../rules/show { close_breeding_cost }
 import ../words
-import ./candidate { Candidate }
-import ./dossier { Dossier }
-import ./scene { Choices, Onward, Scene }
-import ./studio { Spectacles }
+import ./candidates { Candidates, Letter }
+import ./scene { Onward }
 
 pub view Offers(ours: Sitting, replies: List<Reply>) {
   var chosen: Court? = none
-  var inspected: Court? = none
-  var is_corrected = true
   live heir = reign.name_of(ours.sitter)
-  live offers = replies.filter(reply => reply.suitor is not none)
   live suitor = replies.first_where(reply => reply.court == @chosen)?.suitor
 
-  <Scene
-    title="{@offers.size} suitors for {@heir}"
+  <Candidates
+    title="{replies.count(reply => reply.suitor is not none)} suitors for {@heir}"
     lead="Look for one who is strong where {@heir} is weak, if the painter can be believed."
+    is_chosen={court => @chosen == court}
+    label={_ => none}
+    footnote={_ => none}
+    on.choose={@chosen = value}
   >
-    <div class="spectacles"><Spectacles is_on={edit @is_corrected}/></div>
-    <Choices>
-      for reply in @offers {
-        <Offer
-          reply={reply}
-          our_painter={ours.painter}
-          is_corrected={@is_corrected}
-          is_chosen={@chosen == reply.court}
-          on.choose={@chosen = reply.court}
-          on.inspect={@inspected = reply.court}
-        />
+    view on_card(candidate) {
+      if not reign.game.shared_with_heir(candidate.dog).is_empty() {
+        <p class="kin">"Kin to {@heir}"</p>
       }
+      <Offer reply={replies[Int(candidate.court)]} our_painter={ours.painter}/>
+    }
+    view in_dossier(candidate) { <Kinship suitor={candidate.dog}/> }
+    view refusals() {
       for reply in replies if reply.suitor is none {
         <Refusal court={reply.court} our_painter={ours.painter}/>
       }
-    </Choices>
+    }
     <Onward
       label={
         if @suitor is some(suitor) { "Send for {reign.name_of(suitor)}" } else { "Choose a suitor" }
@@ -47,52 +42,20 @@ pub view Offers(ours: Sitting, replies: List<Reply>) {
       is_ready={@suitor is not none}
       on.go={if @chosen is some(court) { reign.play(:accept(court)) }}
     />
-  </Scene>
-  for reply in @offers if reply.court == @inspected {
-    dog = reply.suitor else continue
-    <Dossier
-      court={reply.court}
-      sittings={reply.sittings(reign.game.year)}
-      is_corrected={edit @is_corrected}
-      on.close={@inspected = none}
-    >
-      <Kinship suitor={dog}/>
-    </Dossier>
-  }
+  </Candidates>
 }
 
-view Offer(
-  reply: Reply,
-  our_painter: Painter,
-  is_corrected: Bool,
-  is_chosen: Bool,
-  on.choose,
-  on.inspect,
-) {
-  suitor = reply.suitor else return
-
-  <Candidate
-    court={reply.court}
-    sittings={reply.sittings(reign.game.year)}
-    is_corrected={is_corrected}
-    is_chosen={is_chosen}
-    on.choose={on.choose()}
-    on.inspect={on.inspect()}
-  >
-    if not reign.game.shared_with_heir(suitor).is_empty() {
-      <p class="kin">"Kin to {reign.name_of(reign.game.heir)}"</p>
-    }
-    <p class="letter">
-      "{reply.court.ruler} {opinion(reply.court, our_painter)}, and "
-      match reply.verdict() {
-        :smitten => {
-          <b class="smitten">"is smitten."</b> " This is the best it can offer."
-        }
-        :civil => { <b>"is civil."</b> " This one can be spared." }
-        :cold => { <b>"is unmoved,"</b> " but needs the alliance." }
+view Offer(reply: Reply, our_painter: Painter) {
+  <Letter>
+    "{reply.court.ruler} {opinion(reply.court, our_painter)}, and "
+    match reply.verdict() {
+      :smitten => {
+        <b class="smitten">"is smitten."</b> " This is the best it can offer."
       }
-    </p>
-  </Candidate>
+      :civil => { <b>"is civil."</b> " This one can be spared." }
+      :cold => { <b>"is unmoved,"</b> " but needs the alliance." }
+    }
+  </Letter>
 }
 
 view Kinship(suitor: Dog) {

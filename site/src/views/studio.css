@@ -2,9 +2,6 @@
 .easels { display: grid; grid-template-columns: 1fr 1fr; gap: 0.6rem 1rem; }
 figure { position: relative; }
 figcaption { display: grid; place-content: center; min-height: 2.2rem; margin-top: 0.4rem; color: inherit; font-size: 1rem; font-style: italic; text-align: center; }
-.segmented { background: #0d1f1a; font-style: normal; }
-.segmented button { color: #f5ecd7; }
-.segmented [aria-pressed="true"] { background: var(--gold); color: #2b1d08; }
 
 .shelf { grid-column: 1 / -1; display: flex; flex-wrap: wrap; gap: 0.4rem; justify-content: center; }
 .shelf button { display: flex; gap: 0.5rem; align-items: center; width: auto; max-width: 100%; padding: 0.3rem 0.6rem 0.3rem 0.3rem; border: 1px solid var(--rule); border-radius: 4px; background: var(--panel); line-height: 1.2; }

@@ -5,6 +5,7 @@ import ../rules/realm { Sitting }
 import ../rules/study
 import ./dogs { InTheFlesh, PortraitOf }
 import ./marking { Marking }
+import ./spectacles { Spectacles }
 
 // It opens at the first of the sittings, of which there has to be one.
 pub view Studio(sittings: List<Sitting>, children: view()) {
@@ -28,14 +29,6 @@ pub view Studio(sittings: List<Sitting>, children: view()) {
       if sittings.size > 1 { <Shelf sittings={sittings} position={edit @position}/> }
     </div>
     <Marking key={@sitting.painter.name} sitting={@sitting} on.mark={@is_corrected = true}/>
-  </div>
-}
-
-// Switches between pictures as they were painted, and as the keeper's marks correct them.
-pub view Spectacles(edit is_on: Bool) {
-  <div class="segmented" role="group" aria-label="Show portraits">
-    <button class="small" aria-pressed={not @is_on} on.click={@is_on = false}>"As painted"</button>
-    <button class="small" aria-pressed={@is_on} on.click={@is_on = true}>"Corrected"</button>
   </div>
 }
 

@@ -3,18 +3,12 @@
 .met > :global(.picture) { flex: none; width: 4.5rem; }
 .met p { display: grid; color: var(--faint); font-size: 0.8rem; line-height: 1.1; text-align: center; }
 .met b, .stake b { color: var(--gold); font-size: 1.45rem; }
-.letter { color: var(--faint); font-size: 0.84rem; line-height: 1.25; }
-.letter b { color: #f5ecd7; }
 
 /* The stake heads the card, so that a short window doesn't hide it behind the way in to the judging. */
 .stake { display: grid; order: -1; line-height: 1.2; text-align: center; }
 .stake small { color: var(--faint); }
 .stake strong { margin-top: 0.3rem; padding: 0.3rem; border: 1px solid var(--gold); border-radius: 4px; color: var(--gold); }
 .taken strong { background: var(--gold); color: #2b1d08; }
-
-@media (min-width: 78rem) {
-  .spectacles { position: absolute; top: 0; right: 0; }
-}
 
 @media (forced-colors: active) {
   .taken strong { forced-color-adjust: none; border-color: Highlight; background: Highlight; color: HighlightText; }

@@ -203,7 +203,7 @@ test "until the judging, a champion that we haven't met is shown by its portrait
   for i, wager in contest.wagers {
     (terms, dog, card) = (wager.terms, wager.terms.champion.dog, ".choice:nth-child({i + 1})")
     if last_litter.has(dog) { continue }
-    picture = game.realm.portrait(wager.sittings()[0]).looks
+    picture = game.realm.portrait(game.candidates()[i].sittings()[0]).looks
     deductions: List<Int> = if terms.champion.deductions.is_close_bred { [6] } else { [] }
     figures = readings(picture, deductions.sum(), game)
     expect draws(tab, card, long_ears.correct(picture, picture))

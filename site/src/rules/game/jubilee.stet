@@ -23,6 +23,7 @@ fn Game.enter(edit self, place: Int, painter: Painter) {
 fn Game.send_entrys_portrait(edit self) {
   :entry_unveiling(ours, painter) = @stage else fail NotAllowed {}
   @stage = :wagers(Contest(ours, painter, @rivals, @book, @realm))
+  @second_painters = Map()
 }
 
 fn Game.answer_wager(edit self, court: Court, is_taken: Bool) {

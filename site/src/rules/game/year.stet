@@ -11,18 +11,18 @@ fn Game.commission(edit self, painter: Painter) {
 fn Game.send_heirs_portrait(edit self) {
   :unveiling(sitting) = @stage else fail NotAllowed {}
   @stage = :offers(sitting, replies_to(sitting, @rivals, @realm))
+  @second_painters = Map()
 }
 
 fn Game.accept(edit self, court: Court) {
   claim if succeeds { @has_made_matches(old self, court) }
   claim @rivals_heirs_follow_from(old self)
 
-  :offers(ours, replies) = copy @stage else fail NotAllowed {}
-  reply = replies[Int(court)]
-  suitor = reply.suitor else fail NotAllowed {}
+  :offers(ours, _) = copy @stage else fail NotAllowed {}
+  suitor = @candidate(court) else fail NotAllowed {}
 
   our_side = Party { house: :ours, dog: ours.sitter, painter: ours.painter }
-  their_side = Party { house: :rival(court), dog: suitor, painter: court.painter }
+  their_side = Party { house: :rival(court), dog: suitor.dog, painter: court.painter }
   entry = Match(@year, our_side, their_side, edit @nursery)
   others = marry_the_rest(edit @rivals, court, @year, @realm, edit @nursery)
   @book.record(entry)
@@ -30,7 +30,7 @@ fn Game.accept(edit self, court: Court) {
   @book.record(others[1])
 
   // Each side now learns what the other's portrait was worth.
-  @studies.append(reply.sittings(@year))
+  @studies.append(suitor.sittings())
   @rivals[Int(court)].meet(ours, @realm)
   prove identical(@book.matches[old @book.matches.size..], [entry, others[0], others[1]])
   prove identical(@book.matches[old @book.matches.size..][1..], others)
