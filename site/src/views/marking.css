@@ -1,16 +1,7 @@
 .marking { display: grid; gap: 0.35rem; padding: 1rem 1.1rem; }
 h2 { font-size: 1.2rem; }
 .help { margin-bottom: 0.3rem; font-size: 0.9rem; font-style: italic; }
-.slider { display: grid; grid-template-columns: 3.3rem minmax(0, 1fr) 4.9rem; gap: 0.4rem; align-items: center; min-height: 1.8rem; }
-input { accent-color: var(--ink); }
-.slider input { appearance: none; width: 100%; height: 1.6rem; min-height: 0; margin: 0; padding: 0; border: 0; background: linear-gradient(var(--track, #6d5a3c) 0 0) center / 1px 12px no-repeat, linear-gradient(var(--track, #a8946c) 0 0) center / 100% 2px no-repeat; box-shadow: none; cursor: pointer; }
-.slider input::-webkit-slider-runnable-track { height: auto; background: none; }
-.slider input::-webkit-slider-thumb { appearance: none; width: 16px; height: 16px; margin: 0; border: 0; border-radius: 50%; background: var(--thumb, #6d5a3c); box-shadow: none; }
-.slider input::-moz-range-thumb { width: 16px; height: 16px; border: 0; border-radius: 50%; background: var(--thumb, #6d5a3c); box-shadow: none; }
-.slider input:disabled { opacity: 0.35; cursor: default; }
-.reading { color: #6d5a3c; font-size: 0.9rem; font-style: italic; text-align: end; white-space: nowrap; }
-.marked { --thumb: var(--ink); }
-.marked .reading { color: var(--ink); font-weight: bold; }
+.marking :global(input) { accent-color: var(--ink); }
 .tick { font-size: 1rem; font-weight: normal; }
 
 .progress { display: grid; align-content: start; min-height: 4.4rem; margin-top: 0.4rem; padding-top: 0.5rem; border-top: 1px solid #0003; color: var(--ink); line-height: 1.3; }
@@ -18,9 +9,3 @@ input { accent-color: var(--ink); }
 button { border-color: #0003; background: #fff6; }
 button[aria-pressed="true"] { background: var(--ink); color: #fff; }
 q, .doubt, .caution { color: #33261a; font-size: 0.92rem; font-style: italic; }
-
-@media (forced-colors: active) {
-  .slider input { --track: CanvasText; --thumb: CanvasText; forced-color-adjust: none; }
-  .marked input { --thumb: Highlight; }
-  .slider input:disabled { --track: GrayText; --thumb: GrayText; }
-}

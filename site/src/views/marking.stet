@@ -1,11 +1,12 @@
 // The page of the keeper's notebook on which a painter's lies are marked.
 import ../reign
-import ../rules/habits { Habits, Shift, honest, max_shift }
+import ../rules/habits { Habits, honest }
 import ../rules/houses { Painter }
 import ../rules/looks { Feature }
 import ../rules/realm { Sitting }
 import ../rules/study { Hint }
 import ../words
+import ./slider { Slider }
 
 // The kennel's page of marks is only hidden while the keeper is in another room, so it has to be
 // told that it was left.
@@ -54,86 +55,6 @@ pub view Marking(sitting: Sitting, on.mark) {
     <Progress sitting={sitting} notes={@notes}>
       <Eraser key={@departures} painter={sitting.painter} on.mark={on.mark()}/>
     </Progress>
-  </div>
-}
-
-// What a finger or a pen is doing on a slider. The browser moves the thumb as soon as one lands,
-// before it knows whether that's the start of a scroll.
-type Touch = away | landed(x: F64, y: F64) | sliding(from: Shift) | scrolling
-
-// A finger that has moved fewer pixels than this may still be tapping.
-const wobble = 16.0
-
-// The slider moves the picture, so it runs the opposite way to the painter's shift.
-view Slider(feature: Feature, shift: Shift, is_hidden: Bool, on.shift: Shift) {
-  var touch = Touch.away
-
-  // Where a touch has put the thumb, while that isn't a mark.
-  var held: Shift? = none
-  live correction: Shift = if is_hidden { 0 } else { -shift }
-  live thumb: Shift = @held else @correction
-  live reading = if is_hidden { "hidden" } else { words.correction(feature, @correction) }
-
-  fn move_thumb(steps: Shift) {
-    if @touch is :away | :sliding(_) { on.shift(-steps) } else { @held = steps }
-  }
-
-  fn mark_held() {
-    if @held.take() is some(steps) { on.shift(-steps) }
-  }
-
-  fn follow(x: F64, y: F64) {
-    :landed(start_x, start_y) = @touch else return
-    (across, along) = ((y - start_y).abs(), (x - start_x).abs())
-    if max(across, along) < wobble { return }
-    @touch = if along > across { :sliding(shift) } else { :scrolling }
-    if along > across { mark_held() }
-  }
-
-  fn lift() {
-    if @touch is :landed(_, _) { mark_held() }
-    let_go()
-  }
-
-  // The thumb can go on following a finger that scrolls, so the touch lasts until its `touchend`.
-  fn give_way() {
-    if @touch is :sliding(from) { on.shift(from) }
-    if @touch is not :away { @touch = :scrolling }
-  }
-
-  fn let_go() {
-    @touch = :away
-    @held = none
-  }
-
-  <div
-    class="slider"
-    class.marked={@correction != 0 or is_hidden}
-    on.pointermove={follow(event.client_x, event.client_y)}
-  >
-    <span>{words.label(feature)}</span>
-    <input
-      type="range"
-      min={-max_shift}
-      max={max_shift}
-      aria-label={words.label(feature)}
-      aria-valuetext={@reading}
-      disabled={is_hidden}
-      value={@thumb}
-      on.input={move_thumb(value)}
-      on.pointerdown={
-        @touch = if event.touch or event.pen {
-          :landed(event.client_x, event.client_y)
-        } else {
-          :away
-        }
-      }
-      on.pointerup={lift()}
-      on.pointercancel={give_way()}
-      on.touchend={let_go()}
-      on.touchcancel={let_go()}
-    />
-    <span class="reading">{@reading}</span>
   </div>
 }
 
