@@ -2,13 +2,13 @@ import widgets/dialog
 import widgets/tabs
 import ./art/studios { Pigments }
 import ./reign
+import ./rooms { Room }
 import ./rules/realm { first_year, jubilee_year }
 import ./views/arrival { Arrival }
 import ./views/commission { Commission }
 import ./views/entering { Entering }
 import ./views/jubilee { Jubilee }
 import ./views/litter { Litter }
-import ./views/marking
 import ./views/notebook { Notebook }
 import ./views/offers { Offers }
 import ./views/pedigrees { Pedigrees }
@@ -28,20 +28,7 @@ view Page() {
   </div>
 }
 
-table Room  | label: Str {
-  kennel    | "Kennel"
-  notebook  | "Notebook"
-  pedigrees | "Pedigrees"
-}
-
 view Palace() {
-  var room = Room.kennel
-
-  fn enter(next: Room) {
-    if next != @room { marking.leave() }
-    @room = next
-  }
-
   <header class="masthead">
     <span class="title">"Portrait of a Suitor"</span>
     <tabs.Tabs
@@ -49,8 +36,8 @@ view Palace() {
       class="rooms"
       aria-label="Rooms"
       items={Room.all}
-      selected={@room}
-      on.select={enter(value)}
+      selected={rooms.current}
+      on.select={rooms.enter(value)}
     >
       view label(item) { {item.label} }
     </tabs.Tabs>
@@ -62,9 +49,9 @@ view Palace() {
   <main>
     <tabs.Panel id="rooms">
       // The kennel is only hidden, so that a choice that's half made outlasts a look elsewhere.
-      <div hidden={@room != :kennel}><ThisYear key={reign.game.year}/></div>
-      if @room == :notebook { <Notebook/> }
-      if @room == :pedigrees { <Pedigrees/> }
+      <div hidden={rooms.current != :kennel}><ThisYear key={reign.game.year}/></div>
+      if rooms.current == :notebook { <Notebook/> }
+      if rooms.current == :pedigrees { <Pedigrees/> }
     </tabs.Panel>
   </main>
 }

@@ -60,6 +60,14 @@ test "resigning asks first" {
   expect tab.is_visible("Take up your post")
 }
 
+test "a new reign begins in the kennel, wherever the last one was left" {
+  tab = begin_reign(7)
+  for label in ["Notebook", "Resign", "Yes, resign"] { tab.click(label) }
+  tab.type("Reign number", each("7", "8"))
+  tab.click("Take up your post")
+  expect tab.texts(css("#rooms [aria-selected=true]")) == ["Kennel"]
+}
+
 test "a damaged save is reported, and a new reign can begin" {
   tab = open_tab("/")
   tab.store(:local, "portrait-of-a-suitor", `{"reign":{"number":0}}`)

@@ -6,6 +6,6 @@ h2 { font-size: 1.2rem; }
 
 .progress { display: grid; align-content: start; min-height: 4.4rem; margin-top: 0.4rem; padding-top: 0.5rem; border-top: 1px solid #0003; color: var(--ink); line-height: 1.3; }
 .done { color: #23602c; }
-button { border-color: #0003; background: #fff6; }
-button[aria-pressed="true"] { background: var(--ink); color: #fff; }
-q, .doubt, .caution { color: #33261a; font-size: 0.92rem; font-style: italic; }
+.row :global(button) { border-color: #0003; background: #fff6; }
+.row :global(button)[aria-pressed="true"] { background: var(--ink); color: #fff; }
+.progress :global(q), .doubt, .caution { color: #33261a; font-size: 0.92rem; font-style: italic; }

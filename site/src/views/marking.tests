@@ -4,7 +4,7 @@ import test_tabs { BrowserTab, css, open_tab, wait }
 import ../playing { bijous_reign, reign_7_after, resume }
 import ../rules/chronicle { Chronicle }
 import ../rules/game { Move }
-import ../rules/habits { max_shift }
+import ../rules/habits { honest, max_shift }
 import ../rules/looks { by_feature }
 
 with test_tabs

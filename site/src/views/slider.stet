@@ -34,7 +34,9 @@ pub view Slider(feature: Feature, shift: Shift, is_hidden: Bool, on.shift: Shift
       on.input={follow(:thumb_moves(-value))}
       on.pointerdown={
         is_finger = event.touch or event.pen
-        follow(if is_finger { :finger_lands(event.client_x, event.client_y) } else { :mouse_presses })
+        follow(
+          if is_finger { :finger_lands(event.client_x, event.client_y) } else { :mouse_presses }
+        )
       }
       on.pointerup={follow(:pointer_lifts)}
       on.pointercancel={follow(:gives_way)}
