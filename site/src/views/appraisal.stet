@@ -20,23 +20,37 @@ pub view Appraisal(
   live corrected = reign.picture(sitting, true).looks
 
   <p class="appraisal">
-    <span class.shown={not is_corrected or @notes == honest}>
-      <b>"{deductions.show_points(@painted, @standard)}"</b> " " <small>"as painted"</small>
-    </span>
-    <span class.shown={is_corrected and @notes != honest}>
-      if @notes == honest {
-        <b>"?"</b> " " <small>"no marks yet"</small>
-      } else {
-        <b>"{deductions.show_points(@corrected, @standard)}"</b> " "
-        <small>{caption(@notes.certainty(@painted))}</small>
-      }
-    </span>
+    <Figure
+      points={deductions.show_points(@painted, @standard)}
+      words="as painted"
+      is_shown={not is_corrected or @notes == honest}
+    />
+    if @notes == honest {
+      <Figure points={none} words="no marks yet" is_shown={false}/>
+    } else {
+      <Figure
+        points={deductions.show_points(@corrected, @standard)}
+        words={caption(@notes.certainty(@painted))}
+        is_shown={is_corrected}
+      />
+    }
     if footnote is some(text) { <small class="footnote">{text}</small> }
   </p>
   <Gauges
     looks={if is_corrected { @corrected } else { @painted }}
     unknown={Feature.all.filter(feature => is_corrected and @notes.obscures(@painted, feature))}
   />
+}
+
+// `is_shown` says whether it goes with the picture that's on show.
+view Figure(points: Int?, words: Str, is_shown: Bool) {
+  <span class.shown={is_shown}>
+    <b class="large-figure" class.quiet={not is_shown}>
+      if points is some(number) { "{number}" } else { "?" }
+    </b>
+    " "
+    <small>{words}</small>
+  </span>
 }
 
 table caption(certainty: Certainty) -> Str {

@@ -1,2 +1,2 @@
-.ledger { --border: var(--rule); --muted-foreground: var(--faint); margin: 0; border-radius: 6px; background: #12271f; }
-.ledger :global(:is(tr, th, td)) { --row-background: #12271f; background: #12271f; }
+.ledger { --border: var(--rule); --muted-foreground: var(--faint); margin: 0; border-radius: 6px; background: var(--shade); }
+.ledger :global(:is(tr, th, td)) { --row-background: var(--shade); background: var(--shade); }

@@ -43,7 +43,7 @@ pub view Litter(court: Court, entry: Match) {
           view picture() { <InTheFlesh dog={puppy}/> }
           <p class="score">
             if puppy.sex == :male { "A son, with " } else { "A daughter, with " }
-            <b>"{reign.game.points_for(puppy.looks)}"</b>
+            <b class="large-figure">"{reign.game.points_for(puppy.looks)}"</b>
             " points"
           </p>
           <Gauges looks={puppy.looks}/>

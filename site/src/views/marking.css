@@ -8,4 +8,4 @@ h2 { font-size: 1.2rem; }
 .done { color: #23602c; }
 .row :global(button) { border-color: #0003; background: #fff6; }
 .row :global(button)[aria-pressed="true"] { background: var(--ink); color: #fff; }
-.progress :global(q), .doubt, .caution { color: #33261a; font-size: 0.92rem; font-style: italic; }
+.progress :global(q), .doubt, .caution { color: var(--sepia); font-size: 0.92rem; font-style: italic; }

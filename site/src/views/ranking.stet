@@ -36,7 +36,7 @@ view Placed(placing: Placing, is_shared: Bool) {
     <div>
       <PortraitOf sitting={sitting}/>
       <p class="promised">
-        <span><b>"{promised}"</b> " as painted"</span> " "
+        <span><b class="large-figure quiet">"{promised}"</b> " as painted"</span> " "
         <small>"by {placing.painter.surname}"</small>
       </p>
     </div>

@@ -2,7 +2,7 @@
 h1 { color: var(--gold); font-size: 1.8rem; font-style: italic; font-weight: normal; line-height: 1.15; }
 .lead { margin-top: 0.2rem; color: inherit; font-size: 1.05rem; }
 
-.onward { position: sticky; z-index: 3; bottom: 0; display: flex; gap: 1rem; justify-content: space-between; align-items: center; margin-top: auto; padding: 0.6rem 0.6rem 0.6rem 1rem; border: 1px solid var(--rule); border-bottom: 0; border-radius: 6px 6px 0 0; background: #0d1f1a; }
+.onward { position: sticky; z-index: 3; bottom: 0; display: flex; gap: 1rem; justify-content: space-between; align-items: center; margin-top: auto; padding: 0.6rem 0.6rem 0.6rem 1rem; border: 1px solid var(--rule); border-bottom: 0; border-radius: 6px 6px 0 0; background: var(--deep-shade); }
 .onward p { color: var(--faint); font-style: italic; }
 .onward button { flex: none; max-width: 100%; white-space: normal; overflow-wrap: anywhere; }
 /* A name that's too long to keep could be of any length. */
@@ -17,7 +17,7 @@ h1 { color: var(--gold); font-size: 1.8rem; font-style: italic; font-weight: nor
 .choice { position: relative; display: flex; flex-direction: column; gap: 0.4rem; margin: 0; padding: 0.6rem; border: 1px solid var(--rule); border-radius: 6px; background: var(--panel); transition: border-color 0.15s, background 0.15s; }
 .choice > :global(.picture) { width: 100%; max-width: 13rem; margin-inline: auto; }
 .choice:hover { border-color: var(--gold); }
-.chosen { border-color: var(--gold); background: #3b4428; box-shadow: 0 0 0 2px var(--gold); }
+.chosen { border-color: var(--gold); background: var(--chosen); box-shadow: 0 0 0 2px var(--gold); }
 .chosen::after { content: "✓"; position: absolute; top: -0.6rem; right: -0.4rem; display: grid; place-content: center; width: 1.9rem; height: 1.9rem; border: 2px solid var(--gold); border-radius: 50%; background: var(--ink); }
 h2 { font-size: 1.05rem; line-height: 1.2; }
 .choose { position: static; width: 100%; padding: 0; background: none; font: inherit; text-align: center; white-space: normal; }

@@ -1,3 +1,3 @@
-.segmented { background: #0d1f1a; font-style: normal; }
-.segmented button { color: #f5ecd7; }
-.segmented [aria-pressed="true"] { background: var(--gold); color: #2b1d08; }
+.segmented { background: var(--deep-shade); font-style: normal; }
+.segmented button { color: var(--cream); }
+.segmented [aria-pressed="true"] { background: var(--gold); color: var(--on-gold); }

@@ -5,10 +5,10 @@ figcaption { display: grid; place-content: center; min-height: 2.2rem; margin-to
 
 .shelf { grid-column: 1 / -1; display: flex; flex-wrap: wrap; gap: 0.4rem; justify-content: center; }
 .shelf button { display: flex; gap: 0.5rem; align-items: center; width: auto; max-width: 100%; padding: 0.3rem 0.6rem 0.3rem 0.3rem; border: 1px solid var(--rule); border-radius: 4px; background: var(--panel); line-height: 1.2; }
-.shelf [aria-pressed="true"] { border-color: var(--gold); background: #3b4428; }
+.shelf [aria-pressed="true"] { border-color: var(--gold); background: var(--chosen); }
 .shelf :global(.picture) { flex: none; width: 2.4rem; }
 .shelf span { min-width: 0; overflow-wrap: break-word; }
-.shelf small { display: block; color: #ffc2b0; }
+.shelf small { display: block; color: var(--amiss); }
 .shelf .fits { color: #b4dda4; }
 
 @media (max-width: 46rem) {

@@ -51,7 +51,7 @@ view Proposal(contest: Contest, wager: Wager) {
     "and expects " <b>"{terms.expected}"</b> " of {reign.name_of(contest.ours.dog)}."
   </Letter>
   <p class="stake" class.taken={wager.is_taken}>
-    <span>"Stakes " <b>"{terms.stake}"</b></span> " "
+    <span>"Stakes " <b class="large-figure">"{terms.stake}"</b></span> " "
     <small>"Win {terms.stake}, or lose {2 * terms.stake}"</small> " "
     <strong>
       if wager.is_taken { "Taken" } else { "Take it" }
@@ -69,7 +69,7 @@ view IfMet(champion: Candidate) {
     points = champion.deductions.show_points(champion.dog.looks, reign.game.realm.standard)
     <div class="met">
       <InTheFlesh dog={champion.dog}/>
-      <p><b>"{points}"</b> " in the flesh"</p>
+      <p><b class="large-figure">"{points}"</b> " in the flesh"</p>
     </div>
   }
 }
