@@ -1,13 +1,14 @@
-import json
 import random
 import test_tabs { BrowserTab, css, open_tab }
 import ./playing {
-  begin_reign, bijous_reign, press_again, reign_7_after, resume, trusting_moves_until,
+  begin_reign, bijous_reign, bijous_wagers, first_moves, press_again, reign_7_after, resume,
+  trusting_moves_until,
 }
 import ./rules/chronicle { Chronicle }
 import ./rules/game { Move }
 import ./rules/habits { honest }
 import ./rules/houses { Painter }
+import ./saves { open_save, saved_reign }
 
 with test_tabs
 
@@ -35,17 +36,17 @@ test "a mistyped number doesn't begin a reign" {
 }
 
 test "a number may have spaces round it or zeros before it, but no exponent" {
-  (typed, heir) = each((" 999999 ", "Nerissa"), ("007", "Meringue"))
+  (typed, number, heir) = each((" 999999 ", 999_999, "Nerissa"), ("007", 7, "Meringue"))
   tab = open_tab("/")
   tab.type("Reign number", "1e3")
   expect tab.is_disabled("Take up your post")
   tab.type("Reign number", typed)
   tab.click("Take up your post")
-  expect tab.texts(css("h1")) == ["Who shall paint {heir}?"]
+  expect tab.texts(css("h1")) == ["Who shall paint {heir}?"] and saved_reign(tab)?.number == number
 }
 
 test "the calendar counts down to the Jubilee" {
-  tab = reign_7_after(bijous_reign().moves[..30])
+  tab = resume(first_moves(bijous_reign(), 30))
   expect tab.texts(css(".calendar :is(strong, small)")) == ["1666", "Jubilee in 1 year"]
 }
 
@@ -69,9 +70,7 @@ test "a new reign begins in the kennel, wherever the last one was left" {
 }
 
 test "a damaged save is reported, and a new reign can begin" {
-  tab = open_tab("/")
-  tab.store(:local, "portrait-of-a-suitor", `{"reign":{"number":0}}`)
-  tab.reload()
+  tab = open_save(`{"reign":{"number":0}}`)
   expect tab.is_visible("Your saved reign couldn't be read.")
   tab.click("Take up your post")
   expect tab.is_visible("1660")
@@ -251,19 +250,13 @@ test "nothing that's pressed at random breaks the contest" {
   contest_at(each(ContestScene.painter, :wagers)).run_random_steps(40)
 }
 
-fn moves_saved(tab: BrowserTab) -> List<Move> {
-  text = tab.stored(:local, "portrait-of-a-suitor") else panic("a reign has begun")
-  json.parse(text).at("reign").decode<Chronicle>().moves
-}
-
 // Sending a portrait and seeing a litter leave nothing to decide, so they're safe to do unseen.
 test "however often the way onward is pressed, it decides nothing that wasn't chosen" {
   set_time_limit(120s)
-  moves = bijous_reign().moves + [Move.enter(6, :van_tyke), :send_portrait]
   made = each(30..=37)
   (width, height, is_by_keyboard) =
     each((1280, 900, true), (1280, 900, false), (390, 664, false), (667, 375, false))
-  tab = reign_7_after(moves[..made])
+  tab = resume(first_moves(bijous_wagers(), made))
   tab.resize(width, height)
   onward = css(".onward button")
   if made == 35 {
@@ -277,6 +270,7 @@ test "however often the way onward is pressed, it decides nothing that wasn't ch
     if is_by_keyboard { tab.press("enter") } else { press_again(tab) }
   }
 
-  unchosen = moves_saved(tab)[made + Int(has_chosen)..]
+  saved = saved_reign(tab) else panic("nobody has resigned")
+  unchosen = saved.moves[made + Int(has_chosen)..]
   expect unchosen.filter(move => move is not :send_portrait | :see_litter) == []
 }

@@ -1,24 +1,19 @@
 // A dog that the keeper has named, wherever the page shows it. views/litter.tests has the naming.
 import test_tabs { BrowserTab, css }
-import ./playing { bijous_reign, close_bred_reign, resume, resume_after, with_names, years_with }
+import ./playing {
+  at_wagers, bijous_wagers, close_bred_reign, first_moves, game_of, judged, resume, resume_after,
+  with_names, years_with,
+}
 import ./rules/chronicle { Chronicle }
-import ./rules/game { Game, Move }
 import ./rules/habits
 
 with test_tabs
 
 // A whole reign with matches of kin, and with marks, so that the painters' forecasts are drawn.
 fn whole_reign() -> Chronicle {
-  var chronicle = close_bred_reign(7)
-  chronicle.moves += [Move.enter(6, :van_tyke), :send_portrait, :go_to_judging]
+  var chronicle = judged(at_wagers(close_bred_reign(7), 6, :van_tyke), [])
   chronicle.notes[:le_bark] = habits.honest.with_shift(:ears, 1)
   chronicle
-}
-
-fn first_moves(chronicle: Chronicle, count: Int) -> Chronicle {
-  var part = copy chronicle
-  part.moves.truncate(count)
-  part
 }
 
 // Looks at the scene, and at all that can be seen from it with no move, in this room and the
@@ -67,11 +62,8 @@ test "a named reign reads just as it would have, but for the names of the dogs t
   moves = each(5, 6, 8, 9, 17, 32, 35, 36, 37, 38)
   names: List<Text> = ["Button", "Queen's Own", "Sir Wagsalot", "Zoë", "<i>Pip</i>", "A", "B"]
   plain = first_moves(whole_reign(), moves)
-  var game = Game(plain.number)
-  for move in plain.moves { game.play(move) }
-
   var expected = screens(plain)
-  for i, dog in game.line()[1..] {
+  for i, dog in game_of(plain).line()[1..] {
     for edit screen in expected { screen = renamed(screen, dog.birth_name, names[i]) }
   }
 
@@ -120,8 +112,8 @@ test "heirs who share a name are told apart by the year in the notebook" {
 }
 
 test "a line whose dogs all have a champion's name is judged as it would have been" {
-  chronicle = with_names(bijous_reign(), List.filled(7, "Ottoline II"))
-  tab = resume_after(chronicle, [:enter(6, :van_tyke), :send_portrait, :go_to_judging])
+  chronicle = judged(bijous_wagers(), [])
+  tab = resume(with_names(chronicle, List.filled(7, "Ottoline II")))
   expect tab.texts(css(".ranking h3"))[..2]
     == ["First Ottoline II of Whitepaw", "Second equal Ottoline II of Barkendam"]
   expect tab.texts(css(".line b")) == ["43", "58", "58", "40", "70", "82", "91", "88"]

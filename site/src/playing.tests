@@ -1,5 +1,5 @@
-// What the page tests share. Most of them play reign 7, whose facts are these. Each row of numbers
-// has the ears, muzzle, jaw, eyes, brow and figure.
+// The reigns and the steps that the page tests share. Most of them play reign 7, whose facts are
+// these. Each row of numbers has the ears, muzzle, jaw, eyes, brow and figure.
 //
 //     The standard          10  7  2 10 10  9
 //     The fashion of 1660   10  7  2 10 15  4
@@ -16,7 +16,6 @@
 //     Perrázquez    follows the fashion
 //     Le Bark       ears +4, muzzle +5, and hides an underbite
 //     Cagnoleschi   figure -4
-import json
 import test_tabs { BrowserTab, css, open_tab, wait }
 import ./art/anatomy
 import ./rules/chronicle { Chronicle }
@@ -24,6 +23,7 @@ import ./rules/game { Game, Move }
 import ./rules/houses { Court, Painter }
 import ./rules/keepers { Keeper }
 import ./rules/looks { Looks, by_feature }
+import ./saves { open_save, save_of }
 
 pub fn begin_reign(number: Int) -> BrowserTab {
   tab = open_tab("/")
@@ -32,14 +32,27 @@ pub fn begin_reign(number: Int) -> BrowserTab {
   tab
 }
 
-pub fn resume(chronicle: Chronicle) -> BrowserTab {
-  tab = open_tab("/")
-  tab.store(:local, "portrait-of-a-suitor", "\{\"reign\":{json.encode(chronicle)}}")
-  tab.reload()
-  tab
+pub fn resume(chronicle: Chronicle) -> BrowserTab { open_save(save_of(chronicle)) }
+
+pub fn resume_after(chronicle: Chronicle, more: List<Move>) -> BrowserTab {
+  resume(followed_by(chronicle, more))
 }
 
 pub fn reign_7_after(moves: List<Move>) -> BrowserTab { resume(Chronicle(7, moves: moves)) }
+
+fn followed_by(chronicle: Chronicle, more: List<Move>) -> Chronicle {
+  Chronicle { ..chronicle, moves: chronicle.moves + more }
+}
+
+pub fn first_moves(chronicle: Chronicle, count: Int) -> Chronicle {
+  Chronicle { ..chronicle, moves: chronicle.moves[..count] }
+}
+
+pub fn game_of(chronicle: Chronicle) -> Game {
+  var game = Game(chronicle.number)
+  for move in chronicle.moves { game.play(move) }
+  game
+}
 
 // The moves of a keeper who believes every portrait, up to the start of a year.
 pub fn trusting_moves_until(year: Int) -> List<Move> {
@@ -70,15 +83,27 @@ pub fn bijous_reign() -> Chronicle {
   Chronicle(7, moves: years_with(:cagnoleschi, List.filled(7, Court.barkendam), 0))
 }
 
+// After seven years, the dog at this place in the line has been entered, and its portrait sent.
+pub fn at_wagers(years: Chronicle, place: Int, painter: Painter) -> Chronicle {
+  followed_by(years, [:enter(place, painter), :send_portrait])
+}
+
+// The keeper has taken these courts' wagers, and gone in.
+pub fn judged(wagers: Chronicle, taken: [Court]) -> Chronicle {
+  followed_by(wagers, taken.map(court => Move.take_wager(court)) + [Move.go_to_judging])
+}
+
+// Bijou II has been entered, and Van Tyke's portrait of him sent.
+pub fn bijous_wagers() -> Chronicle { at_wagers(bijous_reign(), 6, :van_tyke) }
+
+// A step earlier, with that portrait not yet sent.
+pub fn bijous_unveiling() -> Chronicle { first_moves(bijous_wagers(), 36) }
+
 // Reign 4242, with Van Tyke, Barkendam's suitor and the second puppy every year. Trifle II has been
 // entered, and Cagnoleschi's portrait of her sent.
 pub fn trifles_wagers() -> Chronicle {
   years = years_with(:van_tyke, List.filled(7, Court.barkendam), 1)
-  Chronicle(4242, moves: years + [Move.enter(6, :cagnoleschi), :send_portrait])
-}
-
-pub fn resume_after(chronicle: Chronicle, more: List<Move>) -> BrowserTab {
-  resume(Chronicle { ..chronicle, moves: chronicle.moves + more })
+  at_wagers(Chronicle(4242, moves: years), 6, :cagnoleschi)
 }
 
 // Presses wherever the pointer is, too late to be dropped as half of a double click.

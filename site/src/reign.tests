@@ -2,36 +2,26 @@ import json
 import test_tabs { BrowserTab, css, open_tab }
 import ./playing { reign_7_after, resume, trifles_wagers, trusting_moves_until }
 import ./rules/game { Game }
+import ./saves { hear_save, miss_save, open_save, save_of, saved_reign, saved_text }
 
 with test_tabs
 
-const storage_key = "portrait-of-a-suitor"
-
-// Another tab saves, and this one doesn't hear of it, as happens while it's frozen.
-fn miss_save(tab: BrowserTab, newer: Saved) {
-  tab.store(:local, storage_key, json.encode(newer), is_heard: false)
-}
-
-fn saved_in(tab: BrowserTab) -> Saved? {
-  json.try_decode<Saved>(try tab.stored(:local, storage_key))
-}
-
 test "a welcome that was left open doesn't replace the reign that has been played since" {
   tab = open_tab("/")
-  newer = Saved { reign: Chronicle(7, moves: trusting_moves_until(1662)) }
-  miss_save(tab, newer)
+  newer = Chronicle(7, moves: trusting_moves_until(1662))
+  miss_save(tab, save_of(newer))
   tab.click("Take up your post")
-  expect saved_in(tab) == newer and tab.is_visible("Jubilee in 5 years")
+  expect saved_reign(tab) == newer and tab.is_visible("Jubilee in 5 years")
 }
 
 test "a puppy that's chosen from last year's litter doesn't choose for this year's" {
   played = trusting_moves_until(1662)
   tab = reign_7_after(played[..4])
   tab.click("Honey")
-  newer = Saved { reign: Chronicle(7, moves: played[..9]) }
-  miss_save(tab, newer)
+  newer = Chronicle(7, moves: played[..9])
+  miss_save(tab, save_of(newer))
   tab.click("Keep Honey")
-  expect saved_in(tab) == newer and tab.texts(css("h1")) == ["The litter of 1661"]
+  expect saved_reign(tab) == newer and tab.texts(css("h1")) == ["The litter of 1661"]
 }
 
 test "a tab that has missed the naming of a puppy doesn't name it again" {
@@ -39,10 +29,10 @@ test "a tab that has missed the naming of a puppy doesn't name it again" {
   tab = reign_7_after(played[..4])
   tab.click(css(".choice:first-child .choose"))
   tab.type("Name", "Rex")
-  newer = Saved { reign: Chronicle(7, moves: played) }
-  miss_save(tab, newer)
+  newer = Chronicle(7, moves: played)
+  miss_save(tab, save_of(newer))
   tab.click("Keep Rex")
-  expect saved_in(tab) == newer and tab.texts(css("h1")) == ["Who shall paint Button?"]
+  expect saved_reign(tab) == newer and tab.texts(css("h1")) == ["Who shall paint Button?"]
 }
 
 test "resigning doesn't erase a second try at the same reign, begun while the question was up" {
@@ -60,17 +50,17 @@ test "resigning doesn't erase a second try at the same reign, begun while the qu
 // What another tab may have done to the reign that this one shows.
 type Meanwhile = played_a_year | marked(Painter, Habits) | began_again | began_another | resigned
 
-fn after(meanwhile: Meanwhile, shown: Chronicle) -> Saved {
+fn after(meanwhile: Meanwhile, shown: Chronicle) -> Chronicle? {
   var newer = copy shown
   match meanwhile {
     :played_a_year => newer.moves = trusting_moves_until(1667)[..shown.moves.size + 5]
     :marked(painter, notes) => newer.notes[painter] = notes
     :began_again => newer.moves.truncate(shown.moves.size % 5)
     :began_another => newer = Chronicle(8, moves: shown.moves[..shown.moves.size % 5])
-    :resigned => return Saved {}
+    :resigned => return none
   }
 
-  Saved { reign: newer }
+  newer
 }
 
 // Each way to save from the scene that's on show.
@@ -106,10 +96,10 @@ test "a tab that has missed a save leaves it alone, and catches up" (
   shown = Chronicle(7, moves: trusting_moves_until(1667)[..5 + Int(step) % 25])
   newer = after(meanwhile, shown)
   tab = reign_7_after(shown.moves)
-  miss_save(tab, newer)
+  miss_save(tab, save_of(newer))
   attempt(tab, deed)
-  expect saved_in(tab) == newer
-  year = newer.reign.map(it => "{1660 + it.moves.size / 5}")
+  expect saved_reign(tab) == newer
+  year = newer.map(it => "{1660 + it.moves.size / 5}")
   expect tab.texts(css(".calendar strong")).first() == year
 }
 
@@ -121,10 +111,10 @@ test "a tab that has missed a save changes no wager, and settles none that it di
   var newer = trifles_wagers()
   tab = resume(newer)
   newer.add(missed)
-  miss_save(tab, Saved { reign: newer })
+  miss_save(tab, save_of(newer))
   tab.click(press)
   if missed != :go_to_judging { tab.click("Yes, go in") }
-  expect saved_in(tab) == Saved { reign: newer }
+  expect saved_reign(tab) == newer
   expect tab.is_visible(
     if missed == :go_to_judging { "91 honors" } else { "Go in to the judging with 1 wager" }
   )
@@ -138,10 +128,10 @@ const save_without_edition = `{"reign":{"number":7,"moves":[{"commission":"van_t
 
 test "a save that names no edition isn't played, and is kept until a reign begins" {
   tab = open_tab("/")
-  tab.store(:local, storage_key, save_without_edition)
+  hear_save(tab, save_without_edition)
   for _ in 0..2 {
     expect tab.texts(css(".alert")) == [other_rules] and tab.value("Reign number") == "7"
-    expect tab.stored(:local, storage_key) == save_without_edition
+    expect saved_text(tab) == save_without_edition
     tab.reload()
   }
 
@@ -152,11 +142,9 @@ test "a save that names no edition isn't played, and is kept until a reign begin
 
 test "a save of the edition that had no contest isn't played" {
   text = save_without_edition.replace(`"number":7,`, `"number":7,"edition":877637100,`)
-  tab = open_tab("/")
-  tab.store(:local, storage_key, text)
-  tab.reload()
+  tab = open_save(text)
   expect tab.texts(css(".alert")) == [other_rules] and tab.value("Reign number") == "7"
-  expect tab.stored(:local, storage_key) == text
+  expect saved_text(tab) == text
 }
 
 // These two are just as the page saved them before puppies could be named.
@@ -164,9 +152,7 @@ const save_at_litter = `{"reign":{"number":4242,"edition":878425146,"moves":[{"c
 const save_after_judging = `{"reign":{"number":7,"edition":878425146,"moves":[{"commission":"cagnoleschi"},"send_portrait",{"accept":"barkendam"},"see_litter",{"keep":0},{"commission":"cagnoleschi"},"send_portrait",{"accept":"barkendam"},"see_litter",{"keep":0},{"commission":"cagnoleschi"},"send_portrait",{"accept":"barkendam"},"see_litter",{"keep":0},{"commission":"cagnoleschi"},"send_portrait",{"accept":"barkendam"},"see_litter",{"keep":0},{"commission":"cagnoleschi"},"send_portrait",{"accept":"barkendam"},"see_litter",{"keep":0},{"commission":"cagnoleschi"},"send_portrait",{"accept":"barkendam"},"see_litter",{"keep":0},{"commission":"cagnoleschi"},"send_portrait",{"accept":"barkendam"},"see_litter",{"keep":0},{"enter":[6,"van_tyke"]},"send_portrait",{"take_wager":"schnauzburg"},{"take_wager":"barkendam"},{"take_wager":"perragon"},{"take_wager":"bellechien"},{"take_wager":"cucciola"},"go_to_judging"],"notes":[]}}`
 
 test "a save from before there was naming opens at its litter, where a puppy can be named" {
-  tab = open_tab("/")
-  tab.store(:local, storage_key, save_at_litter)
-  tab.reload()
+  tab = open_save(save_at_litter)
   tab.click("Celeste")
   tab.type("Name", "Button")
   tab.click("Keep Button")
@@ -174,9 +160,7 @@ test "a save from before there was naming opens at its litter, where a puppy can
 }
 
 test "a save from before there was naming opens with the same dogs and honors" {
-  tab = open_tab("/")
-  tab.store(:local, storage_key, save_after_judging)
-  tab.reload()
+  tab = open_save(save_after_judging)
   expect tab.texts(css(".total, .presented figcaption")) == ["Bijou II", "114 honors"]
   expect tab.texts(css(".line p")) == [
     "Meringue 43", "Rollo 58", "Mungo 58", "Cosimo 40", "Dumpling II 70", "Lysander II 82",
@@ -188,9 +172,7 @@ test "a save whose name has hidden characters opens, and shows the name without 
   (saved_name, shown) = each(("\u{200b}", "Celeste"), ("\u{202e}Button", "Button"))
   text =
     save_at_litter.replace(`"see_litter"`, "\"see_litter\",\{\"keep_as\":[1,\"{saved_name}\"]}")
-  tab = open_tab("/")
-  tab.store(:local, storage_key, text)
-  tab.reload()
+  tab = open_save(text)
   expect tab.is_visible("1661") and tab.texts(css("h1")) == ["Who shall paint {shown}?"]
   expect tab.texts(css(".heir strong, .heir small")) == [shown, "Your heir: 46 points"]
 }
@@ -251,29 +233,29 @@ fn strange_save(named: Int) -> Text {
 
 test "a save of another edition is told from a damaged one, whatever its moves" {
   tab = open_tab("/")
-  tab.store(:local, storage_key, strange_save(current_edition))
+  hear_save(tab, strange_save(current_edition))
   expect tab.texts(css(".alert")) == ["Your saved reign couldn't be read."]
 
-  readable = Saved { reign: Chronicle { number: 12, edition: current_edition + 1 } }
-  tab.store(:local, storage_key, each(json.encode(readable), strange_save(current_edition + 1)))
+  readable = Chronicle { number: 12, edition: current_edition + 1 }
+  hear_save(tab, each(save_of(readable), strange_save(current_edition + 1)))
   expect tab.texts(css(".alert")) == [other_rules] and tab.value("Reign number") == "12"
   tab.type("Reign number", "7")
   tab.click("Take up your post")
-  expect saved_in(tab) == Saved { reign: Chronicle(7) }
+  expect saved_reign(tab) == Chronicle(7)
 }
 
 test "a tab that has missed a save of another edition leaves its text untouched" {
   text = each(save_without_edition, strange_save(current_edition + 1))
   tab = reign_7_after([:commission(:van_tyke)])
-  tab.store(:local, storage_key, text, is_heard: false)
+  miss_save(tab, text)
   tab.click("Send it to the courts")
-  expect tab.stored(:local, storage_key) == text and tab.texts(css(".alert")) == [other_rules]
+  expect saved_text(tab) == text and tab.texts(css(".alert")) == [other_rules]
 }
 
 test "a welcome to a save that can't be played doesn't replace the reign that has begun since" {
   tab = reign_7_after([:send_portrait])
-  newer = Saved { reign: Chronicle(7, moves: trusting_moves_until(1662)) }
-  miss_save(tab, newer)
+  newer = Chronicle(7, moves: trusting_moves_until(1662))
+  miss_save(tab, save_of(newer))
   tab.click("Take up your post")
-  expect saved_in(tab) == newer and tab.is_visible("Jubilee in 5 years")
+  expect saved_reign(tab) == newer and tab.is_visible("Jubilee in 5 years")
 }

@@ -46,14 +46,9 @@ fn scripted_contest(number: ReignNumber) -> List<Move> {
   moves + [Move.go_to_judging]
 }
 
-fn every_contest_move() -> List<Move> {
-  var moves = every_move() + [Move.go_to_judging]
-  for court in Court.all { moves += [Move.take_wager(court), :drop_wager(court)] }
-  for place in -1..=8 { moves.push(:enter(place, :le_bark)) }
-  moves
-}
-
-fn every_move() -> List<Move> {
+// The moves that the checksum tries at each step of a year. Adding one, such as `:keep_as`, would
+// change the edition.
+fn moves_tried_in_a_year() -> List<Move> {
   var moves: List<Move> = [:send_portrait, :see_litter]
   for puppy in -1..=4 { moves.push(:keep(puppy)) }
   for court in Court.all {
@@ -61,6 +56,13 @@ fn every_move() -> List<Move> {
     for painter in Painter.all { moves.push(:ask_second_opinion(court, painter)) }
   }
 
+  moves
+}
+
+fn moves_tried_in_the_contest() -> List<Move> {
+  var moves = moves_tried_in_a_year() + [Move.go_to_judging]
+  for court in Court.all { moves += [Move.take_wager(court), :drop_wager(court)] }
+  for place in -1..=8 { moves.push(:enter(place, :le_bark)) }
   moves
 }
 
@@ -153,17 +155,17 @@ test "the edition is that of the rules as they are" {
   for number in 1..=100 {
     var game = Game(number)
     for move in scripted(number) {
-      years.add_choices(game, every_move())
+      years.add_choices(game, moves_tried_in_a_year())
       game.play(move)
     }
 
     years.add_outcome(game)
     for move in scripted_contest(number) {
-      contests.add_choices(game, every_contest_move())
+      contests.add_choices(game, moves_tried_in_the_contest())
       game.play(move)
     }
 
-    contests.add_choices(game, every_contest_move())
+    contests.add_choices(game, moves_tried_in_the_contest())
     contests.add_contest(game)
   }
 

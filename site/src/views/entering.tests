@@ -1,5 +1,7 @@
 import test_tabs { css }
-import ../playing { bijous_reign, close_bred_reign, draws, looks_of, resume, resume_after }
+import ../playing {
+  bijous_reign, close_bred_reign, draws, first_moves, looks_of, resume, resume_after,
+}
 import ../rules/habits { honest }
 
 with test_tabs
@@ -65,8 +67,8 @@ test "the forecast is of the entry, and the fashion of 1666 lasts" {
   expect draws(tab, ".choice .frame-van_tyke", looks_of([10, 5, 3, 11, 10, 8]))
 
   fashion = tab.attribute(css(".fashion svg"), "aria-label")
-  chronicle.moves.truncate(30)
-  expect resume(chronicle).attribute(css(".fashion svg"), "aria-label") == fashion
+  in_1666 = resume(first_moves(chronicle, 30))
+  expect in_1666.attribute(css(".fashion svg"), "aria-label") == fashion
 }
 
 test "two portraits of one dog by one painter are told apart by their years" {

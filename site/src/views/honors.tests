@@ -1,23 +1,11 @@
-import test_tabs { BrowserTab, css }
-import ../playing { bijous_reign, resume_after, trifles_wagers }
-import ../rules/chronicle { Chronicle }
-import ../rules/game { Move }
+import test_tabs { css }
+import ../playing { at_wagers, bijous_reign, bijous_wagers, judged, resume, trifles_wagers }
 import ../rules/houses { Court }
 
 with test_tabs
 
-fn judged(at_wagers: Chronicle, taken: [Court]) -> BrowserTab {
-  resume_after(at_wagers, taken.map(court => Move.take_wager(court)) + [Move.go_to_judging])
-}
-
-fn wagers_of_reign_7(place: Int) -> Chronicle {
-  var chronicle = bijous_reign()
-  chronicle.moves += [Move.enter(place, :van_tyke), :send_portrait]
-  chronicle
-}
-
 test "a fine dog's keeper who wagered badly is shown the sum, and told so" {
-  tab = judged(trifles_wagers(), Court.all)
+  tab = resume(judged(trifles_wagers(), Court.all))
   expect tab.texts(css(".reckoning dd")) == ["91", "0", "−12", "+2", "−12", "+6", "75"]
   expect tab.texts(css(".reckoning dt"))[..4] == [
     "Trifle II's show points",
@@ -33,19 +21,19 @@ test "a fine dog's keeper who wagered badly is shown the sum, and told so" {
 }
 
 test "only the wagers that were taken are in the sum" {
-  tab = judged(trifles_wagers(), [:cucciola, :perragon])
+  tab = resume(judged(trifles_wagers(), [:cucciola, :perragon]))
   expect tab.texts(css(".reckoning dd")) == ["91", "+2", "+6", "99"]
   expect tab.has_text(css(".reception"), "Your winnings please her")
 }
 
 test "a tie wins and loses nothing" {
-  tab = judged(trifles_wagers(), [:schnauzburg])
+  tab = resume(judged(trifles_wagers(), [:schnauzburg]))
   expect tab.texts(css(".reckoning dd")) == ["91", "0", "91"]
   expect tab.has_text(css(".reception"), "Your wagers came to nothing")
 }
 
 test "with no wagers, the honors are the show points" {
-  tab = judged(wagers_of_reign_7(6), [])
+  tab = resume(judged(bijous_wagers(), []))
   expect tab.texts(css(".reckoning dt")) == ["Bijou II's show points", "No wagers taken", "Honors"]
   expect tab.texts(css(".total, .reception, .verdict h2")) == [
     "88 honors",
@@ -55,7 +43,7 @@ test "with no wagers, the honors are the show points" {
 }
 
 test "a sum that falls below 0 says why the honors don't" {
-  tab = judged(wagers_of_reign_7(0), Court.all)
+  tab = resume(judged(at_wagers(bijous_reign(), 0, :van_tyke), Court.all))
   expect tab.texts(css(".reckoning dd")) == ["22", "−12", "−12", "−12", "−12", "−12", "0"]
   expect tab.texts(css(".sum dt")) == ["Honors, never below 0"]
   expect tab.has_text(css(".reception"), "on a cushion. Then she hears what you lost")

@@ -1,15 +1,14 @@
 import test_tabs { css }
-import ../playing { bijous_reign, draws, looks_of, resume, resume_after, trusting_moves_until }
+import ../playing {
+  at_wagers, bijous_wagers, draws, judged, looks_of, resume, trusting_moves_until,
+}
 import ../rules/chronicle { Chronicle }
 import ../rules/habits { Habits, honest }
 
 with test_tabs
 
 fn finished_reign() -> Chronicle {
-  Chronicle(
-    7,
-    moves: trusting_moves_until(1667) + [:enter(7, :le_bark), :send_portrait, :go_to_judging],
-  )
+  judged(at_wagers(Chronicle(7, moves: trusting_moves_until(1667)), 7, :le_bark), [])
 }
 
 test "the last heir is judged in the flesh" {
@@ -32,7 +31,7 @@ test "the ledger sets each portrait's promise beside the dog" {
 }
 
 test "the ledger sorts by what the dogs earned, either way, and equals stay in order of year" {
-  tab = resume_after(bijous_reign(), [:enter(6, :van_tyke), :send_portrait, :go_to_judging])
+  tab = resume(judged(bijous_wagers(), []))
   (years, points) = (css(".ledger tbody tr > :first-child"), css(".ledger tbody tr > :last-child"))
   tab.click("In the flesh")
   expect tab.texts(years) == ["1662", "1661", "1660", "1663", "1666", "1664", "1665"]

@@ -1,7 +1,9 @@
 import test_tabs { BrowserTab, css, open_tab }
 import ../playing {
-  begin_reign, bijous_reign, draws, looks_of, reign_7_after, resume, trusting_moves_until,
+  begin_reign, bijous_reign, draws, first_moves, looks_of, reign_7_after, resume,
+  trusting_moves_until,
 }
+import ../saves { saved_text }
 
 with test_tabs
 
@@ -57,8 +59,6 @@ fn orlandos_litter() -> BrowserTab {
 
 fn heir(tab: BrowserTab) -> List<Text> { tab.texts(css(".heir strong, .heir small")) }
 
-fn save_in(tab: BrowserTab) -> Text? { tab.stored(:local, "portrait-of-a-suitor") }
-
 test "a puppy that's named goes by that name, after a reload and in another tab too" {
   tab = orlandos_litter()
   other = open_tab("/")
@@ -97,38 +97,38 @@ test "choosing another puppy puts its name in the field, and a blank field leave
   expect tab.texts(css(".union p")) == ["had Figaro, Celeste, Baldwin and Dulcie"]
 
   // It's saved as it was before puppies could be named.
-  expect save_in(tab) is some(text) and text.contains(`"see_litter",{"keep":3}]`)
+  expect saved_text(tab) is some(text) and text.contains(`"see_litter",{"keep":3}]`)
 }
 
 test "what's typed outlasts a second press on the puppy and a look elsewhere, but isn't saved" {
   tab = orlandos_litter()
-  before = save_in(tab)
+  before = saved_text(tab)
   tab.click("Celeste")
   tab.type("Name", "Button")
   for label in ["Celeste", "Pedigrees"] { tab.click(label) }
   expect tab.texts(css(".union p")) == ["had Figaro, Celeste, Baldwin and Dulcie"]
   tab.click("Kennel")
-  expect tab.value("Name") == "Button" and save_in(tab) == before
+  expect tab.value("Name") == "Button" and saved_text(tab) == before
 }
 
 test "a name that's too long keeps no puppy, and stays to be mended" {
   tab = orlandos_litter()
   tab.resize(each(390, 1280), 800)
-  before = save_in(tab)
+  before = saved_text(tab)
   trouble = "A name may have 20 characters at most, and this one has 21."
   tab.click("Figaro")
   tab.type("Name", "Wolfgang Wagglebottom")
   tab.press("enter")
   expect tab.is_visible(trouble) and tab.attribute("Name", "aria-invalid") == "true"
   expect tab.is_disabled("Keep Wolfgang Wagglebottom")
-  expect tab.is_visible("1660") and save_in(tab) == before
+  expect tab.is_visible("1660") and saved_text(tab) == before
   expect tab.value("Name") == "Wolfgang Wagglebottom"
 
   tab.type("Name", "  Wolfgang   Waggletooth  ")
   expect not tab.is_visible(trouble)
   tab.click("Keep Wolfgang Waggletooth")
   expect heir(tab) == ["Wolfgang Waggletooth", "Your heir: 58 points"]
-  expect save_in(tab) is some(text) and text.contains(`[0,"Wolfgang Waggletooth"]`)
+  expect saved_text(tab) is some(text) and text.contains(`[0,"Wolfgang Waggletooth"]`)
 }
 
 test "capitals, accents and punctuation are shown as they were typed" {
@@ -175,7 +175,7 @@ test "hidden characters are dropped from a name, and those that join or shape it
   expect tab.texts(css(".onward button")) == ["Keep {name}"]
   for label in ["Keep {name}", "Hans Houndbein", "Commission Houndbein"] { tab.click(label) }
   expect tab.texts(css(".sitter figcaption")) == ["{name}, in the flesh"]
-  expect save_in(tab) is some(text) and text.contains("[1,\"{name}\"]")
+  expect saved_text(tab) is some(text) and text.contains("[1,\"{name}\"]")
 }
 
 table Keys     | text: Str {
@@ -240,9 +240,7 @@ test "of two tabs that are naming puppies, only the first to keep one does" {
 }
 
 test "a dog that's named in 1665 has that name all through the contest" {
-  var chronicle = bijous_reign()
-  chronicle.moves.truncate(29)
-  tab = resume(chronicle)
+  tab = resume(first_moves(bijous_reign(), 29))
   tab.click("Bijou II")
   tab.type("Name", "Sir Wagsalot")
   for label in [

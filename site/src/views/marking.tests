@@ -1,15 +1,13 @@
-import json
 import random
 import test_tabs { BrowserTab, css, open_tab, wait }
-import ../playing { bijous_reign, reign_7_after, resume }
+import ../playing { bijous_unveiling, reign_7_after, resume }
 import ../rules/chronicle { Chronicle }
 import ../rules/game { Move }
 import ../rules/habits { honest, max_shift }
 import ../rules/looks { by_feature }
+import ../saves { miss_save, save_of, saved_marks, saved_text }
 
 with test_tabs
-
-const storage_key = "portrait-of-a-suitor"
 
 test "marks that are rubbed out can be put back, until a slider moves" {
   tab = reign_7_after([:commission(:van_tyke)])
@@ -31,11 +29,6 @@ test "marks that are rubbed out can be put back, until a slider moves" {
   expect not tab.is_visible("Put back")
   tab.type("Eyes", "0")
   expect tab.is_disabled("Rub out")
-}
-
-fn saved_marks(tab: BrowserTab) -> Habits {
-  text = tab.stored(:local, storage_key) else panic("a reign has begun")
-  json.parse(text).at("reign").decode<Chronicle>().notes_on(:van_tyke)
 }
 
 // Dumpling has arrived with two portraits, and Van Tyke has painted Meringue too.
@@ -102,43 +95,43 @@ test "any marks can be put back exactly, until they change or their page is left
   if marks == honest { return }
   tab = resume(arrival_with_marks(marks))
   tab.click("Rub out")
-  expect saved_marks(tab) == honest and tab.is_visible("Put back")
+  expect saved_marks(tab, :van_tyke) == honest and tab.is_visible("Put back")
   go_through(tab, interlude)
   if interlude.keeps_offer() {
     tab.click("Put back")
-    expect saved_marks(tab) == marks and not tab.is_disabled("Rub out")
+    expect saved_marks(tab, :van_tyke) == marks and not tab.is_disabled("Rub out")
   } else {
-    expect saved_marks(tab) == honest and tab.is_disabled("Rub out")
+    expect saved_marks(tab, :van_tyke) == honest and tab.is_disabled("Rub out")
   }
 
   expect not tab.is_visible("Put back")
 }
 
-const long_ears = honest.with_shift(:ears, 5)
+const ears_5_longer = honest.with_shift(:ears, 5)
 
 test "a slider keeps the focus when it ends the offer" {
-  tab = resume(arrival_with_marks(long_ears))
+  tab = resume(arrival_with_marks(ears_5_longer))
   for label in ["Rub out", "Put back", "Rub out"] { tab.press_in(label, "enter") }
   tab.type("Eyes", "1")
   expect tab.is_focused("Eyes") and tab.is_visible("Rub out")
 }
 
 test "a double click rubs out once, or puts back once" {
-  tab = resume(arrival_with_marks(long_ears))
+  tab = resume(arrival_with_marks(ears_5_longer))
   tab.double_click("Rub out")
-  expect saved_marks(tab) == honest
+  expect saved_marks(tab, :van_tyke) == honest
   wait(1s)
   tab.double_click("Put back")
-  expect saved_marks(tab) == long_ears
+  expect saved_marks(tab, :van_tyke) == ears_5_longer
 }
 
 test "the notebook puts marks back too, until another painter is chosen" {
-  tab = resume(arrival_with_marks(long_ears))
+  tab = resume(arrival_with_marks(ears_5_longer))
   tab.click("Notebook")
   tab.click("Van Tyke (2)")
   tab.click("Rub out")
   tab.click("Put back")
-  expect saved_marks(tab) == long_ears and tab.is_focused("Rub out")
+  expect saved_marks(tab, :van_tyke) == ears_5_longer and tab.is_focused("Rub out")
   for label in ["Rub out", "Le Bark (1)", "Van Tyke (2)"] { tab.click(label) }
   expect tab.is_disabled("Rub out")
 }
@@ -146,12 +139,11 @@ test "the notebook puts marks back too, until another painter is chosen" {
 test "a tab that has missed a save neither rubs out nor puts back over the newer marks" {
   newer = each(honest, honest.with_shift(:eyes, 4))
   is_putting_back = newer != honest and each(false, true)
-  tab = resume(arrival_with_marks(long_ears))
+  tab = resume(arrival_with_marks(ears_5_longer))
   if is_putting_back { tab.click("Rub out") }
-  text = json.fill(`{"reign":?}`, arrival_with_marks(newer))
-  tab.store(:local, storage_key, text, is_heard: false)
+  miss_save(tab, save_of(arrival_with_marks(newer)))
   tab.click(if is_putting_back { "Put back" } else { "Rub out" })
-  expect saved_marks(tab) == newer and tab.is_visible("Rub out")
+  expect saved_marks(tab, :van_tyke) == newer and tab.is_visible("Rub out")
 }
 
 // Puts a finger on a slider, this share of the way along its track, and takes it through points
@@ -202,7 +194,7 @@ fn phone_at(place: Place, marks: Habits) -> BrowserTab {
   var chronicle = match place {
     :unveiling => Chronicle(7, moves: [:commission(:van_tyke)])
     :arrival | :notebook => arrival_with_marks(marks)
-    :entry_unveiling => Chronicle(7, moves: bijous_reign().moves + [Move.enter(6, :van_tyke)])
+    :entry_unveiling => bijous_unveiling()
   }
 
   chronicle.notes[:van_tyke] = marks
@@ -230,9 +222,6 @@ fn Swipe.path(self) -> List<(F64, F64)> {
   }
 }
 
-// The save, and all that shows of it, with the thumbs, the picture and any offer to put marks back.
-fn state_of(tab: BrowserTab) -> (Text?, Text) { (tab.stored(:local, storage_key), tab.screen()) }
-
 test "a touch that the browser takes over changes nothing, wherever there are sliders" {
   set_time_limit(120s)
   (place, swipe) = (each(Place.all), each(Swipe.all))
@@ -242,16 +231,19 @@ test "a touch that the browser takes over changes nothing, wherever there are sl
   feature = Feature.all[rng.below(6)]
   slider = words.label(feature)
   tab.focus(slider)
-  before = state_of(tab)
+
+  // The screen has the thumbs, the picture and any offer to put marks back.
+  (save, screen) = (saved_text(tab), tab.screen())
   touch(tab, slider, 0.1 + 0.8 * rng.float(), swipe.path())
-  expect tab.stored(:local, storage_key) == before.0
+  expect saved_text(tab) == save
   if swipe == :interrupted { tab.cancel_touch() } else { tab.finger_up() }
-  expect state_of(tab) == before
+  expect saved_text(tab) == save and tab.screen() == screen
 
   // The keyboard goes on from the mark, and not from where the finger was.
-  shift = saved_marks(tab).shifts.at(feature)
+  shift = saved_marks(tab, :van_tyke).shifts.at(feature)
   tab.press_in(slider, if shift > 0 { "right" } else { "left" })
-  expect saved_marks(tab).shifts.at(feature) == if shift > 0 { shift - 1 } else { shift + 1 }
+  expect saved_marks(tab, :van_tyke).shifts.at(feature)
+    == if shift > 0 { shift - 1 } else { shift + 1 }
 }
 
 test "a tap marks what a click there would, and a drag marks as it goes" {
@@ -261,26 +253,26 @@ test "a tap marks what a click there would, and a drag marks as it goes" {
   track = tab.bounding_box("Eyes")
   tab.point_at("Eyes", track.width * share, track.height / 2.0)
   tab.pointer_down()
-  clicked = saved_marks(tab).shifts.eyes
+  clicked = saved_marks(tab, :van_tyke).shifts.eyes
   expect clicked == if share < 0.5 { 5 } else { -4 }
   tab.point_at("Eyes", track.width / 2.0, -40.0)
   tab.pointer_up()
-  expect saved_marks(tab) == honest
+  expect saved_marks(tab, :van_tyke) == honest
 
   touch(tab, "Eyes", share, [(3.0, -4.0)])
   tab.finger_up()
-  expect saved_marks(tab).shifts.eyes == clicked
+  expect saved_marks(tab, :van_tyke).shifts.eyes == clicked
 
   touch(tab, "Eyes", 0.5, [(110.0, 5.0)])
   expect tab.texts(css(".reading"))[3] == "6 larger"
   tab.finger_move("Eyes", -10.0, -60.0)
   tab.finger_up()
-  expect saved_marks(tab) == honest.with_shift(:eyes, 6)
+  expect saved_marks(tab, :van_tyke) == honest.with_shift(:eyes, 6)
 }
 
 test "a drag that the browser takes over leaves the mark as it was" {
-  tab = phone_at(:unveiling, long_ears)
+  tab = phone_at(:unveiling, ears_5_longer)
   touch(tab, "Ears", 0.5, [(110.0, 0.0)])
   tab.cancel_touch()
-  expect saved_marks(tab) == long_ears and tab.value("Ears") == "-5"
+  expect saved_marks(tab, :van_tyke) == ears_5_longer and tab.value("Ears") == "-5"
 }

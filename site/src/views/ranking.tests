@@ -1,10 +1,13 @@
 import test_tabs { css }
-import ../playing { bijous_reign, close_bred_reign, draws, looks_of, resume_after, trifles_wagers }
+import ../playing {
+  at_wagers, bijous_wagers, close_bred_reign, draws, judged, looks_of, resume, resume_after,
+  trifles_wagers,
+}
 
 with test_tabs
 
 test "the six dogs are ranked in the flesh, and equals share a place" {
-  tab = resume_after(bijous_reign(), [:enter(6, :van_tyke), :send_portrait, :go_to_judging])
+  tab = resume(judged(bijous_wagers(), []))
   expect tab.texts(css(".ranking h3")) == [
     "First Bijou II of Whitepaw",
     "Second equal Ottoline II of Barkendam",
@@ -35,7 +38,7 @@ test "each champion is set beside its own court's portrait, whatever else was pa
 }
 
 test "a close-bred champion is judged with its deduction" {
-  tab = resume_after(close_bred_reign(7), [:enter(4, :van_tyke), :send_portrait, :go_to_judging])
+  tab = resume(judged(at_wagers(close_bred_reign(7), 4, :van_tyke), []))
   expect tab.texts(css(".ranking li:has(.frame-cagnoleschi) .show-points"))
     == ["79 show points 85 points, less 6 for close breeding"]
 }

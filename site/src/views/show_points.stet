@@ -5,7 +5,9 @@ import ../words
 
 pub view ShowPoints(exhibit: Exhibit) {
   <p class="show-points">
-    <span><b class="large-figure">"{exhibit.show_points(reign.game.realm.standard)}"</b> " show points"</span> " "
+    <span>
+      <b class="large-figure">"{exhibit.show_points(reign.game.realm.standard)}"</b> " show points"
+    </span> " "
     <small>
       "{reign.game.points_for(exhibit.dog.looks)} points, {words.deductions(exhibit.deductions)}"
     </small>

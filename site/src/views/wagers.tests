@@ -1,7 +1,7 @@
 import test_tabs { BrowserTab, css, open_tab }
 import ../playing {
-  bijous_reign, close_bred_reign, draws, looks_of, press_again, resume, resume_after,
-  trifles_wagers,
+  at_wagers, bijous_reign, bijous_unveiling, bijous_wagers, close_bred_reign, draws, game_of,
+  looks_of, press_again, resume, trifles_wagers,
 }
 import ../rules/chronicle { Chronicle }
 import ../rules/game { Game }
@@ -9,6 +9,7 @@ import ../rules/habits { honest }
 import ../rules/houses { Painter }
 import ../rules/keepers { Keeper }
 import ../rules/looks { Feature, Looks }
+import ../saves { saved_text }
 
 with test_tabs
 
@@ -21,7 +22,7 @@ fn stakes(tab: BrowserTab) -> List<Text> { tab.texts(css(".stake b")) }
 fn expected(tab: BrowserTab) -> List<Text> { tab.texts(css(".letter b")) }
 
 test "the champions are shown by portrait, and only one that we have met in the flesh" {
-  tab = resume_after(bijous_reign(), [:enter(6, :van_tyke), :send_portrait])
+  tab = resume(bijous_wagers())
   expect tab.texts(css(".choice h2"))
     == ["Gaspard III", "Ottoline II", "Dumpling III", "Casimir III", "Wilhelmina III"]
   expect as_painted(tab) == ["88", "49", "76", "79", "91"]
@@ -30,7 +31,7 @@ test "the champions are shown by portrait, and only one that we have met in the 
 }
 
 test "a court that doesn't know our painter believes the portrait" {
-  tab = resume_after(bijous_reign(), [:enter(6, :van_tyke), :send_portrait])
+  tab = resume(bijous_wagers())
   expect expected(tab) == ["52", "88", "52", "52", "52"]
     and stakes(tab) == ["6", "2", "6", "6", "6"]
   expect tab.texts(css(".letter"))[..2] == [
@@ -45,7 +46,7 @@ test "a court that doesn't know our painter believes the portrait" {
 }
 
 test "courts that know our painter stake little against a better dog" {
-  tab = resume_after(bijous_reign(), [:enter(6, :cagnoleschi), :send_portrait])
+  tab = resume(at_wagers(bijous_reign(), 6, :cagnoleschi))
   expect expected(tab) == List.filled(5, "88") and stakes(tab) == List.filled(5, "2")
   for name in tab.texts(css(".choice h2")) { tab.click("Wager against {name}") }
   tab.click("Go in to the judging with 5 wagers")
@@ -53,21 +54,20 @@ test "courts that know our painter stake little against a better dog" {
 }
 
 test "a champion that only equals what its court expects is staked at 2" {
-  tab = resume_after(bijous_reign(), [:enter(7, :houndbein), :send_portrait])
+  tab = resume(at_wagers(bijous_reign(), 7, :houndbein))
   expect expected(tab) == ["64", "85", "79", "64", "73"]
     and stakes(tab) == ["6", "2", "2", "6", "6"]
 }
 
 test "a close-bred champion's portrait is read with its deduction" {
-  tab = resume_after(close_bred_reign(7), [:enter(4, :van_tyke), :send_portrait])
+  tab = resume(at_wagers(close_bred_reign(7), 4, :van_tyke))
   expect tab.texts(css(".choice h2"))[4] == "Florian II"
   expect tab.texts(css(".footnote"))[4] == "Show points, less 6 for close breeding"
 
   // His portrait is 12 steps from the standard.
   expect as_painted(tab)[4] == "58"
 
-  var game = Game(4242)
-  for move in close_bred_reign(7).moves { game.play(move) }
+  game = game_of(close_bred_reign(7))
   runner_up = game.rivals[4].cousins[0]
   expect (runner_up.birth_name, game.points_for(runner_up.looks)) == ("Gaspard III", 76)
 }
@@ -144,12 +144,12 @@ test "marks and a second opinion correct a champion, and change no stake" {
 }
 
 test "champions get the journeys that suitors have left, and stay out of the notebook" {
-  var chronicle = bijous_reign()
+  var chronicle = bijous_wagers()
   for at in [7, 2] {
     chronicle.moves.insert(at, :ask_second_opinion(:barkendam, :le_bark))
   }
 
-  tab = resume_after(chronicle, [:enter(6, :van_tyke), :send_portrait])
+  tab = resume(chronicle)
   tab.click("Look closer at Ottoline II")
   expect tab.has_text(css(".errand"), "pay for 1 more journey in")
   tab.click("Send Houndbein")
@@ -171,16 +171,16 @@ fn numbers_in(tab: BrowserTab, selector: Str) -> List<Int> {
   words.words().list().filter_map(word => word.to_int())
 }
 
+const ears_2_longer = honest.with_shift(:ears, 2)
+
 // The figures that go with a picture, when its painter's only mark is that the ears are 2 too long.
 fn readings(picture: Looks, deducted: Int, game: Game) -> List<Int> {
-  corrected = long_ears.correct(picture, picture)
-  shown = Feature.all.filter(feature => not long_ears.obscures(picture, feature))
+  corrected = ears_2_longer.correct(picture, picture)
+  shown = Feature.all.filter(feature => not ears_2_longer.obscures(picture, feature))
   faults = shown.map(feature => looks.gap(corrected, game.realm.standard, feature))
   [picture, corrected].map(it => max(0, game.points_for(it) - deducted))
     + faults.filter(steps => steps > 0)
 }
-
-const long_ears = honest.with_shift(:ears, 2)
 
 // Every figure and every dog on show is accounted for, without the looks of a champion not met.
 test "until the judging, a champion that we haven't met is shown by its portraits alone" {
@@ -192,7 +192,7 @@ test "until the judging, a champion that we haven't met is shown by its portrait
     chronicle.moves.push(move)
   }
 
-  for painter in Painter.all { chronicle.notes[painter] = long_ears }
+  for painter in Painter.all { chronicle.notes[painter] = ears_2_longer }
   :wagers(contest) = game.stage else panic("the portrait has been sent")
   last_litter = game.book.pedigree(:ours)[6].puppies
   met = contest.wagers.count(wager => last_litter.has(wager.terms.champion.dog))
@@ -206,7 +206,7 @@ test "until the judging, a champion that we haven't met is shown by its portrait
     picture = game.realm.portrait(game.candidates()[i].sittings()[0]).looks
     deductions: List<Int> = if terms.champion.deductions.is_close_bred { [6] } else { [] }
     figures = readings(picture, deductions.sum(), game)
-    expect draws(tab, card, long_ears.correct(picture, picture))
+    expect draws(tab, card, ears_2_longer.correct(picture, picture))
     expect numbers_in(tab, card)
       == figures[..2]
         + deductions
@@ -217,7 +217,7 @@ test "until the judging, a champion that we haven't met is shown by its portrait
     journeys_and_marks: List<Int> = [3, 2, 2, 2, 2]
     expect numbers_in(tab, "dialog") == deductions + figures + journeys_and_marks
     expect tab.count(css("dialog .spaniel")) == 1 + tab.count(css(".ancestor"))
-    expect draws(tab, ".opinion", long_ears.correct(picture, picture))
+    expect draws(tab, ".opinion", ears_2_longer.correct(picture, picture))
     tab.click("Close")
   }
 }
@@ -232,7 +232,7 @@ test "two tabs take wagers on the same contest, and it's judged once" {
 }
 
 test "more presses where the entry's portrait was sent don't throw away the wagers" {
-  tab = resume_after(bijous_reign(), [:enter(6, :van_tyke)])
+  tab = resume(bijous_unveiling())
   (width, height) = each((1280, 900), (390, 664))
   tab.resize(width, height)
   tab.click("Send it to the courts")
@@ -245,12 +245,8 @@ test "more presses where the entry's portrait was sent don't throw away the wage
 
 const question = "Go in with no wagers?"
 
-fn bijous_wagers() -> BrowserTab {
-  resume_after(bijous_reign(), [:enter(6, :van_tyke), :send_portrait])
-}
-
 test "a keeper who says yes goes in with no wagers, and sees the Jubilee from its top" {
-  tab = bijous_wagers()
+  tab = resume(bijous_wagers())
   tab.resize(390, 664)
   tab.focus("Look closer at Wilhelmina III")
   for label in ["Go in to the judging with no wagers", "Yes, go in"] { tab.click(label) }
@@ -259,12 +255,12 @@ test "a keeper who says yes goes in with no wagers, and sees the Jubilee from it
 }
 
 test "declining changes nothing, and with wagers taken nobody is asked" {
-  tab = bijous_wagers()
-  before = (tab.stored(:local, "portrait-of-a-suitor"), tab.screen())
+  tab = resume(bijous_wagers())
+  before = (saved_text(tab), tab.screen())
   tab.press_in("Go in to the judging with no wagers", "enter")
   expect tab.is_visible(question)
   if each(true, false) { tab.click("Cancel") } else { tab.press(each("enter", "escape")) }
-  expect (tab.stored(:local, "portrait-of-a-suitor"), tab.screen()) == before
+  expect (saved_text(tab), tab.screen()) == before
   expect tab.is_focused("Go in to the judging with no wagers")
 
   for name in tab.texts(css(".choice h2")) { tab.click("Wager against {name}") }
@@ -273,7 +269,7 @@ test "declining changes nothing, and with wagers taken nobody is asked" {
 }
 
 test "the question never covers the button that asked it, however short the window" {
-  tab = bijous_wagers()
+  tab = resume(bijous_wagers())
   (width, height) = each((1000, 220), (667, 375), (568, 240), (320, 490), (320, 256))
   tab.resize(width, height)
   tab.focus("Look closer at Wilhelmina III")
@@ -285,7 +281,7 @@ test "the question never covers the button that asked it, however short the wind
 }
 
 test "a yes only catches up, if another tab has taken a wager meanwhile" {
-  first = bijous_wagers()
+  first = resume(bijous_wagers())
   first.click("Go in to the judging with no wagers")
   open_tab("/").click("Wager against Ottoline II")
   first.click("Yes, go in")
@@ -298,7 +294,7 @@ test "a yes only catches up, if another tab has taken a wager meanwhile" {
 }
 
 test "a yes changes nothing, if another tab has gone in meanwhile" {
-  first = bijous_wagers()
+  first = resume(bijous_wagers())
   first.click("Go in to the judging with no wagers")
   second = open_tab("/")
   for label in ["Wager against Ottoline II", "Go in to the judging with 1 wager"] {
