@@ -1,155 +1,205 @@
-// A dog that the keeper has named, wherever the page shows it. views/litter.tests has the naming.
-import test_tabs { BrowserTab, css }
-import ./playing {
-  at_wagers, bijous_wagers, close_bred_reign, first_moves, game_of, judged, resume, resume_after,
-  with_names, years_with,
-}
-import ./rules/chronicle { Chronicle }
-import ./rules/habits
+// Naming a puppy at its litter. named_dogs.tests has how the page shows it afterward.
+import test_tabs { BrowserTab, css, open_tab }
+import ./playing { begin_reign, reign_7_after }
+import ./saves { saved_text }
 
 with test_tabs
 
-// A whole reign with matches of kin, and with marks, so that the painters' forecasts are drawn.
-fn whole_reign() -> Chronicle {
-  var chronicle = judged(at_wagers(close_bred_reign(7), 6, :van_tyke), [])
-  chronicle.notes[:le_bark] = habits.honest.with_shift(:ears, 1)
-  chronicle
-}
-
-// Looks at the scene, and at all that can be seen from it with no move, in this room and the
-// others.
-fn tour(tab: BrowserTab, look: fn()) {
-  look()
-  for card in 1..=tab.count(css(".closer")) {
-    tab.click(css(".choice:nth-child({card}) .closer"))
-    look()
-    tab.click("Close")
+// The litter is Figaro, Celeste, Baldwin and Dulcie.
+fn orlandos_litter() -> BrowserTab {
+  tab = begin_reign(4242)
+  for label in [
+    "Anthony van Tyke",
+    "Commission Van Tyke",
+    "Send it to the courts",
+    "Orlando",
+    "Send for Orlando",
+    "On to the puppies",
+  ] {
+    tab.click(label)
   }
 
-  if tab.count(css(".entrants")) > 0 {
-    for target in [css(".choice:last-child .choose"), css(".onward button")] {
-      tab.click(target)
-      look()
-    }
-  }
-
-  tab.click("Notebook")
-  look()
-  tab.click("Pedigrees")
-  for house in ["Whitepaw (yours)", "Barkendam", "Perragon"] {
-    tab.click(house)
-    look()
-  }
+  tab
 }
 
-// All that's shown or described on a tour.
-fn screens(chronicle: Chronicle) -> List<Text> {
-  tab = resume(chronicle)
-  var seen = List<Text>()
-  tour(tab, () => seen.push(tab.screen().replace("\u{a0}", " ")))
-  tab.close()
-  seen
-}
+fn heir(tab: BrowserTab) -> List<Text> { tab.texts(css(".heir strong, .heir small")) }
 
-// Passes over a name that only starts the same, as Flora II does for Flora, and Flora III for both.
-fn renamed(screen: Str, from: Str, to: Str) -> Text {
-  longer = if from.has(' ') { "{from}I" } else { "{from} I" }
-  screen.replace(longer, "\u{0}").replace(from, to).replace("\u{0}", longer)
-}
-
-test "a named reign reads just as it would have, but for the names of the dogs that were kept" {
-  set_time_limit(120s)
-  moves = each(5, 6, 8, 9, 17, 32, 35, 36, 37, 38)
-  names: List<Text> = ["Button", "Queen's Own", "Sir Wagsalot", "Zoë", "<i>Pip</i>", "A", "B"]
-  plain = first_moves(whole_reign(), moves)
-  var expected = screens(plain)
-  for i, dog in game_of(plain).line()[1..] {
-    for edit screen in expected { screen = renamed(screen, dog.birth_name, names[i]) }
-  }
-
-  expect expected[0].contains(names[moves / 5 - 1]) or moves > 35
-  expect screens(with_names(plain, names)) == expected
-}
-
-test "a named dog is among the forebears through whom a suitor is kin" {
-  var chronicle = close_bred_reign(3)
-  chronicle.moves[4] = :keep_as(1, "Button")
-  tab = resume_after(chronicle, [:commission(:van_tyke), :send_portrait])
-  tab.click("Look closer at Bonbon")
-  expect tab.has_text(css(".kinship"), "Bonbon is kin to Clotilde through Custard and Button.")
-  expect tab.has_text(css("dialog h2"), "Bonbon of Perragon")
-  expect tab.count(css(".family ul ul li:last-child .ancestor"), showing: "Button") == 1
-}
-
-test "both families' pedigrees name a match's shared forebears by the names that they go by" {
-  var moves = years_with(:van_tyke, [:barkendam, :schnauzburg, :barkendam, :perragon], 1)
-  moves[4] = :keep_as(1, "Sir Wagsalot")
-  tab = resume(Chronicle(4242, moves: moves))
-  tab.click("Pedigrees")
-  for house in ["Whitepaw (yours)", "Perragon"] {
-    tab.click(house)
-    expect tab.texts(css(".entry:first-child :is(.spouse b, h2, .kin)"))
-      == ["Bonbon", "1663", "A match of kin, through Custard and Sir Wagsalot", "Clotilde"]
-  }
-}
-
-test "an heir who has a suitor's name is no kin of his, and they can marry" {
-  chronicle = with_names(close_bred_reign(1), ["Custard"])
-  tab = resume_after(chronicle, [:commission(:van_tyke), :send_portrait])
-  expect tab.texts(css("h1")) == ["5 suitors for Custard"]
-  expect tab.count(css(".choice:first-child .kin")) == 0
-  for label in ["Custard", "Send for Custard", "Pedigrees"] { tab.click(label) }
-  expect tab.texts(css(".tree .ancestor b"))
-    == ["Custard", "Nutmeg", "Hortense", "Custard", "Orlando", "Damson"]
-  expect tab.count(css(".entry .kin")) == 0
-}
-
-test "heirs who share a name are told apart by the year in the notebook" {
-  tab = resume(with_names(close_bred_reign(3), ["Rex", "Rex", "Rex"]))
-  tab.click("Notebook")
-  expect tab.is_visible("Rex by Van Tyke, 1661") and tab.is_visible("Rex by Van Tyke, 1662")
-  expect tab.is_visible("Damson by Van Tyke")
-}
-
-test "a line whose dogs all have a champion's name is judged as it would have been" {
-  chronicle = judged(bijous_wagers(), [])
-  tab = resume(with_names(chronicle, List.filled(7, "Ottoline II")))
-  expect tab.texts(css(".ranking h3"))[..2]
-    == ["First Ottoline II of Whitepaw", "Second equal Ottoline II of Barkendam"]
-  expect tab.texts(css(".line b")) == ["43", "58", "58", "40", "70", "82", "91", "88"]
-  expect tab.texts(css(".total")) == ["88 honors"]
-}
-
-fn longest_names() -> List<Text> { List.filled_by(7, i => "W".repeat(19) + "{i + 1}") }
-
-// Each thing that holds a name, and each card that such a thing is in. A chosen card is left out,
-// since its seal hangs over the edge.
-const holders: List<Text> = [
-  "html", "dialog", "aside", "h1", "h2", "h3", "main p", "dt", "figure", "figcaption", ".heir",
-  ".onward", ".onward button", ".choice:not(.chosen)", ".tastes", ".easels", ".shelf button",
-  ".entry", ".spouse", ".union", ".ancestor", ".judgment", ".reckoning", ".ranking li", ".line li",
-]
-
-fn overflowing(tab: BrowserTab) -> List<Text> {
-  holders.filter(it => not tab.texts(css(it)).is_empty() and tab.overflows_horizontally(css(it)))
-}
-
-test "the longest names stay in their cards, in every room and scene" {
-  set_time_limit(120s)
-  moves = each(30, 31, 32, 33, 34, 35, 36, 37, 38)
-  tab = resume(with_names(first_moves(whole_reign(), moves), longest_names()))
-  (width, height) = each((390, 800), (320, 600), (1250, 800))
-  tab.resize(width, height)
-  tour(tab, () => { expect overflowing(tab) == [] })
-}
-
-test "the longest name is all on its button, and a far longer one doesn't swell the bar" {
-  tab = resume(first_moves(whole_reign(), 4))
-  tab.resize(each(320, 390, 660), 800)
+test "a puppy that's named goes by that name, after a reload and in another tab too" {
+  tab = orlandos_litter()
+  other = open_tab("/")
+  expect tab.texts(css(".choice h2")) == ["Figaro", "Celeste", "Baldwin", "Dulcie"]
+  expect not tab.is_visible("Name")
   tab.click("Celeste")
-  tab.type("Name", longest_names()[0])
-  expect overflowing(tab) == []
-  tab.paste("Name", "Wagsalot ".repeat(500))
-  expect not tab.overflows_horizontally(css("html"))
-  expect tab.bounding_box(css(".onward")).height < 180.0
+  expect tab.value("Name") == "Celeste"
+  tab.type("Name", "Button")
+  tab.click("Keep Button")
+  expect heir(tab) == ["Button", "Your heir: 46 points"] and tab.is_visible("1661")
+  expect tab.texts(css("h1")) == ["Who shall paint Button?"] and not tab.is_visible("Name")
+
+  for label in ["Anthony van Tyke", "Commission Van Tyke", "Send it to the courts"] {
+    tab.click(label)
+  }
+
+  shown = tab.screen()
+  tab.reload()
+  for it in [tab, other, open_tab("/")] {
+    expect it.texts(css("h1, .choice h2"))
+      == ["5 suitors for Button", "Custard", "Lysander", "Rollo", "Ferdinand", "Anselm"]
+    expect it.screen() == shown and not shown.contains("Celeste")
+  }
+}
+
+test "choosing another puppy puts its name in the field, and a blank field leaves it that name" {
+  tab = orlandos_litter()
+  tab.click("Celeste")
+  tab.type("Name", "Button")
+  tab.click("Dulcie")
+  expect tab.value("Name") == "Dulcie" and tab.is_visible("Keep Dulcie")
+  tab.type("Name", each("Dulcie", "", "   "))
+  tab.click("Keep Dulcie")
+  expect heir(tab) == ["Dulcie", "Your heir: 55 points"]
+  tab.click("Pedigrees")
+  expect tab.texts(css(".union p")) == ["had Figaro, Celeste, Baldwin and Dulcie"]
+
+  // It's saved as it was before puppies could be named.
+  expect saved_text(tab) is some(text) and text.contains(`"see_litter",{"keep":3}]`)
+}
+
+test "what's typed outlasts a second press on the puppy and a look elsewhere, but isn't saved" {
+  tab = orlandos_litter()
+  before = saved_text(tab)
+  tab.click("Celeste")
+  tab.type("Name", "Button")
+  for label in ["Celeste", "Pedigrees"] { tab.click(label) }
+  expect tab.texts(css(".union p")) == ["had Figaro, Celeste, Baldwin and Dulcie"]
+  tab.click("Kennel")
+  expect tab.value("Name") == "Button" and saved_text(tab) == before
+}
+
+test "a name that's too long keeps no puppy, and stays to be mended" {
+  tab = orlandos_litter()
+  tab.resize(each(390, 1280), 800)
+  before = saved_text(tab)
+  trouble = "A name may have 20 characters at most, and this one has 21."
+  tab.click("Figaro")
+  tab.type("Name", "Wolfgang Wagglebottom")
+  tab.press("enter")
+  expect tab.is_visible(trouble) and tab.attribute("Name", "aria-invalid") == "true"
+  expect tab.is_disabled("Keep Wolfgang Wagglebottom")
+  expect tab.is_visible("1660") and saved_text(tab) == before
+  expect tab.value("Name") == "Wolfgang Wagglebottom"
+
+  tab.type("Name", "  Wolfgang   Waggletooth  ")
+  expect not tab.is_visible(trouble)
+  tab.click("Keep Wolfgang Waggletooth")
+  expect heir(tab) == ["Wolfgang Waggletooth", "Your heir: 58 points"]
+  expect saved_text(tab) is some(text) and text.contains(`[0,"Wolfgang Waggletooth"]`)
+}
+
+test "capitals, accents and punctuation are shown as they were typed" {
+  name = each(`<b>Zoë</b> d'Or "I"`, "cELESTE", `a\b &amp; {c}`, "Zoe\u{308} 🐶")
+  tab = orlandos_litter()
+  tab.click("Celeste")
+  tab.type("Name", name)
+  tab.click("Keep {name}")
+  for _ in 0..2 {
+    expect heir(tab)[0] == name and tab.texts(css("h1")) == ["Who shall paint {name}?"]
+    tab.reload()
+  }
+}
+
+fn celeste_named(pasted: Str) -> BrowserTab {
+  tab = orlandos_litter()
+  tab.click("Celeste")
+  tab.type("Name", "")
+  tab.paste("Name", pasted)
+  tab
+}
+
+test "a puppy keeps its name if nothing that's pasted can be seen" {
+  tab = celeste_named(
+    each("\u{200b}", "\u{ad}", "\u{200d}", "\u{2800}", "\u{3164}", "\u{200b} \u{200b}")
+  )
+  expect tab.texts(css(".onward button")) == ["Keep Celeste"]
+  tab.click("Keep Celeste")
+  expect tab.texts(css("h1")) == ["Who shall paint Celeste?"]
+}
+
+test "hidden characters are dropped from a name, and those that join or shape it stay" {
+  (service_dog, persian) =
+    ("\u{1f415}\u{200d}\u{1f9ba}", "\u{646}\u{6cc}\u{645}\u{200c}\u{631}\u{62e}")
+  (pasted, name) = each(
+    ("\u{202e}Button", "Button"),
+    ("Wolfgang Waggletooth\u{200b}", "Wolfgang Waggletooth"),
+    ("Zoë", "Zoë"),
+    ("שלום", "שלום"),
+    (service_dog, service_dog),
+    (persian, persian),
+  )
+  tab = celeste_named(pasted)
+  expect tab.texts(css(".onward button")) == ["Keep {name}"]
+  for label in ["Keep {name}", "Hans Houndbein", "Commission Houndbein"] { tab.click(label) }
+  expect tab.texts(css(".sitter figcaption")) == ["{name}, in the flesh"]
+  expect saved_text(tab) is some(text) and text.contains("[1,\"{name}\"]")
+}
+
+table Keys     | text: Str {
+  space        | " "
+  hard_space   | "\u{a0}"
+  word         | "Wagsalot"
+  present_name | "Rollo"
+  accent       | "\u{308}"
+  emoji        | "🐶"
+  markup       | "<\"&"
+  joiner       | "\u{200d}"
+  override     | "\u{202e}"
+}
+
+test "whatever is typed, the puppy is kept under the name on the button or not at all" (
+  keys: [Keys?; 8],
+  puppy: u8,
+) {
+  set_time_limit(120s)
+  tab = reign_7_after([:commission(:van_tyke), :send_portrait, :accept(:barkendam), :see_litter])
+  tab.click(css(".choice:nth-child({puppy % 4 + 1}) .choose"))
+  typed = keys.filter_map(it => it?.text).join("")
+  tab.type("Name", typed)
+  button = css(".onward button")
+  (label, is_refused) = (tab.texts(button)[0], tab.is_disabled(button))
+  tab.press_in("Name", "enter")
+  tab.reload()
+  if is_refused {
+    expect typed.char_count() > 20 and tab.texts(css("h1")) == ["The litter of 1660"]
+  } else {
+    expect tab.is_visible("1661") and "Keep {heir(tab)[0]}" == label
+  }
+}
+
+test "a puppy can be named by keyboard alone" {
+  tab = orlandos_litter()
+  tab.resize(360, each(600, 740, 820))
+  for key in ["tab", "tab", "space", "tab", "tab"] {
+    tab.press(key)
+    expect not tab.bounding_box(css(":focus")).overlaps(tab.bounding_box(css(".onward")))
+  }
+
+  tab.press("tab")
+  expect tab.is_focused("Name")
+  for key in ["R", "e", "x"] + each(["enter"], ["tab", "enter"]) { tab.press(key) }
+  expect heir(tab) == ["Rex", "Your heir: 46 points"] and tab.is_focused(css("h1"))
+}
+
+test "of two tabs that are naming puppies, only the first to keep one does" {
+  first = orlandos_litter()
+  second = open_tab("/")
+  for (tab, puppy, name) in [
+    (first, "Celeste", "Button"),
+    (second, each("Celeste", "Dulcie"), "Rex"),
+  ] {
+    tab.click(puppy)
+    tab.type("Name", name)
+  }
+
+  first.click("Keep Button")
+  expect heir(second) == ["Button", "Your heir: 46 points"] and not second.is_visible("Name")
 }

@@ -20,6 +20,7 @@ import test_tabs { BrowserTab, css, open_tab, wait }
 import ./art/anatomy
 import ./rules/chronicle { Chronicle }
 import ./rules/game { Game, Move }
+import ./rules/habits { Habits, honest }
 import ./rules/houses { Court, Painter }
 import ./rules/keepers { Keeper }
 import ./rules/looks { Looks, by_feature }
@@ -106,6 +107,11 @@ pub fn trifles_wagers() -> Chronicle {
   at_wagers(Chronicle(4242, moves: years), 6, :cagnoleschi)
 }
 
+// The trusting keeper's reign, with the last heir entered by Le Bark, and no wagers taken.
+pub fn finished_reign() -> Chronicle {
+  judged(at_wagers(Chronicle(7, moves: trusting_moves_until(1667)), 7, :le_bark), [])
+}
+
 // Presses wherever the pointer is, too late to be dropped as half of a double click.
 pub fn press_again(tab: BrowserTab) {
   wait(600ms)
@@ -134,3 +140,13 @@ pub fn with_names(chronicle: Chronicle, names: [Text]) -> Chronicle {
 
   named
 }
+
+// Dumpling has arrived with two portraits, and Van Tyke has painted Meringue too.
+pub fn arrival_with_marks(on_van_tyke: Habits) -> Chronicle {
+  var chronicle = Chronicle(7, moves: [:commission(:van_tyke), :send_portrait])
+  chronicle.moves += [Move.ask_second_opinion(:barkendam, :le_bark), :accept(:barkendam)]
+  chronicle.notes[:van_tyke] = on_van_tyke
+  chronicle
+}
+
+pub const ears_5_longer = honest.with_shift(:ears, 5)

@@ -1,10 +1,41 @@
 import json
 import test_tabs { BrowserTab, css, open_tab }
-import ./playing { reign_7_after, resume, trifles_wagers, trusting_moves_until }
+import ./playing { begin_reign, reign_7_after, resume, trifles_wagers, trusting_moves_until }
 import ./rules/game { Game }
 import ./saves { hear_save, miss_save, open_save, save_of, saved_reign, saved_text }
 
 with test_tabs
+
+test "a move in one tab is followed in another" {
+  first = reign_7_after([:commission(:van_tyke), :send_portrait])
+  second = open_tab("/")
+  second.click("Look closer at Gaspard")
+  first.click("Figaro")
+  first.click("Send for Figaro")
+  expect second.texts(css("h1")) == ["Figaro arrives"] and second.count(css("dialog")) == 0
+}
+
+test "the game goes on when the browser can't save it" {
+  tab = begin_reign(7)
+  tab.set_storage_full(true)
+  tab.click("Anthony van Tyke")
+  tab.click("Commission Van Tyke")
+  tab.type("Ears", "-5")
+  tab.click("Send it to the courts")
+  expect tab.texts(css(".appraisal .shown b"))[1] == "61"
+}
+
+test "resigning doesn't erase a reign that another tab has begun meanwhile" {
+  first = begin_reign(7)
+  first.click("Resign")
+  second = open_tab("/")
+  second.click("Resign")
+  second.click("Yes, resign")
+  second.type("Reign number", "8")
+  second.click("Take up your post")
+  first.click("Yes, resign")
+  expect second.is_visible("1660")
+}
 
 test "a welcome that was left open doesn't replace the reign that has been played since" {
   tab = open_tab("/")
@@ -224,6 +255,13 @@ test "a save opens as the reign that its moves make, or not at all" (
 
   expect tab.texts(css(".calendar strong")) == ["{played.year}"]
   expect tab.texts(css(".heir strong, .presented figcaption")) == [played.heir.birth_name]
+}
+
+test "a damaged save is reported, and a new reign can begin" {
+  tab = open_save(`{"reign":{"number":0}}`)
+  expect tab.is_visible("Your saved reign couldn't be read.")
+  tab.click("Take up your post")
+  expect tab.is_visible("1660")
 }
 
 // Reign 12, with a move that this edition has never heard of.

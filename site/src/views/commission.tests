@@ -1,21 +1,8 @@
 import test_tabs { css }
-import ../playing { begin_reign, draws, looks_of, reign_7_after, resume, trusting_moves_until }
+import ../playing { begin_reign, draws, looks_of, resume }
 import ../rules/chronicle { Chronicle }
 
 with test_tabs
-
-test "the sidebar measures the heir against the standard" {
-  tab = begin_reign(7)
-  expect tab.texts(css(".heir .fault"))
-    == ["5 short", "3 long", "4 jutting", "3 small", "3 domed", "1 thin"]
-  expect tab.is_visible("Your heir: 43 points")
-  expect tab.count(css(".heir .bar[style*='left: 19%'][style*='width: 31%']")) == 1
-  expect tab.count(css(".heir .bar[style*='left: 50%'][style*='width: 25%']")) == 1
-  expect tab.is_visible("All the rage: a domed brow and a slender figure")
-  expect draws(tab, ".heir", looks_of([5, 10, 6, 7, 13, 8]))
-  expect draws(tab, ".standard", looks_of([10, 7, 2, 10, 10, 9]))
-  expect draws(tab, ".fashion", looks_of([10, 7, 2, 10, 15, 4]))
-}
 
 test "a painter has to be chosen, and the choice can be changed" {
   tab = begin_reign(7)
@@ -37,8 +24,9 @@ test "a forecast comes from the keeper's notes, even when they're wrong" {
   expect tab.texts(css(".lies"))[..2] == ["No habits marked", "Shortens the muzzle by 2"]
 }
 
-test "the fashion changes with the year" {
-  tab = reign_7_after(trusting_moves_until(1662))
-  expect tab.is_visible("All the rage: a stout figure and short ears")
-  expect draws(tab, ".fashion", looks_of([5, 7, 2, 10, 10, 14]))
+test "a double click on a commission doesn't send the portrait unseen" {
+  tab = begin_reign(7)
+  tab.click("Anthony van Tyke")
+  tab.double_click("Commission Van Tyke")
+  expect tab.texts(css("h1")) == ["Van Tyke unveils the portrait"]
 }

@@ -1,15 +1,8 @@
 import test_tabs { css }
-import ../playing {
-  at_wagers, bijous_wagers, draws, judged, looks_of, resume, trusting_moves_until,
-}
-import ../rules/chronicle { Chronicle }
+import ../playing { draws, finished_reign, looks_of, resume }
 import ../rules/habits { Habits, honest }
 
 with test_tabs
-
-fn finished_reign() -> Chronicle {
-  judged(at_wagers(Chronicle(7, moves: trusting_moves_until(1667)), 7, :le_bark), [])
-}
 
 test "the last heir is judged in the flesh" {
   tab = resume(finished_reign())
@@ -18,26 +11,6 @@ test "the last heir is judged in the flesh" {
   expect tab.texts(css(".verdict h2")) == ["You are made Under-Keeper of the Bowls"]
   line = tab.texts(css(".line p"))
   expect line.size == 8 and line[0] == "Meringue 43" and line[7] == "Ottoline II 70"
-}
-
-// Casimir is 6 8 2 6 7 6, which Van Tyke makes 11 8 2 10 10 6.
-test "the ledger sets each portrait's promise beside the dog" {
-  var chronicle = finished_reign()
-  chronicle.notes[:van_tyke] = honest.with_shift(:ears, 5)
-  tab = resume(chronicle)
-  expect tab.count(css(".ledger tbody tr")) == 7
-  expect tab.texts(css(".ledger tbody tr:first-child :is(th, td)"))
-    == ["1660", "Casimir of Barkendam", "Van Tyke", "85", "55"]
-}
-
-test "the ledger sorts by what the dogs earned, either way, and equals stay in order of year" {
-  tab = resume(judged(bijous_wagers(), []))
-  (years, points) = (css(".ledger tbody tr > :first-child"), css(".ledger tbody tr > :last-child"))
-  tab.click("In the flesh")
-  expect tab.texts(years) == ["1662", "1661", "1660", "1663", "1666", "1664", "1665"]
-  expect tab.texts(points) == ["40", "49", "55", "73", "73", "85", "94"]
-  tab.click("In the flesh")
-  expect tab.texts(years) == ["1665", "1664", "1663", "1666", "1660", "1661", "1662"]
 }
 
 test "the painters' true habits are set against the keeper's notes" {

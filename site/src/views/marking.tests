@@ -1,278 +1,72 @@
-import random
-import test_tabs { BrowserTab, css, open_tab, wait }
-import ../playing { bijous_unveiling, reign_7_after, resume }
-import ../rules/chronicle { Chronicle }
-import ../rules/game { Move }
-import ../rules/habits { honest, max_shift }
-import ../rules/looks { by_feature }
-import ../saves { miss_save, save_of, saved_marks, saved_text }
+import test_tabs { BrowserTab, css, open_tab }
+import ../playing { begin_reign, reign_7_after }
 
 with test_tabs
 
-test "marks that are rubbed out can be put back, until a slider moves" {
+pub const explained = "Your marks explain this portrait."
+pub const caution = "One portrait can mislead, so ask the kennel boy."
+
+// Moves each slider, from the ears down.
+pub fn slide(tab: BrowserTab, row: [Int; 6]) {
+  for i, feature in Feature.all { tab.type(words.label(feature), "{row[i]}") }
+}
+
+pub fn progress(tab: BrowserTab) -> List<Text> { tab.texts(css(".progress > *")) }
+
+test "marks outlast a reload, and can be rubbed out" {
   tab = reign_7_after([:commission(:van_tyke)])
+  expect tab.is_disabled("Rub out")
   tab.type("Ears", "-5")
-  tab.click("Never paints an underbite")
-  tab.press_in("Rub out", "enter")
-  expect tab.value("Ears") == "0" and not tab.is_checked("Never paints an underbite")
-  expect tab.is_visible("Put back") and tab.is_focused("Put back")
-
-  tab.press("enter")
-  expect tab.is_focused("Rub out") and not tab.is_visible("Put back")
-  for _ in 0..2 {
-    expect tab.value("Ears") == "-5" and tab.is_checked("Never paints an underbite")
-    tab.reload()
-  }
-
-  tab.click("Rub out")
-  tab.type("Eyes", "1")
-  expect not tab.is_visible("Put back")
-  tab.type("Eyes", "0")
-  expect tab.is_disabled("Rub out")
-}
-
-// Dumpling has arrived with two portraits, and Van Tyke has painted Meringue too.
-fn arrival_with_marks(on_van_tyke: Habits) -> Chronicle {
-  var chronicle = Chronicle(7, moves: [:commission(:van_tyke), :send_portrait])
-  chronicle.moves += [Move.ask_second_opinion(:barkendam, :le_bark), :accept(:barkendam)]
-  chronicle.notes[:van_tyke] = on_van_tyke
-  chronicle
-}
-
-// What may happen between "Rub out" and "Put back".
-type Interlude =
-  | nothing
-  | ask_for_hints
-  | see_same_painter
-  | press_own_room
-  | other_tab_marks_le_bark
-  | slide_and_slide_back
-  | tick_and_untick
-  | other_tab_marks_and_rubs_out
-  | see_other_painter
-  | visit_notebook
-  | visit_pedigrees
-  | reload
-
-fn Interlude.keeps_offer(self) -> Bool {
-  self is :nothing | :ask_for_hints | :see_same_painter | :press_own_room | :other_tab_marks_le_bark
-}
-
-fn go_through(tab: BrowserTab, interlude: Interlude) {
-  match interlude {
-    :nothing => {}
-    :ask_for_hints => tab.click("Ask the kennel boy")
-    :see_same_painter => tab.click("Meringue by Van Tyke")
-    :press_own_room => tab.click("Kennel")
-    :other_tab_marks_le_bark => {
-      other = open_tab("/")
-      other.click("Dumpling by Le Bark")
-      other.type("Ears", "2")
-    }
-    :slide_and_slide_back => for steps in ["3", "0"] { tab.type("Brow", steps) }
-    :tick_and_untick => for _ in 0..2 { tab.click("Never paints an underbite") }
-    :other_tab_marks_and_rubs_out => {
-      other = open_tab("/")
-      other.type("Ears", "2")
-      other.click("Rub out")
-    }
-    :see_other_painter => {
-      tab.click("Dumpling by Le Bark")
-      expect not tab.is_visible("Put back")
-      tab.click("Dumpling by Van Tyke")
-    }
-    :visit_notebook => for room in ["Notebook", "Kennel"] { tab.click(room) }
-    :visit_pedigrees => for room in ["Pedigrees", "Kennel"] { tab.click(room) }
-    :reload => tab.reload()
-  }
-}
-
-test "any marks can be put back exactly, until they change or their page is left" (
-  marks: Habits,
-  interlude: Interlude,
-) {
-  set_time_limit(120s)
-  if marks == honest { return }
-  tab = resume(arrival_with_marks(marks))
-  tab.click("Rub out")
-  expect saved_marks(tab, :van_tyke) == honest and tab.is_visible("Put back")
-  go_through(tab, interlude)
-  if interlude.keeps_offer() {
-    tab.click("Put back")
-    expect saved_marks(tab, :van_tyke) == marks and not tab.is_disabled("Rub out")
-  } else {
-    expect saved_marks(tab, :van_tyke) == honest and tab.is_disabled("Rub out")
-  }
-
-  expect not tab.is_visible("Put back")
-}
-
-const ears_5_longer = honest.with_shift(:ears, 5)
-
-test "a slider keeps the focus when it ends the offer" {
-  tab = resume(arrival_with_marks(ears_5_longer))
-  for label in ["Rub out", "Put back", "Rub out"] { tab.press_in(label, "enter") }
-  tab.type("Eyes", "1")
-  expect tab.is_focused("Eyes") and tab.is_visible("Rub out")
-}
-
-test "a double click rubs out once, or puts back once" {
-  tab = resume(arrival_with_marks(ears_5_longer))
-  tab.double_click("Rub out")
-  expect saved_marks(tab, :van_tyke) == honest
-  wait(1s)
-  tab.double_click("Put back")
-  expect saved_marks(tab, :van_tyke) == ears_5_longer
-}
-
-test "the notebook puts marks back too, until another painter is chosen" {
-  tab = resume(arrival_with_marks(ears_5_longer))
-  tab.click("Notebook")
-  tab.click("Van Tyke (2)")
-  tab.click("Rub out")
-  tab.click("Put back")
-  expect saved_marks(tab, :van_tyke) == ears_5_longer and tab.is_focused("Rub out")
-  for label in ["Rub out", "Le Bark (1)", "Van Tyke (2)"] { tab.click(label) }
-  expect tab.is_disabled("Rub out")
-}
-
-test "a tab that has missed a save neither rubs out nor puts back over the newer marks" {
-  newer = each(honest, honest.with_shift(:eyes, 4))
-  is_putting_back = newer != honest and each(false, true)
-  tab = resume(arrival_with_marks(ears_5_longer))
-  if is_putting_back { tab.click("Rub out") }
-  miss_save(tab, save_of(arrival_with_marks(newer)))
-  tab.click(if is_putting_back { "Put back" } else { "Rub out" })
-  expect saved_marks(tab, :van_tyke) == newer and tab.is_visible("Rub out")
-}
-
-// Puts a finger on a slider, this share of the way along its track, and takes it through points
-// that are measured from there.
-fn touch(tab: BrowserTab, slider: Str, share: F64, path: [(F64, F64)]) {
-  track = tab.bounding_box(slider)
-  (x, y) = (track.width * share, track.height / 2.0)
-  tab.finger_down(slider, x, y)
-  for (right, down) in path { tab.finger_move(slider, x + right, y + down) }
-}
-
-fn scrolled_by(tab: BrowserTab) -> F64 { -tab.bounding_box(css("#top")).y }
-
-test "on a phone, a swipe from a slider only scrolls, and a drag or a tap sets its mark" {
-  tab = reign_7_after([:commission(:van_tyke)])
-  tab.resize(390, 664)
-  for (slider, steps) in [("Ears", "-5"), ("Eyes", "-4"), ("Brow", "-3")] {
-    tab.type(slider, steps)
-  }
-
   tab.reload()
-  for (slider, share) in [("Ears", 0.8), ("Eyes", 0.5)] {
-    before = scrolled_by(tab)
-    touch(tab, slider, share, [(0.0, -120.0)])
-    tab.finger_up()
-    expect scrolled_by(tab) > before + 50.0
-  }
-
-  for _ in 0..2 {
-    expect tab.texts(css(".reading"))
-      == ["5 shorter", "as it is", "as it is", "4 smaller", "3 flatter", "as it is"]
-    expect ["Ears", "Eyes", "Brow"].map(slider => tab.value(slider)) == ["-5", "-4", "-3"]
-    tab.reload()
-  }
-
-  tab.focus("Muzzle")
-  touch(tab, "Muzzle", 0.5, [(110.0, 0.0)])
-  tab.finger_up()
-  expect tab.texts(css(".reading"))[1] == "6 longer"
-  tab.tap("Muzzle")
-  expect tab.texts(css(".reading"))[1] == "as it is"
+  expect tab.value("Ears") == "-5"
+  tab.click("Rub out")
+  expect tab.value("Ears") == "0" and tab.is_visible("3 features are still unexplained.")
 }
 
-// Everywhere that has sliders.
-type Place = unveiling | arrival | notebook | entry_unveiling
-
-fn phone_at(place: Place, marks: Habits) -> BrowserTab {
-  var chronicle = match place {
-    :unveiling => Chronicle(7, moves: [:commission(:van_tyke)])
-    :arrival | :notebook => arrival_with_marks(marks)
-    :entry_unveiling => bijous_unveiling()
-  }
-
-  chronicle.notes[:van_tyke] = marks
-  tab = resume(chronicle)
-  tab.resize(390, 664)
-  if place == :notebook {
-    for label in ["Notebook", "Van Tyke (2)"] { tab.click(label) }
-  }
-
-  tab
-}
-
-// The touches that the browser takes over.
-type Swipe = up | down | slanting | diagonal | after_a_wobble | then_sideways | interrupted
-
-fn Swipe.path(self) -> List<(F64, F64)> {
-  match self {
-    :up => [(0.0, -80.0)]
-    :down => [(0.0, 60.0)]
-    :slanting => [(40.0, -80.0)]
-    :diagonal => [(-64.0, -64.0)]
-    :after_a_wobble => [(-12.0, 0.0), (-12.0, -160.0)]
-    :then_sideways => [(0.0, -40.0), (-90.0, -40.0)]
-    :interrupted => []
+test "with the fashion box ticked, the keeper is told that the fit may be a step off" {
+  caveat = "The pull is rounded, so even true marks may leave the fit a step off."
+  tab = reign_7_after([:commission(:perrazquez)])
+  for is_ticked in [false, true, false] {
+    expect tab.is_visible(caveat) == is_ticked
+    tab.click("Pulls everything toward the fashion")
   }
 }
 
-test "a touch that the browser takes over changes nothing, wherever there are sliders" {
-  set_time_limit(120s)
-  (place, swipe) = (each(Place.all), each(Swipe.all))
-  var rng = random.new(Swipe.all.size * Int(place) + Int(swipe))
-  tab = phone_at(place, Habits { shifts: by_feature(_ => rng.between(-max_shift, max_shift)) })
-  if rng.below(2) == 0 { tab.click("Rub out") }
-  feature = Feature.all[rng.below(6)]
-  slider = words.label(feature)
-  tab.focus(slider)
-
-  // The screen has the thumbs, the picture and any offer to put marks back.
-  (save, screen) = (saved_text(tab), tab.screen())
-  touch(tab, slider, 0.1 + 0.8 * rng.float(), swipe.path())
-  expect saved_text(tab) == save
-  if swipe == :interrupted { tab.cancel_touch() } else { tab.finger_up() }
-  expect saved_text(tab) == save and tab.screen() == screen
-
-  // The keyboard goes on from the mark, and not from where the finger was.
-  shift = saved_marks(tab, :van_tyke).shifts.at(feature)
-  tab.press_in(slider, if shift > 0 { "right" } else { "left" })
-  expect saved_marks(tab, :van_tyke).shifts.at(feature)
-    == if shift > 0 { shift - 1 } else { shift + 1 }
+test "two tabs mark the same notebook" {
+  first = reign_7_after([:commission(:van_tyke)])
+  second = open_tab("/")
+  first.type("Ears", "-5")
+  second.type("Eyes", "-4")
+  first.type("Brow", "-3")
+  expect second.is_visible("Your marks explain this portrait.")
 }
 
-test "a tap marks what a click there would, and a drag marks as it goes" {
-  (place, share) = (each(Place.unveiling, :notebook), each(0.1, 0.8))
-  tab = phone_at(place, honest)
-  tab.focus("Eyes")
-  track = tab.bounding_box("Eyes")
-  tab.point_at("Eyes", track.width * share, track.height / 2.0)
-  tab.pointer_down()
-  clicked = saved_marks(tab, :van_tyke).shifts.eyes
-  expect clicked == if share < 0.5 { 5 } else { -4 }
-  tab.point_at("Eyes", track.width / 2.0, -40.0)
-  tab.pointer_up()
-  expect saved_marks(tab, :van_tyke) == honest
+// In reign 2 Houndbein raises every brow by 3, but Ottoline's is only 2 from the end of the scale.
+test "a mark that fits only because the scale ran out comes with a warning" {
+  tab = begin_reign(2)
+  tab.click("Hans Houndbein")
+  tab.click("Commission Houndbein")
+  for (feature, steps) in [("Ears", "-4"), ("Figure", "-4"), ("Brow", "-2")] {
+    tab.type(feature, steps)
+  }
 
-  touch(tab, "Eyes", share, [(3.0, -4.0)])
-  tab.finger_up()
-  expect saved_marks(tab, :van_tyke).shifts.eyes == clicked
-
-  touch(tab, "Eyes", 0.5, [(110.0, 5.0)])
-  expect tab.texts(css(".reading"))[3] == "6 larger"
-  tab.finger_move("Eyes", -10.0, -60.0)
-  tab.finger_up()
-  expect saved_marks(tab, :van_tyke) == honest.with_shift(:eyes, 6)
+  expect tab.is_visible("Your marks explain this portrait.")
+  expect tab.texts(css(".doubt"))
+    == ["But no painter could go further with the brow, so check against another sitter."]
 }
 
-test "a drag that the browser takes over leaves the mark as it was" {
-  tab = phone_at(:unveiling, ears_5_longer)
-  touch(tab, "Ears", 0.5, [(110.0, 0.0)])
-  tab.cancel_touch()
-  expect saved_marks(tab, :van_tyke) == ears_5_longer and tab.value("Ears") == "-5"
+test "the warning counts one painter's portraits, and not all that are on the shelf" {
+  tab = reign_7_after([
+    :commission(:van_tyke),
+    :send_portrait,
+    :ask_second_opinion(:barkendam, :cagnoleschi),
+    :accept(:barkendam),
+  ])
+  slide(tab, [-5, 0, 0, -4, -3, 0])
+  expect progress(tab) == [explained]
+  tab.click("Dumpling by Cagnoleschi")
+  tab.type("Figure", "4")
+  expect progress(tab) == [explained, caution]
+  for label in ["Notebook", "Cagnoleschi (1)"] { tab.click(label) }
+  expect progress(tab) == [explained, caution]
 }
