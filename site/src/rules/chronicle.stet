@@ -37,6 +37,7 @@ pub fn replay(edition: Int?, number: Int, moves: [Move]) -> Replay {
   if edition != current_edition { return :other_rules }
   var game = Game(number)
   for made, move in moves {
+    // Each move that is played adds just one to the count.
     invariant game.moves_made() == made
 
     game.play(move) catch _ { return :refused_move }

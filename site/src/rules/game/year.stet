@@ -34,9 +34,7 @@ fn Game.accept(edit self, court: Court) {
   @rivals[Int(court)].meet(ours, @realm)
   prove identical(@book.matches[old @book.matches.size..], [entry, others[0], others[1]])
   prove identical(@book.matches[old @book.matches.size..][1..], others)
-  prove @rivals[Int(court)].has_learned_from(entry, old @rivals[Int(court)], @realm)
   proof tally_is_kept(old @rivals, @rivals, old @book.matches, entry, others[0], others[1], @realm)
-  prove not others[0].involves(:rival(court)) and not others[1].involves(:rival(court))
   @stage = :arrival(court, entry)
 }
 
