@@ -1,9 +1,8 @@
 // A portrait beside its sitter, with the keeper's marks on the painter.
-import ../art/spaniel { Tracing }
 import ../reign
 import ../rules/realm { Sitting }
 import ../rules/study
-import ./dogs { InTheFlesh, PortraitOf }
+import ./dogs { InTheFlesh, PortraitOf, TracedPortraitOf }
 import ./marking { Marking }
 import ./spectacles { Spectacles }
 
@@ -16,9 +15,7 @@ pub view Studio(sittings: List<Sitting>, children: view()) {
   <div class="studio">
     <div class="easels">
       <figure class="canvas">
-        <PortraitOf sitting={@sitting} is_corrected={@is_corrected}>
-          <Tracing looks={@sitting.sitter.looks}/>
-        </PortraitOf>
+        <TracedPortraitOf sitting={@sitting} is_corrected={@is_corrected}/>
         <figcaption><Spectacles is_on={edit @is_corrected}/></figcaption>
       </figure>
       <figure class="sitter">
